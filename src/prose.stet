@@ -1,0 +1,33 @@
+// Small pieces of English that several modules use.
+import ./backlog { Sneeze }
+
+const weekdays: List<Text> = [
+  "Monday", "Tuesday", "Wednesday", "Thursday", "Friday", "Saturday", "Sunday",
+]
+
+const occasions: List<Text> = [
+  "during the soup",
+  "at prayers",
+  "into the peace treaty",
+  "while knighting someone",
+  "in the bath",
+  "on horseback",
+  "halfway through the anthem",
+  "at the portrait painter",
+  "in his sleep",
+  "over the tax returns",
+  "while hiding from the Bishop",
+  "inside his helmet",
+  "at a delicate moment in the chess",
+]
+
+// Such as "No. 9, Tuesday's double". By the court's calendar, a day lasts six sneezes.
+pub fn title(sneeze: Sneeze) -> Text {
+  day = weekdays[((sneeze.number - 1) / 6).floor_mod(weekdays.size)]
+  "No. {sneeze.number}, {day}'s {sneeze.kind.name}"
+}
+
+pub fn occasion(sneeze: Sneeze) -> Text { occasions[(sneeze.number - 1).floor_mod(occasions.size)] }
+
+expect title(Sneeze { number: 9, kind: :double }) == "No. 9, Tuesday's double"
+expect title(Sneeze { number: 43, kind: :small }) == "No. 43, Monday's small"
