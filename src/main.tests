@@ -1,5 +1,6 @@
 // These tests run the real main on a simulated network, disk and clock.
-import server/scenarios { checkpoint, send_sigterm, write_bytes }
+import tasks
+import server/scenarios { checkpoint, power_loss, send_sigterm, start, write_bytes }
 
 with scenarios
 
@@ -15,6 +16,12 @@ fn exchange(connection: Str, bytes: [u8]) -> Text {
 fn send(connection: Str, line: Str) -> Text { exchange(connection, "{line}\r\n") }
 
 fn receive(connection: Str) -> Text { exchange(connection, "") }
+
+// Swears in a deputy, on a connection of the same name. Returns the line that lets them back in.
+fn swear_in(name: Str) -> Text {
+  line = send(name, name).lines().first_where(line => line.starts_with("    {name} "))
+  (line else panic("no seal was given")).trim()
+}
 
 test "anyone may read the queue, which starts forty behind" {
   with_server(() => {
@@ -33,5 +40,33 @@ test "a shutdown says goodbye, and doesn't wait for an idle player" {
     expect since.exit_codes() == [0]
     expect checkpoint().at - since.at < 1000
     expect receive("visitor").contains("The palace is closing")
+  })
+}
+
+test "a name belongs to whoever has its seal, even after a power failure" {
+  with_server(() => {
+    pass = swear_in("Ann")
+    power_loss()
+    start([])
+    expect send("rival", "ANN").contains("There's already a Deputy Ann")
+    expect send("rival", "ann {"0".repeat(32)}").contains("That isn't the seal")
+    expect send("rival", pass.replace("Ann", "Bo")).contains("That isn't the seal")
+    expect send("again", pass).contains("Welcome back, Deputy Ann.")
+  })
+}
+
+test "when two visitors ask for a name at once, one gets it" {
+  with_server(() => {
+    replies = simulate(only: [], () => tasks.map_index(2, i => send("visitor-{i}", "ann")))
+    expect replies.count(reply => reply.contains("You are sworn in")) == 1
+    expect replies.count(reply => reply.contains("There's already a Deputy Ann")) == 1
+  })
+}
+
+test "the gate shuts on a visitor who never gives a name" {
+  with_server(() => {
+    reply = write_bytes("visitor", "x\n".repeat(10) + "ann\n", 1s)
+    expect reply.bytes().contains("shuts the gate") and not reply.bytes().contains("sworn in")
+    expect reply.is_closed()
   })
 }

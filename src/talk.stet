@@ -1,6 +1,9 @@
 // Handles one connection.
+import error
 import net
 import server/listener
+import ./gate
+import ./screen
 import ./state { database }
 import ./views
 
@@ -14,19 +17,24 @@ pub const options: listener.Options = listener.Options {
 }
 
 pub fn handle_connection(edit connection: listener.Connection) {
+  play(edit connection) catch error.Error(failure) {
+    Log.line("can't save a change: {failure}")
+    screen.show(edit connection, "The clerks can't be sure that was recorded. Come back shortly.")
+  }
+}
+
+fn play(edit connection: listener.Connection) {
+  _ = gate.admit(edit connection) else return
+  connection.idle_timeout = options.idle_timeout
   loop {
     connection.mark_idle()
     line = connection.read_line(max_line_size).utf8_lossy()
     match line.words().list() {
-      ["queue"] => show(edit connection, views.queue(database.state().backlog, false))
-      ["queue", "all"] => show(edit connection, views.queue(database.state().backlog, true))
+      ["queue"] => screen.show(edit connection, views.queue(database.state().backlog, false))
+      ["queue", "all"] => screen.show(edit connection, views.queue(database.state().backlog, true))
       else => return
     }
   }
-}
-
-fn show(edit connection: listener.Connection, text: Str) {
-  connection.send("{text.replace("\n", "\r\n")}\r\n")
 }
 
 pub fn send_goodbye(socket: net.Conn, reason: listener.EndReason) {

@@ -1,0 +1,93 @@
+// The start of a connection, where a visitor is sworn in or shows their seal.
+import server/auth_throttle
+import server/listener
+import server/rate
+import server/rules
+import ./names { Name }
+import ./refusal { Refusal }
+import ./screen
+import ./seals { Imprint }
+import ./state { database }
+import ./views
+
+const max_line_size = 128
+const max_lines = 10
+const time_to_answer = 5m
+
+// This keeps one address from filling the roll.
+const oaths = rate.Rate { name: "oaths", n: 300, per: 1h }
+
+const greeting = """
+  THE BACKLOG OF ROYAL SNEEZES
+
+  The King's announcer has fallen behind, and you look like a deputy.
+  What is your name? (If you've served before, give your name and your seal.)
+  """
+
+// Returns none if the visitor leaves, or never gives a name that will do.
+pub fn admit(edit connection: listener.Connection) -> Name? {
+  connection.idle_timeout = time_to_answer
+  screen.show(edit connection, greeting)
+  for _ in 0..max_lines {
+    connection.mark_idle()
+    line = connection.read_line(max_line_size).utf8_lossy().lower_ascii()
+    reply = match line.words().list() {
+      ["quit"] => return none
+      ["queue"] => views.queue(database.state().backlog, false)
+      ["queue", "all"] => views.queue(database.state().backlog, true)
+      [] | ["help"] => "Type a name to be sworn in, or queue to read the backlog."
+      [word, ..] => {
+        {
+          return identify(edit connection, word, line.words().get(1))
+        } catch Refusal(refusal) {
+          refusal.message
+        }
+      }
+    }
+
+    screen.show(edit connection, reply)
+  }
+
+  screen.show(edit connection, "The porter loses patience, and shuts the gate.")
+  none
+}
+
+fn identify(edit connection: listener.Connection, word: Str, seal: Str?) -> Name {
+  name = names.parse(word) else fail Refusal("A name is one word of 2 to 16 letters, A to Z.")
+  if seal is some(given) {
+    check_seal(connection, name, given)
+    screen.show(edit connection, "Welcome back, Deputy {name}.")
+  } else {
+    swear_in(edit connection, name)
+  }
+
+  name
+}
+
+fn check_seal(connection: listener.Connection, name: Name, seal: Str) {
+  outcome = auth_throttle.attempt(auth_throttle.from_conn(connection.socket), () => {
+    deputy = try database.state().deputies.get(name)
+    if deputy.imprint.matches(seal) { true } else { none }
+  })
+
+  match outcome {
+    :valid(_) => {}
+    :invalid => fail Refusal("That isn't the seal of a Deputy {name}. A new name is one word.")
+    :try_later => fail Refusal("The porter has seen too many forgeries. Try again shortly.")
+  }
+}
+
+fn swear_in(edit connection: listener.Connection, name: Name) {
+  if not rate.spend(oaths, "{connection.source()}", 1) {
+    fail Refusal("Too many oaths have been sworn from your address. Try again later.")
+  }
+
+  seal = seals.new_seal()
+  imprint = Imprint(seal)
+  database.change(rules.no_caller(), (state, _) => state.swear_in(name, imprint))
+  screen.show(
+    edit connection,
+    "You are sworn in, Deputy {name}. To come back another day, give this line at the gate:"
+      + "\n\n    {name} {seal}",
+  )
+}
