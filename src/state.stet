@@ -3,6 +3,7 @@ import server/saved_state
 import server/store
 import ./backlog { Backlog }
 import ./names { Name }
+import ./palace { Palace }
 import ./refusal { Refusal }
 import ./seals { Imprint }
 
@@ -13,6 +14,7 @@ pub data Deputy { imprint: Imprint }
 
 pub type State {
   pub backlog: Backlog = Backlog.new(),
+  pub palace: Palace = Palace.new(),
   pub deputies: store.Table<Name, Deputy> = store.Table(max_rows: max_deputies),
 }
 
