@@ -3,6 +3,7 @@ import server/auth_throttle
 import server/listener
 import server/rate
 import server/rules
+import ./commands
 import ./names { Name }
 import ./refusal { Refusal }
 import ./screen
@@ -54,6 +55,7 @@ pub fn admit(edit connection: listener.Connection) -> Name? {
 
 fn identify(edit connection: listener.Connection, word: Str, seal: Str?) -> Name {
   name = names.parse(word) else fail Refusal("A name is one word of 2 to 16 letters, A to Z.")
+  if commands.is_reserved(word) { fail Refusal("That name would cause confusion at court.") }
   if seal is some(given) {
     check_seal(connection, name, given)
     screen.show(edit connection, "Welcome back, Deputy {name}.")

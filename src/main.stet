@@ -7,6 +7,8 @@ import system
 import tasks
 import server/listener
 import server/saved_state
+import ./presence { Presence }
+import ./rounds
 import ./state { database }
 import ./talk
 
@@ -23,6 +25,7 @@ fn serve(address: net.Address) {
     port => Console.line("listening on {address.line_with_port(port)}"),
     connection => talk.handle_connection(edit connection),
     talk.send_goodbye,
+    background: rounds.run,
   )
   if not has_listened { tasks.quit(1) }
 }
@@ -33,7 +36,8 @@ fn main() {
   system.private_file_modes()
   options = cli.read<Options>("sneezes")
   folder: Path = options.data?.path() else "data"
-  with saved_state.Store = database.open_in(folder, saved_state.Options {}) {
+  with saved_state.Store = database.open_in(folder, saved_state.Options {}),
+      Presence = presence.new() {
     database.upkeep().run(() => serve(options.listen))
   }
 }

@@ -1,6 +1,6 @@
 // These tests run the real main on a simulated network, disk and clock.
 import tasks
-import server/scenarios { checkpoint, power_loss, send_sigterm, start, write_bytes }
+import server/scenarios { checkpoint, close, power_loss, send_sigterm, start, wait, write_bytes }
 
 with scenarios
 
@@ -68,5 +68,42 @@ test "the gate shuts on a visitor who never gives a name" {
     reply = write_bytes("visitor", "x\n".repeat(10) + "ann\n", 1s)
     expect reply.bytes().contains("shuts the gate") and not reply.bytes().contains("sworn in")
     expect reply.is_closed()
+  })
+}
+
+test "a new deputy finds themselves in the hall, and can't take a courtier's name" {
+  with_server(() => {
+    expect send("Ann", "Goose").contains("would cause confusion")
+    reply = send("Ann", "Ann")
+    expect reply.contains("== The Great Hall ==") and reply.contains("You, by the bridge door")
+    expect send("Ann", "dance").contains("no form for that")
+    expect send("Ann", "map").contains("You are in the hall.")
+  })
+}
+
+test "a deputy goes off duty by quitting, by hanging up or when the server dies" {
+  with_server(() => {
+    for name in ["Ann", "Bo", "Cy"] { _ = swear_in(name) }
+    expect send("Ann", "who") == "On duty: Ann, Bo and Cy."
+    expect write_bytes("Bo", "quit\n", 1s).is_closed()
+    close("Cy")
+    wait(1s)
+    expect send("Ann", "who").ends_with("On duty: Ann.")
+
+    power_loss()
+    start([])
+    _ = swear_in("Di")
+    wait(1s)
+    expect send("Di", "who").ends_with("On duty: Di.")
+  })
+}
+
+test "a deputy's new connection takes over from their old one" {
+  with_server(() => {
+    pass = swear_in("Ann")
+    _ = send("again", pass)
+    expect send("Ann", "who") == "Your seal has been shown on another connection, which takes over."
+    wait(1s)
+    expect send("again", "who") == "On duty: Ann."
   })
 }

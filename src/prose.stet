@@ -31,3 +31,17 @@ pub fn occasion(sneeze: Sneeze) -> Text { occasions[(sneeze.number - 1).floor_mo
 
 expect title(Sneeze { number: 9, kind: :double }) == "No. 9, Tuesday's double"
 expect title(Sneeze { number: 43, kind: :small }) == "No. 43, Monday's small"
+
+pub fn capitalized(text: Str) -> Text {
+  first = text.first_bytes(1)
+  first.upper_ascii() + text[first.size..]
+}
+
+// Such as "Ann, Bo and the goose".
+pub fn list(items: [Text]) -> Text {
+  if items.size <= 1 { return items.join("") }
+  "{items[..items.size - 1].join(", ")} and {items[items.size - 1]}"
+}
+
+expect list(["a", "b", "c"]) == "a, b and c"
+expect list(["a"]) == "a"

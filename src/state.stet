@@ -3,19 +3,26 @@ import server/saved_state
 import server/store
 import ./backlog { Backlog }
 import ./names { Name }
-import ./palace { Palace }
+import ./palace { Palace, Person }
 import ./refusal { Refusal }
+import ./rooms { Room }
 import ./seals { Imprint }
 
 const max_deputies = 1_000_000
 
+pub type SessionId = Int
+
 // Someone who has been sworn in, whether or not they're connected.
-pub data Deputy { imprint: Imprint }
+pub data Deputy {
+  imprint: Imprint,
+  session: SessionId? = none,  // The one connection that may act for them, while they're on duty.
+  last_room: Room = :hall,     // Where they went off duty.
+}
 
 pub type State {
   pub backlog: Backlog = Backlog.new(),
   pub palace: Palace = Palace.new(),
-  pub deputies: store.Table<Name, Deputy> = store.Table(max_rows: max_deputies),
+  pub readonly deputies: store.Table<Name, Deputy> = store.Table(max_rows: max_deputies),
 }
 
 pub State is store.Tables
@@ -33,4 +40,22 @@ pub fn State.swear_in(edit self, name: Name, imprint: Imprint) {
 
   if @deputies.size() >= max_deputies { fail Refusal("The roll of deputies is full.") }
   @deputies.insert(name, Deputy { imprint })
+}
+
+pub fn State.deputy(self, name: Name) -> Deputy {
+  @deputies.get(name) else panic("nobody is struck off the roll")
+}
+
+pub fn State.edit_deputy(edit self, name: Name, make_edit: fn(edit Deputy)) {
+  if not @deputies.update(name, make_edit) { panic("nobody is struck off the roll") }
+}
+
+pub fn State.position(self, name: Name) -> Size {
+  @palace.find(:deputy(name)) else panic("the deputy is on duty")
+}
+
+pub fn State.person(self, name: Name) -> Person { @palace.people[@position(name)] }
+
+pub fn State.sessions(self) -> List<(Name, SessionId)> {
+  @palace.deputies().map(name => (name, @deputy(name).session else panic("they are on duty")))
 }

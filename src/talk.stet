@@ -2,12 +2,18 @@
 import error
 import net
 import server/listener
+import server/rules
+import ./commands
+import ./duty
 import ./gate
+import ./presence
+import ./refusal { Refusal }
 import ./screen
 import ./state { database }
 import ./views
 
 const max_line_size = 512
+const relieved = "Your seal has been shown on another connection, which takes over."
 
 pub const options: listener.Options = listener.Options {
   idle_timeout: 30m,
@@ -24,15 +30,31 @@ pub fn handle_connection(edit connection: listener.Connection) {
 }
 
 fn play(edit connection: listener.Connection) {
-  _ = gate.admit(edit connection) else return
+  name = gate.admit(edit connection) else return
+  session = presence.new_session()
+  id = session.id
+  database.change(
+    rules.no_caller(),
+    (state, _) => duty.come_on(edit state, name, id),
+  ) catch Refusal(refusal) {
+    return screen.show(edit connection, refusal.message)
+  }
+
+  screen.show(edit connection, "\n{views.look(database.state(), name)}")
   connection.idle_timeout = options.idle_timeout
   loop {
     connection.mark_idle()
-    line = connection.read_line(max_line_size).utf8_lossy()
-    match line.words().list() {
-      ["queue"] => screen.show(edit connection, views.queue(database.state().backlog, false))
-      ["queue", "all"] => screen.show(edit connection, views.queue(database.state().backlog, true))
-      else => return
+    line = connection.read_line(max_line_size)
+    state = database.state()
+    if state.deputy(name).session != session.id { return screen.show(edit connection, relieved) }
+    command = commands.parse(line) catch refusal {
+      screen.show(edit connection, refusal.message)
+      continue
+    }
+
+    match command {
+      :query(query) => screen.show(edit connection, views.answer(state, name, query))
+      :quit => return screen.show(edit connection, "You go off duty. Bless you.")
     }
   }
 }

@@ -1,8 +1,45 @@
 // What a player is shown when they ask. Nothing here changes the palace.
 import ./backlog { Backlog }
+import ./commands { Query }
+import ./names { Name }
+import ./palace { Palace }
 import ./prose
+import ./rooms
+import ./state { State }
 
 const short_queue_size = 8
+
+const help = """
+  LOOKING   look, map, who, queue, queue all
+  LEAVING   quit
+  """
+
+pub fn answer(state: State, name: Name, query: Query) -> Text {
+  match query {
+    :look => look(state, name)
+    :map => "{rooms.plan}\n\nYou are {state.person(name).room.place}."
+    :who => on_duty(state.palace)
+    :help => help
+    :queue(is_whole) => queue(state.backlog, is_whole)
+  }
+}
+
+pub fn look(state: State, name: Name) -> Text {
+  room = state.person(name).room
+  var text = "== {room.title} ==\n{rooms.description(room)}"
+  text.add("\nDoors: {room.doors().map(door => Text(door.name)).join(", ")}.")
+  text.add("\nEach has the next on their left, and the last has the first:")
+  for person in state.palace.circle(room) {
+    title = if person.who == :deputy(name) { "you" } else { person.who.title() }
+    text.add("\n  {prose.capitalized(title)}, by the {person.door.name} door")
+  }
+
+  text
+}
+
+fn on_duty(palace: Palace) -> Text {
+  "On duty: {prose.list(palace.deputies().map(name => name))}."
+}
 
 // Lists the oldest few sneezes, or all of them if `is_whole` is set.
 pub fn queue(backlog: Backlog, is_whole: Bool) -> Text {

@@ -1,0 +1,29 @@
+// The work that no command asks for.
+import tasks
+import server/rules
+import ./duty
+import ./presence { Presence }
+import ./state { database }
+
+const interval = 200ms
+const pause_after_failure = 5s
+
+pub fn run() {
+  while tasks.sleep(interval) is :woke {
+    dismiss_absent_deputies() catch failure {
+      Log.line("can't save the rounds: {failure}")
+      _ = tasks.sleep(pause_after_failure)
+    }
+  }
+}
+
+fn dismiss_absent_deputies() {
+  absent = database.state().sessions().filter(((_, id)) => not Presence.is_open(id))
+  if absent.is_empty() { return }
+  database.change(rules.no_caller(), (state, _) => {
+    for (name, id) in absent {
+      // They may have come back on a new connection meanwhile.
+      if state.deputy(name).session == id { duty.go_off(edit state, name) }
+    }
+  })
+}
