@@ -1,11 +1,14 @@
 // Reads what a player types.
 import ./cast { Courtier }
+import ./names { Name }
 import ./refusal { Refusal }
 import ./rooms { Room }
 
 pub type Query = look | map | who | help | queue(is_whole: Bool)
 
-pub type Command = query(Query) | quit
+pub type Action = go(Room) | say(Text) | shout(Text) | tell(Name, Text)
+
+pub type Command = query(Query) | action(Action) | quit
 
 // These are skipped, so that "go up to the throne room" is "go throne".
 const filler: List<Text> = [
@@ -25,15 +28,55 @@ pub fn is_reserved(word: Str) -> Bool {
 }
 
 pub fn parse(line: [u8]) -> Command {
-  text = line.utf8() else fail Refusal("The clerks can only read UTF-8.")
-  lower = text.lower_ascii()
-  match lower.words().filter(word => not filler.has(word)) {
+  text = (line.utf8() else fail Refusal("The clerks can only read UTF-8.")).trim()
+
+  // With a control character, a deputy could rewrite what's on another's screen.
+  if text.char_list().any(c => c.is_unsafe_to_print()) {
+    fail Refusal("The clerks won't copy out control characters.")
+  }
+
+  (verb, rest) = first_word(text)
+  match verb[..] {
+    "say" => :action(:say(speech(rest)))
+    "shout" => :action(:shout(speech(rest)))
+    "tell" => {
+      (word, words) = first_word(rest)
+      name = names.parse(word) else fail Refusal("Tell which deputy? As in: tell Ann hello.")
+      :action(:tell(name, speech(words)))
+    }
+    else => parse_words(text.lower_ascii().words().filter(word => not filler.has(word)))
+  }
+}
+
+// Returns the first word in lower case, and the rest as it was typed.
+fn first_word(text: Str) -> (Text, Str) {
+  (word, rest) = text.cut(' ')
+  (word.lower_ascii(), (rest else "").trim())
+}
+
+fn speech(words: Str) -> Text {
+  if words.is_empty() {
+    fail Refusal("You open your mouth, but haven't any words ready.")
+  }
+
+  words
+}
+
+fn parse_room(word: Str) -> Room {
+  Room.from_name(word) else fail Refusal("There's no such room. Type map to see them all.")
+}
+
+fn parse_words(words: [Str]) -> Command {
+  match words {
     [] | ["look" | "l"] => :query(:look)
     ["map"] => :query(:map)
     ["who"] => :query(:who)
     ["help" | "?"] => :query(:help)
     ["queue" | "q"] => :query(:queue(false))
     ["queue" | "q", "all"] => :query(:queue(true))
+    ["go"] => fail Refusal("Go where? Name a door, as in: go pantry.")
+    ["go", room] => :action(:go(parse_room(room)))
+    [word] if Room.from_name(word) is some(room) => :action(:go(room))
     ["quit"] => :quit
     else => fail Refusal("Court etiquette has no form for that. Type help for what you can do.")
   }
@@ -41,4 +84,5 @@ pub fn parse(line: [u8]) -> Command {
 
 expect parse(each("", "l", " LOOK  at the room")) == :query(:look)
 expect parse(each("dance", "queue up now")) fails Refusal { .. }
+expect parse(each("say", "tell ann", "say a\rb", "say \u{202e}b")) fails Refusal { .. }
 expect parse([0xff]) fails Refusal { .. }

@@ -2,18 +2,24 @@
 import ./names { Name }
 import ./refusal { Refusal }
 import ./state { SessionId, State }
+import ./views
 
 pub const max_on_duty = 200
 
 // If the deputy is already on duty, this session takes over from the older one.
 pub fn come_on(edit state: State, name: Name, session: SessionId) {
   state.edit_deputy(name, deputy => { deputy.session = session })
-  if state.palace.find(:deputy(name)) is not none { return }
-  if state.palace.deputies().size >= max_on_duty {
-    fail Refusal("The palace is full. Try again shortly.")
+  if state.palace.find(:deputy(name)) is none {
+    if state.palace.deputies().size >= max_on_duty {
+      fail Refusal("The palace is full. Try again shortly.")
+    }
+
+    state.palace.enter(name, state.deputy(name).last_room)
+    state.tell_others(name, "Deputy {name} comes on duty.")
   }
 
-  state.palace.enter(name, state.deputy(name).last_room)
+  // This news also wakes the older connection, which then finds that it has been relieved.
+  state.tell(name, "\n{views.look(state, name)}")
 }
 
 pub fn go_off(edit state: State, name: Name) {
@@ -23,4 +29,6 @@ pub fn go_off(edit state: State, name: Name) {
     deputy.session = none
     deputy.last_room = room
   })
+
+  state.tell_others(name, "Deputy {name} goes off duty.")
 }

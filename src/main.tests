@@ -84,7 +84,7 @@ test "a new deputy finds themselves in the hall, and can't take a courtier's nam
 test "a deputy goes off duty by quitting, by hanging up or when the server dies" {
   with_server(() => {
     for name in ["Ann", "Bo", "Cy"] { _ = swear_in(name) }
-    expect send("Ann", "who") == "On duty: Ann, Bo and Cy."
+    expect send("Cy", "who") == "On duty: Ann, Bo and Cy."
     expect write_bytes("Bo", "quit\n", 1s).is_closed()
     close("Cy")
     wait(1s)
@@ -102,8 +102,31 @@ test "a deputy's new connection takes over from their old one" {
   with_server(() => {
     pass = swear_in("Ann")
     _ = send("again", pass)
-    expect send("Ann", "who") == "Your seal has been shown on another connection, which takes over."
+    expect receive("Ann") == "Your seal has been shown on another connection, which takes over."
     wait(1s)
     expect send("again", "who") == "On duty: Ann."
+  })
+}
+
+test "news arrives unasked, and a deputy comes back to the room that they left" {
+  with_server(() => {
+    _ = swear_in("Ann")
+    pass = swear_in("Bo")
+    _ = send("Bo", "go pantry")
+    close("Bo")
+    wait(1s)
+    expect receive("Ann")
+      == "Deputy Bo comes on duty.\nBo leaves by the pantry door.\nDeputy Bo goes off duty."
+    expect send("Bo", pass).contains("== The Pantry ==")
+  })
+}
+
+test "a line that's too long is refused, and a flood is slowed down but all carried out" {
+  with_server(() => {
+    _ = swear_in("Ann")
+    expect send("Ann", "say {"a".repeat(600)}").contains("more than the clerks can write")
+    expect exchange("Ann", "say hi\n".repeat(20)).count("You say") == 8
+    wait(6s)
+    expect receive("Ann").count("You say") == 12
   })
 }

@@ -32,8 +32,12 @@ pub fn Palace.circle(self, room: Room) -> List<Person> {
   @people.filter(person => person.room == room)
 }
 
-pub fn Palace.deputies(self) -> List<Name> {
-  @people.filter_map(person => if person.who is :deputy(name) { name } else { none })
+pub fn Palace.deputies(self) -> List<Name> { deputies_among(@people) }
+
+pub fn Palace.deputies_in(self, room: Room) -> List<Name> { deputies_among(@circle(room)) }
+
+fn deputies_among(people: [Person]) -> List<Name> {
+  people.filter_map(person => if person.who is :deputy(name) { name } else { none })
 }
 
 pub fn Palace.enter(edit self, name: Name, room: Room) {

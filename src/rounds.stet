@@ -23,7 +23,7 @@ fn dismiss_absent_deputies() {
   database.change(rules.no_caller(), (state, _) => {
     for (name, id) in absent {
       // They may have come back on a new connection meanwhile.
-      if state.deputy(name).session == id { duty.go_off(edit state, name) }
+      if state.acts_for(id, name) { duty.go_off(edit state, name) }
     }
   })
 }

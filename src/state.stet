@@ -3,6 +3,7 @@ import server/saved_state
 import server/store
 import ./backlog { Backlog }
 import ./names { Name }
+import ./news { News }
 import ./palace { Palace, Person }
 import ./refusal { Refusal }
 import ./rooms { Room }
@@ -22,6 +23,7 @@ pub data Deputy {
 pub type State {
   pub backlog: Backlog = Backlog.new(),
   pub palace: Palace = Palace.new(),
+  pub readonly news: News = News.new(),
   pub readonly deputies: store.Table<Name, Deputy> = store.Table(max_rows: max_deputies),
 }
 
@@ -29,9 +31,13 @@ pub State is store.Tables
 
 pub const database = saved_state.Database<State>.new()
 
+pub fn State.new() -> State { State {} }
+
 pub State is saved_state.Stored {
   fn rules(_before: State, _after: State, edit _tx: saved_state.Tx) {}
 }
+
+// ## Deputies
 
 pub fn State.swear_in(edit self, name: Name, imprint: Imprint) {
   if @deputies.has(name) {
@@ -50,6 +56,10 @@ pub fn State.edit_deputy(edit self, name: Name, make_edit: fn(edit Deputy)) {
   if not @deputies.update(name, make_edit) { panic("nobody is struck off the roll") }
 }
 
+pub fn State.acts_for(self, session: SessionId, name: Name) -> Bool {
+  @deputy(name).session == session
+}
+
 pub fn State.position(self, name: Name) -> Size {
   @palace.find(:deputy(name)) else panic("the deputy is on duty")
 }
@@ -58,4 +68,16 @@ pub fn State.person(self, name: Name) -> Person { @palace.people[@position(name)
 
 pub fn State.sessions(self) -> List<(Name, SessionId)> {
   @palace.deputies().map(name => (name, @deputy(name).session else panic("they are on duty")))
+}
+
+// ## Telling deputies
+
+pub fn State.tell(edit self, name: Name, text: Str) { @news.post([name], text) }
+
+pub fn State.tell_others(edit self, actor: Name, text: Str) {
+  @news.post(@palace.deputies().filter(name => name != actor), text)
+}
+
+pub fn State.tell_room(edit self, room: Room, actor: Name, text: Str) {
+  @news.post(@palace.deputies_in(room).filter(name => name != actor), text)
 }

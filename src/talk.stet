@@ -1,18 +1,23 @@
 // Handles one connection.
 import error
 import net
+import rate_limit { Bucket, BucketLimit }
+import tasks
 import server/listener
 import server/rules
+import ./actions
 import ./commands
 import ./duty
 import ./gate
+import ./names { Name }
 import ./presence
 import ./refusal { Refusal }
 import ./screen
-import ./state { database }
+import ./state { database, SessionId }
 import ./views
 
 const max_line_size = 512
+const pace = BucketLimit { n: 2, per: 1s, burst: 8 }
 const relieved = "Your seal has been shown on another connection, which takes over."
 
 pub const options: listener.Options = listener.Options {
@@ -33,29 +38,87 @@ fn play(edit connection: listener.Connection) {
   name = gate.admit(edit connection) else return
   session = presence.new_session()
   id = session.id
-  database.change(
-    rules.no_caller(),
-    (state, _) => duty.come_on(edit state, name, id),
-  ) catch Refusal(refusal) {
+  var seen = database.change(rules.no_caller(), (state, _) => {
+    latest = state.news.latest()
+    duty.come_on(edit state, name, id)
+    latest
+  }) catch Refusal(refusal) {
     return screen.show(edit connection, refusal.message)
   }
 
-  screen.show(edit connection, "\n{views.look(database.state(), name)}")
+  var allowance = Bucket.full(pace, Clock.monotonic())
   connection.idle_timeout = options.idle_timeout
   loop {
+    if not catch_up(edit connection, name, id, edit seen) { return }
+    watch = database.watch(state => state.news.latest() > seen)
     connection.mark_idle()
-    line = connection.read_line(max_line_size)
-    state = database.state()
-    if state.deputy(name).session != session.id { return screen.show(edit connection, relieved) }
-    command = commands.parse(line) catch refusal {
-      screen.show(edit connection, refusal.message)
+    line = connection.read_line_or(max_line_size, watch.key, () => watch.is_due()) catch :too_long {
+      connection.skip_line()
+      screen.show(edit connection, "That's more than the clerks can write on one line.")
       continue
     }
 
-    match command {
-      :query(query) => screen.show(edit connection, views.answer(state, name, query))
-      :quit => return screen.show(edit connection, "You go off duty. Bless you.")
+    request = line else continue
+    keep_pace(edit connection, edit allowance)
+    reply = respond(name, session.id, request) catch Refusal(refusal) {
+      Reply.text(refusal.message)
     }
+
+    match reply {
+      :text(text) => screen.show(edit connection, text)
+      :in_the_news => {}
+      :farewell => return screen.show(edit connection, "You go off duty. Bless you.")
+    }
+  }
+}
+
+// Sends the deputy their news. Returns false if another connection has taken over.
+fn catch_up(
+  edit connection: listener.Connection,
+  name: Name,
+  id: SessionId,
+  edit seen: Int,
+) -> Bool {
+  (texts, latest) = {
+    state = database.state()
+    if not state.acts_for(id, name) {
+      screen.show(edit connection, relieved)
+      return false
+    }
+
+    (state.news.since(seen, name), state.news.latest())
+  }
+
+  seen = latest
+  for text in texts { screen.show(edit connection, text) }
+  true
+}
+
+// Holds back a client that's sending commands faster than a person could.
+fn keep_pace(edit connection: listener.Connection, edit allowance: Bucket) {
+  while allowance.try_take(pace, Clock.monotonic()) is :wait(delay) {
+    connection.flush()
+    if tasks.sleep(delay) is not :woke { fail listener.EndReason.aborted }
+  }
+}
+
+type Reply = text(Text) | in_the_news | farewell
+
+fn respond(name: Name, id: SessionId, line: [u8]) -> Reply {
+  match commands.parse(line) {
+    :query(query) => {
+      state = database.state()
+      if not state.acts_for(id, name) { return :in_the_news }
+      :text(views.answer(state, name, query))
+    }
+    :action(action) => {
+      database.change(rules.no_caller(), (state, _) => {
+        if state.acts_for(id, name) { actions.run(edit state, name, action) }
+      })
+
+      :in_the_news
+    }
+    :quit => :farewell
   }
 }
 

@@ -4,13 +4,15 @@ import ./commands { Query }
 import ./names { Name }
 import ./palace { Palace }
 import ./prose
-import ./rooms
+import ./rooms { Room }
 import ./state { State }
 
 const short_queue_size = 8
 
 const help = """
   LOOKING   look, map, who, queue, queue all
+  MOVING    go ROOM
+  TALKING   say WORDS, shout WORDS, tell DEPUTY WORDS
   LEAVING   quit
   """
 
@@ -27,7 +29,7 @@ pub fn answer(state: State, name: Name, query: Query) -> Text {
 pub fn look(state: State, name: Name) -> Text {
   room = state.person(name).room
   var text = "== {room.title} ==\n{rooms.description(room)}"
-  text.add("\nDoors: {room.doors().map(door => Text(door.name)).join(", ")}.")
+  text.add("\n{doors(room)}")
   text.add("\nEach has the next on their left, and the last has the first:")
   for person in state.palace.circle(room) {
     title = if person.who == :deputy(name) { "you" } else { person.who.title() }
@@ -35,6 +37,10 @@ pub fn look(state: State, name: Name) -> Text {
   }
 
   text
+}
+
+pub fn doors(room: Room) -> Text {
+  "Doors: {room.doors().map(door => Text(door.name)).join(", ")}."
 }
 
 fn on_duty(palace: Palace) -> Text {

@@ -1,0 +1,42 @@
+// Carries out a deputy's action, and posts the news of it. An action edits a draft of the State,
+// which is discarded if the action is refused.
+import ./commands { Action }
+import ./names { Name }
+import ./refusal { Refusal }
+import ./rooms { has_door, Room }
+import ./state { State }
+import ./views
+
+pub fn run(edit state: State, name: Name, action: Action) {
+  match action {
+    :go(room) => go(edit state, name, room)
+    :say(words) => {
+      state.tell(name, "You say: {words}")
+      state.tell_room(state.person(name).room, name, "{name} says: {words}")
+    }
+    :shout(words) => {
+      state.tell(name, "You shout: {words}")
+      state.tell_others(name, "{name} shouts: {words}")
+    }
+    :tell(other, words) => {
+      if state.palace.find(:deputy(other)) is none { fail Refusal("{other} isn't on duty.") }
+      state.tell(name, "You send {other} a note: {words}")
+      state.tell(other, "A note from {name}: {words}")
+    }
+  }
+}
+
+fn go(edit state: State, name: Name, to: Room) {
+  from = state.person(name).room
+  if to == from { fail Refusal("You are already {to.place}.") }
+  if not has_door(from, to) { fail no_such_door(from, to) }
+
+  state.palace.walk(state.position(name), to)
+  state.tell_room(from, name, "{name} leaves by the {to.name} door.")
+  state.tell_room(to, name, "{name} comes in by the {from.name} door.")
+  state.tell(name, views.look(state, name))
+}
+
+fn no_such_door(room: Room, door: Room) -> Refusal {
+  Refusal("There's no {door.name} door here. {views.doors(room)}")
+}

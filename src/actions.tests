@@ -1,0 +1,21 @@
+import ./game { Game }
+
+test "a deputy walks through doors, and is seen from both sides" {
+  var game = Game(["Ann", "Bo", "Cy"])
+  expect game.play("Ann", "go throne").starts_with("There's no throne door here. Doors: pantry,")
+  expect game.play("Ann", "go up to the gallery").starts_with("== The Long Gallery ==")
+  expect game.heard("Cy") == "Ann leaves by the gallery door."
+  _ = game.play("Bo", "gallery")
+  expect game.heard("Ann") == "Bo comes in by the hall door."
+}
+
+test "speech reaches a room, a shout the palace, and a note one deputy" {
+  var game = Game(["Ann", "Bo", "Cy"])
+  _ = game.play("Cy", "go pantry")
+  _ = game.heard("Bo")
+  _ = game.play("Ann", "say Go to the door;shout Mine!;tell bo It's a Secret")
+  expect game.heard("Bo")
+    == "Ann says: Go to the door\nAnn shouts: Mine!\nA note from Ann: It's a Secret"
+  expect game.heard("Cy") == "Ann shouts: Mine!"
+  expect game.play("Ann", "tell di hello") == "Di isn't on duty."
+}

@@ -1,0 +1,54 @@
+// Helpers for playing the game with no server.
+import ./actions
+import ./commands
+import ./duty
+import ./names { Name }
+import ./refusal { Refusal }
+import ./seals { Imprint }
+import ./state { State }
+import ./views
+
+pub type Game { pub state: State, seen: Map<Name, Int> = Map() }
+
+pub fn Game.new(deputies: [Name]) -> Game {
+  var game = Game { state: State.new() }
+  for name in deputies {
+    game.state.swear_in(name, Imprint("seal"))
+    duty.come_on(edit game.state, name, 1)
+  }
+
+  for name in deputies { _ = game.heard(name) }
+  game
+}
+
+// What a deputy has been told since this was last called.
+pub fn Game.heard(edit self, name: Name) -> Text {
+  texts = @state.news.since(@seen.get(name) else 0, name)
+  @seen[name] = @state.news.latest()
+  texts.join("\n")
+}
+
+// Runs commands that are separated by semicolons, and returns what the last one showed.
+pub fn Game.play(edit self, name: Name, lines: Str) -> Text {
+  var reply = ""
+  for line in lines.split(';') {
+    _ = @heard(name)
+    reply = @run(name, line) catch refusal { refusal.message }
+  }
+
+  reply
+}
+
+fn Game.run(edit self, name: Name, line: Str) -> Text fails Refusal {
+  match commands.parse(line) {
+    :query(query) => return views.answer(@state, name, query)
+    :action(action) => {
+      var draft = copy @state
+      actions.run(edit draft, name, action)
+      @state = draft
+    }
+    :quit => duty.go_off(edit @state, name)
+  }
+
+  @heard(name)
+}
