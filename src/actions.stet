@@ -1,6 +1,7 @@
 // Carries out a deputy's action, and posts the news of it. An action edits a draft of the State,
 // which is discarded if the action is refused.
 import ./commands { Action }
+import ./hands
 import ./names { Name }
 import ./refusal { Refusal }
 import ./rooms { has_door, Room }
@@ -10,6 +11,9 @@ import ./views
 pub fn run(edit state: State, name: Name, action: Action) {
   match action {
     :go(room) => go(edit state, name, room)
+    :pick_up(thing) => hands.pick_up(edit state, name, thing)
+    :drop => hands.drop(edit state, name)
+    :give(receiver) => hands.give(edit state, name, receiver)
     :say(words) => {
       state.tell(name, "You say: {words}")
       state.tell_room(state.person(name).room, name, "{name} says: {words}")

@@ -1,16 +1,18 @@
 // The people of the palace.
 import ./names { Name }
 import ./rooms { Room }
+import ./things { Thing }
 
-pub table Courtier | title: Str       | home: Room {
-  ambassador       | "the Ambassador" | :hall
-  admiral          | "the Admiral"    | :hall
-  cook             | "the Cook"       | :pantry
-  treasurer        | "the Treasurer"  | :treasury
-  dowager          | "the Dowager"    | :gallery
-  usher            | "the Usher"      | :throne
-  bishop           | "the Bishop"     | :chapel
-  goose            | "the goose"      | :garden
+// `home` and `first_thing` are where they are and what they hold in a new palace.
+pub table Courtier | title: Str       | home: Room | first_thing: Thing? {
+  ambassador       | "the Ambassador" | :hall      | :teapot
+  admiral          | "the Admiral"    | :hall      | none
+  cook             | "the Cook"       | :pantry    | :cake
+  treasurer        | "the Treasurer"  | :treasury  | none
+  dowager          | "the Dowager"    | :gallery   | :crown
+  usher            | "the Usher"      | :throne    | none
+  bishop           | "the Bishop"     | :chapel    | :mitre
+  goose            | "the goose"      | :garden    | none
 }
 
 pub type Who = deputy(Name) | courtier(Courtier)

@@ -1,18 +1,34 @@
 // Reads what a player types.
-import ./cast { Courtier }
+import ./cast { Courtier, Who }
 import ./names { Name }
 import ./refusal { Refusal }
 import ./rooms { Room }
+import ./things { Thing }
 
-pub type Query = look | map | who | help | queue(is_whole: Bool)
+pub type Query =
+  | look
+  | map
+  | who
+  | help
+  | find_thing(Thing)
+  | find_person(Who)
+  | queue(is_whole: Bool)
 
-pub type Action = go(Room) | say(Text) | shout(Text) | tell(Name, Text)
+pub type Action =
+  | go(Room)
+  | pick_up(Thing)
+  | drop
+  | give(Who)
+  | say(Text)
+  | shout(Text)
+  | tell(Name, Text)
 
 pub type Command = query(Query) | action(Action) | quit
 
 // These are skipped, so that "go up to the throne room" is "go throne".
 const filler: List<Text> = [
-  "the", "a", "to", "at", "in", "into", "up", "down", "by", "near", "beside", "room", "door",
+  "the", "a", "to", "at", "in", "into", "up", "down", "by", "near", "beside", "room", "door", "is",
+  "from",
 ]
 
 const not_names: List<Text> = [
@@ -25,6 +41,7 @@ pub fn is_reserved(word: Str) -> Bool {
     or not_names.has(word)
     or Room.from_name(word) is not none
     or Courtier.from_name(word) is not none
+    or Thing.from_name(word) is not none
 }
 
 pub fn parse(line: [u8]) -> Command {
@@ -66,6 +83,18 @@ fn parse_room(word: Str) -> Room {
   Room.from_name(word) else fail Refusal("There's no such room. Type map to see them all.")
 }
 
+fn parse_thing(word: Str) -> Thing {
+  Thing.from_name(word) else fail Refusal("There's nothing of that name in the palace.")
+}
+
+fn parse_who(word: Str) -> Who {
+  if word == "king" {
+    fail Refusal("The King is on his throne, and above all this.")
+  }
+
+  cast.parse_who(word) else fail Refusal("There's nobody of that name in the palace.")
+}
+
 fn parse_words(words: [Str]) -> Command {
   match words {
     [] | ["look" | "l"] => :query(:look)
@@ -77,6 +106,11 @@ fn parse_words(words: [Str]) -> Command {
     ["go"] => fail Refusal("Go where? Name a door, as in: go pantry.")
     ["go", room] => :action(:go(parse_room(room)))
     [word] if Room.from_name(word) is some(room) => :action(:go(room))
+    ["take" | "get" | "pick", thing] | ["take", thing, _] => :action(:pick_up(parse_thing(thing)))
+    ["drop"] | ["drop", _] => :action(:drop)
+    ["give", who] | ["give", _, who] => :action(:give(parse_who(who)))
+    ["where", word] if Thing.from_name(word) is some(thing) => :query(:find_thing(thing))
+    ["where", who] => :query(:find_person(parse_who(who)))
     ["quit"] => :quit
     else => fail Refusal("Court etiquette has no form for that. Type help for what you can do.")
   }

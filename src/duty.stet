@@ -1,5 +1,6 @@
 // Coming on duty and going off it.
 import ./names { Name }
+import ./palace { Person }
 import ./refusal { Refusal }
 import ./state { SessionId, State }
 import ./views
@@ -23,7 +24,7 @@ pub fn come_on(edit state: State, name: Name, session: SessionId) {
 }
 
 pub fn go_off(edit state: State, name: Name) {
-  room = state.person(name).room
+  Person { room, holding, .. } = state.person(name)
   state.palace.leave(state.position(name))
   state.edit_deputy(name, deputy => {
     deputy.session = none
@@ -31,4 +32,7 @@ pub fn go_off(edit state: State, name: Name) {
   })
 
   state.tell_others(name, "Deputy {name} goes off duty.")
+  if holding is some(thing) {
+    state.tell_room(room, name, "{name} has left {thing.title()} behind.")
+  }
 }

@@ -2,6 +2,7 @@
 import server/saved_state
 import server/store
 import ./backlog { Backlog }
+import ./cast { Who }
 import ./names { Name }
 import ./news { News }
 import ./palace { Palace, Person }
@@ -65,6 +66,13 @@ pub fn State.position(self, name: Name) -> Size {
 }
 
 pub fn State.person(self, name: Name) -> Person { @palace.people[@position(name)] }
+
+// The position of someone else who is in the deputy's room.
+pub fn State.find_company(self, name: Name, other: Who) -> Size {
+  if other == :deputy(name) { fail Refusal("That's you.") }
+  if @palace.find(other) is some(at) and @palace.people[at].room == @person(name).room { return at }
+  fail Refusal("You can't find {other.title()} here.")
+}
 
 pub fn State.sessions(self) -> List<(Name, SessionId)> {
   @palace.deputies().map(name => (name, @deputy(name).session else panic("they are on duty")))

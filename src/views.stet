@@ -1,17 +1,20 @@
 // What a player is shown when they ask. Nothing here changes the palace.
 import ./backlog { Backlog }
+import ./cast { Who }
 import ./commands { Query }
 import ./names { Name }
 import ./palace { Palace }
 import ./prose
 import ./rooms { Room }
 import ./state { State }
+import ./things { Thing }
 
 const short_queue_size = 8
 
 const help = """
-  LOOKING   look, map, who, queue, queue all
+  LOOKING   look, map, who, where NAME, queue, queue all
   MOVING    go ROOM
+  HANDS     take THING, drop, give DEPUTY
   TALKING   say WORDS, shout WORDS, tell DEPUTY WORDS
   LEAVING   quit
   """
@@ -21,6 +24,8 @@ pub fn answer(state: State, name: Name, query: Query) -> Text {
     :look => look(state, name)
     :map => "{rooms.plan}\n\nYou are {state.person(name).room.place}."
     :who => on_duty(state.palace)
+    :find_thing(thing) => thing_whereabouts(state.palace, thing)
+    :find_person(who) => person_whereabouts(state.palace, who)
     :help => help
     :queue(is_whole) => queue(state.backlog, is_whole)
   }
@@ -34,13 +39,32 @@ pub fn look(state: State, name: Name) -> Text {
   for person in state.palace.circle(room) {
     title = if person.who == :deputy(name) { "you" } else { person.who.title() }
     text.add("\n  {prose.capitalized(title)}, by the {person.door.name} door")
+    if person.holding is some(thing) { text.add(", with {thing.title()}") }
   }
+
+  lying = state.palace.things_in(room).map(thing => thing.title())
+  if not lying.is_empty() { text.add("\nLying here: {prose.list(lying)}.") }
 
   text
 }
 
 pub fn doors(room: Room) -> Text {
   "Doors: {room.doors().map(door => Text(door.name)).join(", ")}."
+}
+
+fn thing_whereabouts(palace: Palace, thing: Thing) -> Text {
+  if palace.holder(thing) is some(at) {
+    holder = palace.people[at]
+    return "{prose.capitalized(holder.who.title())} has {thing.title()}, {holder.room.place}."
+  }
+
+  dropped = palace.floor.first_where(each => each.thing == thing) else panic("nothing is ever lost")
+  "A page has seen {thing.title()} lying {dropped.room.place}."
+}
+
+fn person_whereabouts(palace: Palace, who: Who) -> Text {
+  at = palace.find(who) else return "{who.title()} isn't on duty."
+  "{prose.capitalized(who.title())} is {palace.people[at].room.place}."
 }
 
 fn on_duty(palace: Palace) -> Text {

@@ -1,0 +1,25 @@
+import ./game { Game }
+
+test "a thing can be carried, given to a deputy and put down" {
+  var game = Game(["Ann", "Bo"])
+  expect game.play("Ann", "pick up the trumpet") == "You pick up the trumpet."
+  expect game.play("Bo", "take trumpet").starts_with("One doesn't snatch from Ann.")
+  expect game.play("Ann", "give admiral").starts_with("The Admiral can't accept gifts.")
+  expect game.play("Ann", "give ann") == "That's you."
+  expect game.play("Ann", "give the trumpet to Bo") == "You give the trumpet to Bo."
+  expect game.play("Ann", "where is the trumpet") == "Bo has the trumpet, in the hall."
+  expect game.play("Bo", "go pantry;drop;look").ends_with("Lying here: the trumpet.")
+}
+
+test "taking a second thing puts down the first, unless it can't be taken" {
+  var game = Game(["Ann"])
+  expect game.play("Ann", "take trumpet;take purse") == "You can't find the purse here."
+  expect game.play("Ann", "go pantry;go chapel;take purse")
+    == "You put down the trumpet.\nYou pick up the purse."
+}
+
+test "a deputy who goes off duty leaves behind what they held" {
+  var game = Game(["Ann", "Bo"])
+  _ = game.play("Ann", "take trumpet;go pantry;quit")
+  expect game.play("Bo", "where trumpet") == "A page has seen the trumpet lying in the pantry."
+}
