@@ -15,6 +15,8 @@ pub type Palace {
   // The courtiers, and the deputies who are on duty.
   pub readonly people: List<Person>,
   pub readonly floor: List<Dropped>,
+  // The rooms in which everyone is bowing, including anyone who came in late.
+  pub readonly bowing: List<Room> = [],
 }
   // Everyone's nearest door is a door of the room that they're in.
   claim every person in @people { has_door(person.room, person.door) }
@@ -69,6 +71,8 @@ pub fn Palace.things_in(self, room: Room) -> List<Thing> {
   @floor.filter(each => each.room == room).map(each => each.thing)
 }
 
+pub fn Palace.is_bowing(self, room: Room) -> Bool { @bowing.has(room) }
+
 // ## Coming and going
 
 pub fn Palace.enter(edit self, name: Name, room: Room) {
@@ -87,6 +91,7 @@ pub fn Palace.leave(edit self, at: Size) {
 
 pub fn Palace.walk(edit self, at: Size, to: Room) {
   require at < @people.size and has_door(@people[at].room, to)
+  require not @is_bowing(@people[at].room)
 
   @people[at].door = @people[at].room
   @people[at].room = to
@@ -117,4 +122,117 @@ pub fn Palace.hand_over(edit self, from: Size, to: Size) {
   require @people[from].room == @people[to].room and @people[to].holding is none
 
   @people[to].holding = @people[from].holding.take()
+}
+
+// ## Etiquette
+// None of this asks whether a person is a deputy or a courtier.
+
+// For a small sneeze.
+pub fn Palace.bow(edit self, room: Room) {
+  claim every each in Room.all {
+    @is_bowing(each) == (each == room or (old self).is_bowing(each))
+  }
+
+  claim @people == old @people and @floor == old @floor
+
+  @bowing.push_unique(room)
+}
+
+pub fn Palace.rise(edit self, room: Room) {
+  claim every each in Room.all {
+    @is_bowing(each) == (each != room and (old self).is_bowing(each))
+  }
+
+  claim @people == old @people and @floor == old @floor
+
+  @bowing.retain(each => each != room)
+}
+
+spec fn none_in(people: [Person], room: Room, from: Int, until: Int) -> Bool {
+  every i in 0..people.size {
+    if from <= i < until { people[i].room != room }
+  }
+}
+
+// Whether `receiver` is on `giver`'s left in a room's circle.
+spec fn is_on_left(people: [Person], room: Room, giver: Int, receiver: Int) -> Bool {
+  if not (0 <= giver < people.size and 0 <= receiver < people.size) { return false }
+  if people[giver].room != room or people[receiver].room != room { return false }
+  if giver < receiver { return none_in(people, room, giver + 1, receiver) }
+  none_in(people, room, giver + 1, people.size) and none_in(people, room, 0, receiver)
+}
+
+// For a double.
+pub fn Palace.pass_left(edit self, room: Room) {
+  spec before = old @people
+  claim @people.size == before.size and @floor == old @floor
+
+  // Everyone in the room gets what their neighbor held.
+  claim every giver in 0..before.size {
+    every receiver in 0..before.size {
+      if is_on_left(before, room, giver, receiver) {
+        @people[receiver].holding == before[giver].holding
+      }
+    }
+  }
+
+  // Nobody moves, and nobody elsewhere gains or loses anything.
+  claim every i in 0..before.size {
+    @people[i] == Person { ..before[i], holding: @people[i].holding }
+      and (before[i].room == room or @people[i] == before[i])
+  }
+
+  // The first person's hands carry each thing on to the next, and end up with the last one's.
+  first = @people.find_where(person => person.room == room) else return
+  spec var latest = first
+  for at in first + 1..@people.size {
+    invariant @people.size == before.size and @floor == old @floor
+    invariant first <= latest < at and before[latest].room == room
+    invariant none_in(before, room, latest + 1, at)
+    invariant @people[first].holding == before[latest].holding
+    invariant every i in 0..before.size {
+      @people[i] == Person { ..before[i], holding: @people[i].holding }
+        and (if i >= at or before[i].room != room { @people[i] == before[i] })
+    }
+
+    invariant every giver in 0..before.size {
+      every receiver in first + 1..at {
+        if is_on_left(before, room, giver, receiver) {
+          @people[receiver].holding == before[giver].holding
+        }
+      }
+    }
+
+    if @people[at].room != room { continue }
+    carried = @people[first].holding
+    @people[first].holding = @people[at].holding
+    @people[at].holding = carried
+    spec latest = at
+  }
+}
+
+// For a thunderous sneeze.
+pub fn Palace.send_out(edit self, room: Room) {
+  spec before = old @people
+  claim @people.size == before.size and @floor == old @floor
+
+  // Everyone in the room goes through their nearest door with what they hold, and nobody else
+  // moves.
+  claim every i in 0..before.size {
+    @people[i]
+      == if before[i].room == room {
+        Person { ..before[i], room: before[i].door, door: room }
+      } else {
+        before[i]
+      }
+  }
+
+  claim every person in @people { person.room != room }
+
+  for edit person in @people {
+    if person.room == room {
+      person.room = person.door
+      person.door = room
+    }
+  }
 }
