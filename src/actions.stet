@@ -1,6 +1,7 @@
 // Carries out a deputy's action, and posts the news of it. An action edits a draft of the State,
 // which is discarded if the action is refused.
 import ./commands { Action }
+import ./etiquette
 import ./hands
 import ./names { Name }
 import ./refusal { Refusal }
@@ -8,8 +9,9 @@ import ./rooms { has_door, Room }
 import ./state { State }
 import ./views
 
-pub fn run(edit state: State, name: Name, action: Action) {
+pub fn run(edit state: State, name: Name, action: Action, now: Moment) {
   match action {
+    :proclaim(expected) => etiquette.proclaim(edit state, name, expected, now)
     :go(room) => go(edit state, name, room)
     :pick_up(thing) => hands.pick_up(edit state, name, thing)
     :drop => hands.drop(edit state, name)
@@ -32,12 +34,13 @@ pub fn run(edit state: State, name: Name, action: Action) {
 
 fn go(edit state: State, name: Name, to: Room) {
   from = state.person(name).room
+  if state.palace.is_bowing(from) { fail Refusal("Nobody walks out on a bow.") }
   if to == from { fail Refusal("You are already {to.place}.") }
   if not has_door(from, to) { fail no_such_door(from, to) }
 
   state.palace.walk(state.position(name), to)
-  state.tell_room(from, name, "{name} leaves by the {to.name} door.")
-  state.tell_room(to, name, "{name} comes in by the {from.name} door.")
+  state.show_room(from, name, "{name} leaves by the {to.name} door.")
+  state.show_room(to, name, "{name} comes in by the {from.name} door.")
   state.tell(name, views.look(state, name))
 }
 

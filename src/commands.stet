@@ -1,4 +1,5 @@
 // Reads what a player types.
+import ./backlog { Kind }
 import ./cast { Courtier, Who }
 import ./names { Name }
 import ./refusal { Refusal }
@@ -15,6 +16,7 @@ pub type Query =
   | queue(is_whole: Bool)
 
 pub type Action =
+  | proclaim(expected: Kind?)
   | go(Room)
   | pick_up(Thing)
   | drop
@@ -103,6 +105,11 @@ fn parse_words(words: [Str]) -> Command {
     ["help" | "?"] => :query(:help)
     ["queue" | "q"] => :query(:queue(false))
     ["queue" | "q", "all"] => :query(:queue(true))
+    ["proclaim" | "p"] => :action(:proclaim(none))
+    ["proclaim" | "p", word] if Kind.from_name(word) is some(kind) => :action(:proclaim(kind))
+    ["proclaim" | "p", ..] => fail Refusal(
+      "Sneezes go oldest first. Just type proclaim, or name the kind to be sure of it."
+    )
     ["go"] => fail Refusal("Go where? Name a door, as in: go pantry.")
     ["go", room] => :action(:go(parse_room(room)))
     [word] if Room.from_name(word) is some(room) => :action(:go(room))

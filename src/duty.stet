@@ -33,6 +33,6 @@ pub fn go_off(edit state: State, name: Name) {
 
   state.tell_others(name, "Deputy {name} goes off duty.")
   if holding is some(thing) {
-    state.tell_room(room, name, "{name} has left {thing.title()} behind.")
+    state.show_room(room, name, "{name} has left {thing.title()} behind.")
   }
 }

@@ -2,13 +2,14 @@
 import ./actions
 import ./commands
 import ./duty
+import ./etiquette
 import ./names { Name }
 import ./refusal { Refusal }
 import ./seals { Imprint }
 import ./state { State }
 import ./views
 
-pub type Game { pub state: State, seen: Map<Name, Int> = Map() }
+pub type Game { pub state: State, now: Moment = Moment.epoch(), seen: Map<Name, Int> = Map() }
 
 pub fn Game.new(deputies: [Name]) -> Game {
   var game = Game { state: State.new() }
@@ -28,6 +29,11 @@ pub fn Game.heard(edit self, name: Name) -> Text {
   texts.join("\n")
 }
 
+pub fn Game.wait(edit self, time: Duration) {
+  @now += time
+  etiquette.end_finished_bows(edit @state, @now)
+}
+
 // Runs commands that are separated by semicolons, and returns what the last one showed.
 pub fn Game.play(edit self, name: Name, lines: Str) -> Text {
   var reply = ""
@@ -44,7 +50,7 @@ fn Game.run(edit self, name: Name, line: Str) -> Text fails Refusal {
     :query(query) => return views.answer(@state, name, query)
     :action(action) => {
       var draft = copy @state
-      actions.run(edit draft, name, action)
+      actions.run(edit draft, name, action, @now)
       @state = draft
     }
     :quit => duty.go_off(edit @state, name)

@@ -19,7 +19,7 @@ pub fn pick_up(edit state: State, name: Name, thing: Thing) {
   }
 
   state.tell(name, "You pick up {thing.title()}.")
-  state.tell_room(me.room, name, "{name} picks up {thing.title()}.")
+  state.show_room(me.room, name, "{name} picks up {thing.title()}.")
 }
 
 pub fn drop(edit state: State, name: Name) {
@@ -27,7 +27,7 @@ pub fn drop(edit state: State, name: Name) {
   thing = me.holding else fail Refusal("Your hands are empty.")
   state.palace.put_down(state.position(name))
   state.tell(name, "You put down {thing.title()}.")
-  state.tell_room(me.room, name, "{name} puts down {thing.title()}.")
+  state.show_room(me.room, name, "{name} puts down {thing.title()}.")
 }
 
 pub fn give(edit state: State, name: Name, receiver: Who) {
@@ -41,5 +41,5 @@ pub fn give(edit state: State, name: Name, receiver: Who) {
   if state.palace.people[at].holding is not none { fail Refusal("{other}'s hands are full.") }
   state.palace.hand_over(state.position(name), at)
   state.tell(name, "You give {thing.title()} to {other}.")
-  state.tell_room(me.room, name, "{name} gives {thing.title()} to {other}.")
+  state.show_room(me.room, name, "{name} gives {thing.title()} to {other}.")
 }

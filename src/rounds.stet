@@ -2,6 +2,7 @@
 import tasks
 import server/rules
 import ./duty
+import ./etiquette
 import ./presence { Presence }
 import ./state { database }
 
@@ -10,11 +11,17 @@ const pause_after_failure = 5s
 
 pub fn run() {
   while tasks.sleep(interval) is :woke {
-    dismiss_absent_deputies() catch failure {
+    make_round() catch failure {
       Log.line("can't save the rounds: {failure}")
       _ = tasks.sleep(pause_after_failure)
     }
   }
+}
+
+fn make_round() {
+  dismiss_absent_deputies()
+  if etiquette.finished_bows(database.state(), Clock.now()).is_empty() { return }
+  database.change(rules.no_caller(), (state, tx) => etiquette.end_finished_bows(edit state, tx.now))
 }
 
 fn dismiss_absent_deputies() {

@@ -9,6 +9,7 @@ import ./palace { Palace, Person }
 import ./refusal { Refusal }
 import ./rooms { Room }
 import ./seals { Imprint }
+import ./spell { Spell }
 
 const max_deputies = 1_000_000
 
@@ -19,11 +20,13 @@ pub data Deputy {
   imprint: Imprint,
   session: SessionId? = none,  // The one connection that may act for them, while they're on duty.
   last_room: Room = :hall,     // Where they went off duty.
+  breathless: Spell? = none,   // From their latest proclamation.
 }
 
 pub type State {
   pub backlog: Backlog = Backlog.new(),
   pub palace: Palace = Palace.new(),
+  pub latest_bows: Map<Room, Spell> = Map(),
   pub readonly news: News = News.new(),
   pub readonly deputies: store.Table<Name, Deputy> = store.Table(max_rows: max_deputies),
 }
@@ -35,7 +38,12 @@ pub const database = saved_state.Database<State>.new()
 pub fn State.new() -> State { State {} }
 
 pub State is saved_state.Stored {
-  fn rules(_before: State, _after: State, edit _tx: saved_state.Tx) {}
+  fn rules(before: State, after: State, edit tx: saved_state.Tx) {
+    tx.guard_rule(
+      "sneezes leave the queue one by one, oldest first",
+      after.backlog.continues(before.backlog),
+    )
+  }
 }
 
 // ## Deputies
@@ -79,6 +87,7 @@ pub fn State.sessions(self) -> List<(Name, SessionId)> {
 }
 
 // ## Telling deputies
+// What's told is heard with eyes shut too, and what's shown isn't.
 
 pub fn State.tell(edit self, name: Name, text: Str) { @news.post([name], text) }
 
@@ -88,4 +97,16 @@ pub fn State.tell_others(edit self, actor: Name, text: Str) {
 
 pub fn State.tell_room(edit self, room: Room, actor: Name, text: Str) {
   @news.post(@palace.deputies_in(room).filter(name => name != actor), text)
+}
+
+pub fn State.tell_all_in(edit self, room: Room, text: Str) {
+  @news.post(@palace.deputies_in(room), text)
+}
+
+pub fn State.show_room(edit self, room: Room, actor: Name, text: Str) {
+  if not @palace.is_bowing(room) { @tell_room(room, actor, text) }
+}
+
+pub fn State.show_all_in(edit self, room: Room, text: Str) {
+  if not @palace.is_bowing(room) { @tell_all_in(room, text) }
 }

@@ -112,8 +112,8 @@ fn respond(name: Name, id: SessionId, line: [u8]) -> Reply {
       :text(views.answer(state, name, query))
     }
     :action(action) => {
-      database.change(rules.no_caller(), (state, _) => {
-        if state.acts_for(id, name) { actions.run(edit state, name, action) }
+      database.change(rules.no_caller(), (state, tx) => {
+        if state.acts_for(id, name) { actions.run(edit state, name, action, tx.now) }
       })
 
       :in_the_news

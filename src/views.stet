@@ -11,7 +11,10 @@ import ./things { Thing }
 
 const short_queue_size = 8
 
+const eyes_shut = "The room is bowing, and so are you. Your eyes are shut."
+
 const help = """
+  SNEEZES   proclaim
   LOOKING   look, map, who, where NAME, queue, queue all
   MOVING    go ROOM
   HANDS     take THING, drop, give DEPUTY
@@ -20,7 +23,9 @@ const help = """
   """
 
 pub fn answer(state: State, name: Name, query: Query) -> Text {
+  are_eyes_shut = state.palace.is_bowing(state.person(name).room)
   match query {
+    :find_thing(_) | :find_person(_) if are_eyes_shut => eyes_shut
     :look => look(state, name)
     :map => "{rooms.plan}\n\nYou are {state.person(name).room.place}."
     :who => on_duty(state.palace)
@@ -33,6 +38,7 @@ pub fn answer(state: State, name: Name, query: Query) -> Text {
 
 pub fn look(state: State, name: Name) -> Text {
   room = state.person(name).room
+  if state.palace.is_bowing(room) { return "== {room.title} ==\n{eyes_shut}" }
   var text = "== {room.title} ==\n{rooms.description(room)}"
   text.add("\n{doors(room)}")
   text.add("\nEach has the next on their left, and the last has the first:")

@@ -1,0 +1,128 @@
+// Proclaiming a sneeze, and what the room then has to do.
+import ./backlog { Kind }
+import ./names { Name }
+import ./palace { Person }
+import ./prose
+import ./refusal { Refusal }
+import ./rooms { Room }
+import ./spell { Spell }
+import ./state { State }
+import ./views
+
+const bow_in_company = 10s
+const bow_alone = 2s
+
+// One deputy can't spend the whole queue before anyone else has read it.
+const breath = 3s
+
+// There's time to leave between two bows, so nobody can be held in a room for good.
+const recovery = 3s
+
+// A deputy who names the kind that they expect doesn't spend another if a rival got in first.
+pub fn proclaim(edit state: State, name: Name, expected: Kind?, now: Moment) {
+  room = state.person(name).room
+  check_can_proclaim(state, name, expected, now)
+  state.edit_deputy(name, deputy => { deputy.breathless = Spell { began: now, length: breath } })
+
+  sneeze = state.backlog.announce()
+  words = "{prose.title(sneeze)}, {prose.occasion(sneeze)}!"
+  state.tell(name, "You proclaim {words}")
+  state.tell_others(name, "{prose.capitalized(room.place)}, {name} proclaims {words}")
+  match sneeze.kind {
+    :small => bow(edit state, room, now)
+    :double => pass_left(edit state, room)
+    :thunderous => send_out(edit state, room)
+  }
+}
+
+fn check_can_proclaim(state: State, name: Name, expected: Kind?, now: Moment) {
+  room = state.person(name).room
+  next = state.backlog.waiting[0]
+  if state.palace.is_bowing(room) { fail Refusal("Nobody can proclaim while bowing.") }
+  if expected is some(kind) and kind != next.kind {
+    fail Refusal("Oldest first! That's {prose.title(next)}. You hold your tongue.")
+  }
+
+  if state.latest_bows.get(room) is some(spell) and spell.extended(recovery).covers(now) {
+    fail Refusal("The room is still straightening its wigs. Give it a moment.")
+  }
+
+  if state.deputy(name).breathless is some(spell) and spell.covers(now) {
+    fail Refusal("You haven't got your breath back. Give it a moment.")
+  }
+}
+
+// ## Small
+
+fn bow(edit state: State, room: Room, now: Moment) {
+  is_alone = state.palace.circle(room).size == 1
+  state.palace.bow(room)
+  state.latest_bows[room] = Spell {
+    began: now,
+    length: if is_alone { bow_alone } else { bow_in_company },
+  }
+
+  state.tell_all_in(
+    room,
+    if is_alone {
+      "You bow briefly, to nobody."
+    } else {
+      "The whole room bows with its eyes shut."
+    },
+  )
+}
+
+pub fn finished_bows(state: State, now: Moment) -> List<Room> {
+  state.palace.bowing.filter(room => {
+    spell = state.latest_bows.get(room) else panic("every bow is timed")
+    not spell.covers(now)
+  })
+}
+
+pub fn end_finished_bows(edit state: State, now: Moment) {
+  for room in finished_bows(state, now) {
+    state.palace.rise(room)
+    state.tell_all_in(room, "The bow is over, and you open your eyes.")
+  }
+}
+
+// ## Double
+
+fn pass_left(edit state: State, room: Room) {
+  circle = state.palace.circle(room)
+  state.palace.pass_left(room)
+
+  var text = "Everyone passes what they're holding to the left."
+  for at, giver in circle {
+    thing = giver.holding else continue
+    receiver = circle[(at + 1) % circle.size]
+    to = if circle.size == 1 { "the other hand" } else { receiver.who.title() }
+    text.add("\n  {prose.capitalized(giver.who.title())} passes {thing.title()} to {to}.")
+  }
+
+  if circle.all(person => person.holding is none) { text.add(" It is nothing, but well passed.") }
+  state.tell_all_in(room, text)
+}
+
+// ## Thunderous
+
+fn send_out(edit state: State, room: Room) {
+  circle = state.palace.circle(room)
+  var text = "Everyone leaves at once, by the nearest door."
+  for door in room.doors() {
+    party = circle.filter(person => person.door == door)
+    if party.is_empty() { continue }
+    way_out = if door == :moat { "into the moat. Splash" } else { "the {door.name} door" }
+    text.add("\n  {titles(party)}: {way_out}.")
+    state.show_all_in(door, "Out of the {room.name} door, at speed: {titles(party)}.")
+  }
+
+  state.tell_all_in(room, text)
+  deputies = state.palace.deputies_in(room)
+  state.palace.send_out(room)
+  for name in deputies { state.tell(name, views.look(state, name)) }
+}
+
+fn titles(people: [Person]) -> Text {
+  prose.capitalized(prose.list(people.map(person => person.who.title())))
+}
