@@ -67,7 +67,7 @@ fn bow(edit state: State, room: Room, now: Moment) {
     if is_alone {
       "You bow briefly, to nobody."
     } else {
-      "The whole room bows with its eyes shut."
+      "The whole room bows with its eyes shut. Hands, however, are free."
     },
   )
 }

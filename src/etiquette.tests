@@ -5,7 +5,8 @@ import ./game { Game }
 test "a small sneeze shuts the eyes and stops the feet of the whole room, for ten seconds" {
   var game = Game(["Ann", "Bo", "Cy"])
   _ = game.play("Cy", "go pantry")
-  expect game.play("Ann", "proclaim").ends_with("The whole room bows with its eyes shut.")
+  expect game.play("Ann", "proclaim")
+    .ends_with("The whole room bows with its eyes shut. Hands, however, are free.")
   expect game.heard("Cy") == "In the hall, Ann proclaims No. 1, Monday's small, during the soup!"
 
   game.wait(9s)

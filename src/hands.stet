@@ -1,4 +1,4 @@
-// Taking, dropping and giving.
+// Taking, dropping and giving. A bow doesn't stop any of it, and nobody sees who did it.
 import ./cast { Who }
 import ./names { Name }
 import ./prose
@@ -9,8 +9,8 @@ import ./things { Thing }
 pub fn pick_up(edit state: State, name: Name, thing: Thing) {
   me = state.person(name)
   if me.holding == thing { fail Refusal("You already have {thing.title()}.") }
-  if state.palace.circle(me.room).first_where(other => other.holding == thing) is some(holder) {
-    fail Refusal("One doesn't snatch from {holder.who.title()}. Not while anyone is looking.")
+  if state.palace.holder(thing) is some(at) and state.palace.people[at].room == me.room {
+    return pilfer(edit state, name, thing, at)
   }
 
   if me.holding is not none { drop(edit state, name) }
@@ -20,6 +20,20 @@ pub fn pick_up(edit state: State, name: Name, thing: Thing) {
 
   state.tell(name, "You pick up {thing.title()}.")
   state.show_room(me.room, name, "{name} picks up {thing.title()}.")
+}
+
+fn pilfer(edit state: State, name: Name, thing: Thing, from: Size) {
+  victim = state.palace.people[from].who
+  if not state.palace.is_bowing(state.person(name).room) {
+    fail Refusal("One doesn't snatch from {victim.title()}. Not while anyone is looking.")
+  }
+
+  if state.person(name).holding is not none { drop(edit state, name) }
+  state.palace.hand_over(from, state.position(name))
+  state.tell(name, "Going by feel, you ease {thing.title()} away from {victim.title()}.")
+  if victim is :deputy(other) {
+    state.tell(other, "Someone eases {thing.title()} out of your hands.")
+  }
 }
 
 pub fn drop(edit state: State, name: Name) {
@@ -42,4 +56,7 @@ pub fn give(edit state: State, name: Name, receiver: Who) {
   state.palace.hand_over(state.position(name), at)
   state.tell(name, "You give {thing.title()} to {other}.")
   state.show_room(me.room, name, "{name} gives {thing.title()} to {other}.")
+  if state.palace.is_bowing(me.room) {
+    state.tell(other, "Someone presses {thing.title()} into your hands.")
+  }
 }

@@ -23,3 +23,17 @@ test "a deputy who goes off duty leaves behind what they held" {
   _ = game.play("Ann", "take trumpet;go pantry;quit")
   expect game.play("Bo", "where trumpet") == "A page has seen the trumpet lying in the pantry."
 }
+
+test "during a bow, a thing can be taken from anyone in the room, and nobody sees who did it" {
+  var game = Game(["Ann", "Bo"])
+  _ = game.play("Bo", "take trumpet;proclaim")
+  expect game.play("Ann", "take crown") == "You can't find the crown here."
+  expect game.play("Ann", "take trumpet") == "Going by feel, you ease the trumpet away from Bo."
+  expect game.play("Ann", "take teapot from the ambassador").ends_with("from the Ambassador.")
+  _ = game.play("Ann", "give bo")
+  expect game.heard("Bo")
+    == "Someone eases the trumpet out of your hands.\nSomeone presses the teapot into your hands."
+
+  game.wait(10s)
+  expect game.play("Ann", "take teapot").starts_with("One doesn't snatch")
+}
