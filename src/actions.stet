@@ -6,6 +6,7 @@ import ./hands
 import ./names { Name }
 import ./refusal { Refusal }
 import ./rooms { has_door, Room }
+import ./standing
 import ./state { State }
 import ./views
 
@@ -13,6 +14,9 @@ pub fn run(edit state: State, name: Name, action: Action, now: Moment) {
   match action {
     :proclaim(expected) => etiquette.proclaim(edit state, name, expected, now)
     :go(room) => go(edit state, name, room)
+    :stand_by_door(door) => standing.stand_by_door(edit state, name, door)
+    :stand_beside(other) => standing.stand_beside(edit state, name, other)
+    :beckon(other) => standing.beckon(edit state, name, other)
     :pick_up(thing) => hands.pick_up(edit state, name, thing)
     :drop => hands.drop(edit state, name)
     :give(receiver) => hands.give(edit state, name, receiver)
@@ -36,14 +40,10 @@ fn go(edit state: State, name: Name, to: Room) {
   from = state.person(name).room
   if state.palace.is_bowing(from) { fail Refusal("Nobody walks out on a bow.") }
   if to == from { fail Refusal("You are already {to.place}.") }
-  if not has_door(from, to) { fail no_such_door(from, to) }
+  if not has_door(from, to) { fail Refusal(views.no_such_door(from, to)) }
 
   state.palace.walk(state.position(name), to)
   state.show_room(from, name, "{name} leaves by the {to.name} door.")
   state.show_room(to, name, "{name} comes in by the {from.name} door.")
   state.tell(name, views.look(state, name))
-}
-
-fn no_such_door(room: Room, door: Room) -> Refusal {
-  Refusal("There's no {door.name} door here. {views.doors(room)}")
 }

@@ -18,6 +18,9 @@ pub type Query =
 pub type Action =
   | proclaim(expected: Kind?)
   | go(Room)
+  | stand_by_door(Room)
+  | stand_beside(Who)
+  | beckon(Who)
   | pick_up(Thing)
   | drop
   | give(Who)
@@ -113,11 +116,14 @@ fn parse_words(words: [Str]) -> Command {
     ["go"] => fail Refusal("Go where? Name a door, as in: go pantry.")
     ["go", room] => :action(:go(parse_room(room)))
     [word] if Room.from_name(word) is some(room) => :action(:go(room))
+    ["stand", word] if Room.from_name(word) is some(door) => :action(:stand_by_door(door))
+    ["stand", who] => :action(:stand_beside(parse_who(who)))
+    ["beckon", who] => :action(:beckon(parse_who(who)))
     ["take" | "get" | "pick", thing] | ["take", thing, _] => :action(:pick_up(parse_thing(thing)))
     ["drop"] | ["drop", _] => :action(:drop)
     ["give", who] | ["give", _, who] => :action(:give(parse_who(who)))
-    ["where", word] if Thing.from_name(word) is some(thing) => :query(:find_thing(thing))
-    ["where", who] => :query(:find_person(parse_who(who)))
+    ["where" | "look", word] if Thing.from_name(word) is some(thing) => :query(:find_thing(thing))
+    ["where" | "look", who] => :query(:find_person(parse_who(who)))
     ["quit"] => :quit
     else => fail Refusal("Court etiquette has no form for that. Type help for what you can do.")
   }

@@ -97,6 +97,26 @@ pub fn Palace.walk(edit self, at: Size, to: Room) {
   @people[at].room = to
 }
 
+pub fn Palace.stand_by_door(edit self, at: Size, door: Room) {
+  require at < @people.size and has_door(@people[at].room, door)
+  require not @is_bowing(@people[at].room)
+
+  @people[at].door = door
+}
+
+pub type Side = left | right
+
+// Moves someone to one side of a host, and to the host's door. It changes positions in `people`.
+pub fn Palace.join(edit self, mover: Size, host: Size, side: Side) {
+  require mover < @people.size and host < @people.size and mover != host
+  require @people[mover].room == @people[host].room and not @is_bowing(@people[host].room)
+
+  @people[mover].door = @people[host].door
+  person = @people.remove(mover)
+  host_now = if mover < host { host - 1 } else { host }
+  @people.insert(if side is :left { host_now + 1 } else { host_now }, person)
+}
+
 // ## Hands
 
 pub fn Palace.put_down(edit self, at: Size) {

@@ -16,7 +16,7 @@ const eyes_shut = "The room is bowing, and so are you. Your eyes are shut."
 const help = """
   SNEEZES   proclaim
   LOOKING   look, map, who, where NAME, queue, queue all
-  MOVING    go ROOM
+  MOVING    go ROOM, stand DOOR, stand PERSON, beckon COURTIER
   HANDS     take THING, drop, give DEPUTY
   TALKING   say WORDS, shout WORDS, tell DEPUTY WORDS
   LEAVING   quit
@@ -54,7 +54,11 @@ pub fn look(state: State, name: Name) -> Text {
   text
 }
 
-pub fn doors(room: Room) -> Text {
+pub fn no_such_door(room: Room, door: Room) -> Text {
+  "There's no {door.name} door here. {doors(room)}"
+}
+
+fn doors(room: Room) -> Text {
   "Doors: {room.doors().map(door => Text(door.name)).join(", ")}."
 }
 
@@ -70,7 +74,9 @@ fn thing_whereabouts(palace: Palace, thing: Thing) -> Text {
 
 fn person_whereabouts(palace: Palace, who: Who) -> Text {
   at = palace.find(who) else return "{who.title()} isn't on duty."
-  "{prose.capitalized(who.title())} is {palace.people[at].room.place}."
+  text = "{prose.capitalized(who.title())} is {palace.people[at].room.place}."
+  :courtier(courtier) = who else return text
+  "{text}\n{courtier.description()}\nComes if beckoned with {courtier.fancy.title()}."
 }
 
 fn on_duty(palace: Palace) -> Text {
