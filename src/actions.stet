@@ -6,6 +6,7 @@ import ./hands
 import ./names { Name }
 import ./refusal { Refusal }
 import ./rooms { has_door, Room }
+import ./smuggling
 import ./standing
 import ./state { State }
 import ./views
@@ -20,6 +21,7 @@ pub fn run(edit state: State, name: Name, action: Action, now: Moment) {
     :pick_up(thing) => hands.pick_up(edit state, name, thing)
     :drop => hands.drop(edit state, name)
     :give(receiver) => hands.give(edit state, name, receiver)
+    :arrange => smuggling.arrange(edit state, name)
     :say(words) => {
       state.tell(name, "You say: {words}")
       state.tell_room(state.person(name).room, name, "{name} says: {words}")
@@ -41,6 +43,9 @@ fn go(edit state: State, name: Name, to: Room) {
   if state.palace.is_bowing(from) { fail Refusal("Nobody walks out on a bow.") }
   if to == from { fail Refusal("You are already {to.place}.") }
   if not has_door(from, to) { fail Refusal(views.no_such_door(from, to)) }
+  if smuggling.is_stopped_by_usher(state.palace, state.person(name), to) {
+    fail Refusal("The Usher bars the way. 'No flowers!' But he can watch only one door at a time.")
+  }
 
   state.palace.walk(state.position(name), to)
   state.show_room(from, name, "{name} leaves by the {to.name} door.")

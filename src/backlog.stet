@@ -1,19 +1,31 @@
 // The queue of sneezes that have been sneezed but not yet announced.
 import server/store
+import ./names { Name }
 
 // The King sneezes again rather than let the queue get shorter than this.
 const min_waiting = 5
 
+// He holds a sneeze in rather than let the queue get longer than this, so that no rival can put
+// what you order out of reach.
+const max_waiting = 60
+
+const fit_size = 3
+
 pub type Kind = small | double | thunderous
 
 // Sneezes are numbered from 1, in the order that the King sneezed them.
-pub data Sneeze { number: Int, kind: Kind }
+pub data Sneeze { number: Int, kind: Kind, ordered_by: Name? = none }
 
-pub type Backlog { pub readonly announced: Size, pub readonly waiting: List<Sneeze> }
+pub type Backlog {
+  pub readonly announced: Size,
+  pub readonly waiting: List<Sneeze>,
+  // What the flowers in the King's vase bring on.
+  pub readonly vase: Kind = :small,
+}
   // The queue has every sneeze after the last one announced, each once and oldest first.
   claim every i in 0..@waiting.size { @waiting[i].number == @announced + i + 1 }
   // There's always a sneeze to proclaim.
-  claim @waiting.size >= min_waiting
+  claim min_waiting <= @waiting.size <= max_waiting
 
 pub Backlog is store.Row
 
@@ -49,11 +61,26 @@ pub fn Backlog.announce(edit self) -> Sneeze {
 
   if @waiting.size == min_waiting {
     number = @announced + @waiting.size + 1
-    @waiting.push(Sneeze { number, kind: Kind.all[number % 3] })
+    is_own_idea = number % 5 == 0
+    @waiting.push(Sneeze { number, kind: if is_own_idea { Kind.all[number % 3] } else { @vase } })
   }
 
   @announced += 1
   @waiting.remove(0)
+}
+
+// Changes the flowers in the vase. Returns the sneezes that they bring on at once.
+pub fn Backlog.provoke(edit self, kind: Kind, ordered_by: Name?) -> List<Sneeze> {
+  claim @waiting == old @waiting + result and @announced == old @announced and @vase == kind
+  claim result.size == min(3, 60 - old @waiting.size)
+  claim every sneeze in result { sneeze.kind == kind }
+
+  first = @announced + @waiting.size + 1
+  count = min(fit_size, max_waiting - @waiting.size)
+  fit = List.filled_by(count, i => Sneeze { number: first + i, kind, ordered_by })
+  @waiting.extend(fit)
+  @vase = kind
+  fit
 }
 
 // Whether `self` could follow `earlier` with no sneeze lost, altered or put back.
@@ -68,4 +95,13 @@ test "the queue never runs dry" {
   var backlog = Backlog.new()
   for number in 1..=100 { expect backlog.announce().number == number }
   expect backlog.waiting.size == 5
+}
+
+test "when the queue is short, four in five new sneezes are of the vase's kind" {
+  var backlog = Backlog.new()
+  for _ in 0..10 { _ = backlog.provoke(:double, none) }
+  expect backlog.waiting.size == 60
+  for _ in 0..60 { _ = backlog.announce() }
+  kinds = List.filled_by(15, _ => backlog.announce().kind)
+  expect kinds.count(kind => kind == :double) == 13 and Kind.all.all(kind => kinds.has(kind))
 }

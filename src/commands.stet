@@ -24,6 +24,7 @@ pub type Action =
   | pick_up(Thing)
   | drop
   | give(Who)
+  | arrange
   | say(Text)
   | shout(Text)
   | tell(Name, Text)
@@ -122,6 +123,7 @@ fn parse_words(words: [Str]) -> Command {
     ["take" | "get" | "pick", thing] | ["take", thing, _] => :action(:pick_up(parse_thing(thing)))
     ["drop"] | ["drop", _] => :action(:drop)
     ["give", who] | ["give", _, who] => :action(:give(parse_who(who)))
+    ["arrange" | "smuggle", ..] | ["put", _, "vase"] => :action(:arrange)
     ["where" | "look", word] if Thing.from_name(word) is some(thing) => :query(:find_thing(thing))
     ["where" | "look", who] => :query(:find_person(parse_who(who)))
     ["quit"] => :quit

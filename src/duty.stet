@@ -32,7 +32,7 @@ pub fn go_off(edit state: State, name: Name) {
   })
 
   state.tell_others(name, "Deputy {name} goes off duty.")
-  if holding is some(thing) {
+  if holding is some(thing) and not thing.is_flower() {
     state.show_room(room, name, "{name} has left {thing.title()} behind.")
   }
 }

@@ -9,13 +9,16 @@ import ./things { Thing }
 pub fn pick_up(edit state: State, name: Name, thing: Thing) {
   me = state.person(name)
   if me.holding == thing { fail Refusal("You already have {thing.title()}.") }
-  if state.palace.holder(thing) is some(at) and state.palace.people[at].room == me.room {
+  grows_here = thing.flower()?.bed == me.room
+  if not grows_here and state.palace.holder_in(me.room, thing) is some(at) {
     return pilfer(edit state, name, thing, at)
   }
 
   if me.holding is not none { drop(edit state, name) }
   if not state.palace.pick_up(state.position(name), thing) {
-    fail Refusal("You can't find {thing.title()} here.")
+    fail Refusal(
+      "You can't find {if thing.is_flower() { "any" } else { "the" }} {thing.name} here."
+    )
   }
 
   state.tell(name, "You pick up {thing.title()}.")
@@ -40,7 +43,10 @@ pub fn drop(edit state: State, name: Name) {
   me = state.person(name)
   thing = me.holding else fail Refusal("Your hands are empty.")
   state.palace.put_down(state.position(name))
-  state.tell(name, "You put down {thing.title()}.")
+  state.tell(
+    name,
+    "You put down {thing.title()}{if thing.is_flower() { ", which wilt" } else { "" }}.",
+  )
   state.show_room(me.room, name, "{name} puts down {thing.title()}.")
 }
 

@@ -20,10 +20,12 @@ pub type Palace {
 }
   // Everyone's nearest door is a door of the room that they're in.
   claim every person in @people { has_door(person.room, person.door) }
-  // Each thing is in exactly one place, which is someone's hands or a floor.
+  // Each treasure is in exactly one place, which is someone's hands or a floor.
   claim every thing in Thing.all {
-    @people.count(person => person.holding == thing) + @floor.count(each => each.thing == thing)
-      == 1
+    thing.is_flower()
+      or @people.count(person => person.holding == thing)
+          + @floor.count(each => each.thing == thing)
+        == 1
   }
 
 pub Palace is store.Row
@@ -63,8 +65,8 @@ fn deputies_among(people: [Person]) -> List<Name> {
   people.filter_map(person => if person.who is :deputy(name) { name } else { none })
 }
 
-pub fn Palace.holder(self, thing: Thing) -> Size? {
-  @people.find_where(person => person.holding == thing)
+pub fn Palace.holder_in(self, room: Room, thing: Thing) -> Size? {
+  @people.find_where(person => person.room == room and person.holding == thing)
 }
 
 pub fn Palace.things_in(self, room: Room) -> List<Thing> {
@@ -104,6 +106,15 @@ pub fn Palace.stand_by_door(edit self, at: Size, door: Room) {
   @people[at].door = door
 }
 
+// Brings someone straight to a door, from wherever they are.
+pub fn Palace.summon(edit self, at: Size, room: Room, door: Room) {
+  require at < @people.size and has_door(room, door)
+  require not @is_bowing(@people[at].room)
+
+  @people[at].room = room
+  @people[at].door = door
+}
+
 pub type Side = left | right
 
 // Moves someone to one side of a host, and to the host's door. It changes positions in `people`.
@@ -119,20 +130,26 @@ pub fn Palace.join(edit self, mover: Size, host: Size, side: Side) {
 
 // ## Hands
 
+// Flowers are used up by this.
 pub fn Palace.put_down(edit self, at: Size) {
   require at < @people.size
 
   thing = @people[at].holding else return
   @people[at].holding = none
-  @floor.push(Dropped { thing, room: @people[at].room })
+  if not thing.is_flower() { @floor.push(Dropped { thing, room: @people[at].room }) }
 }
 
-// Returns false if the thing isn't on the floor of their room.
+// Returns false if the thing neither lies nor grows in their room.
 pub fn Palace.pick_up(edit self, at: Size, thing: Thing) -> Bool {
   require at < @people.size and @people[at].holding is none
 
-  index = @floor.find(Dropped { thing, room: @people[at].room }) else return false
-  _ = @floor.remove(index)
+  room = @people[at].room
+  if thing.flower() is some(flower) {
+    if flower.bed != room { return false }
+  } else {
+    _ = @floor.remove(@floor.find(Dropped { thing, room }) else return false)
+  }
+
   @people[at].holding = thing
   true
 }

@@ -27,7 +27,10 @@ pub fn title(sneeze: Sneeze) -> Text {
   "No. {sneeze.number}, {day}'s {sneeze.kind.name}"
 }
 
-pub fn occasion(sneeze: Sneeze) -> Text { occasions[(sneeze.number - 1).floor_mod(occasions.size)] }
+pub fn occasion(sneeze: Sneeze) -> Text {
+  if sneeze.ordered_by is some(name) { return "as ordered by {name}" }
+  occasions[(sneeze.number - 1).floor_mod(occasions.size)]
+}
 
 expect title(Sneeze { number: 9, kind: :double }) == "No. 9, Tuesday's double"
 expect title(Sneeze { number: 43, kind: :small }) == "No. 43, Monday's small"

@@ -91,6 +91,8 @@ pub fn State.sessions(self) -> List<(Name, SessionId)> {
 
 pub fn State.tell(edit self, name: Name, text: Str) { @news.post([name], text) }
 
+pub fn State.tell_everyone(edit self, text: Str) { @news.post(@palace.deputies(), text) }
+
 pub fn State.tell_others(edit self, actor: Name, text: Str) {
   @news.post(@palace.deputies().filter(name => name != actor), text)
 }

@@ -17,7 +17,7 @@ const help = """
   SNEEZES   proclaim
   LOOKING   look, map, who, where NAME, queue, queue all
   MOVING    go ROOM, stand DOOR, stand PERSON, beckon COURTIER
-  HANDS     take THING, drop, give DEPUTY
+  HANDS     take THING, drop, give DEPUTY, arrange
   TALKING   say WORDS, shout WORDS, tell DEPUTY WORDS
   LEAVING   quit
   """
@@ -40,6 +40,15 @@ pub fn look(state: State, name: Name) -> Text {
   room = state.person(name).room
   if state.palace.is_bowing(room) { return "== {room.title} ==\n{eyes_shut}" }
   var text = "== {room.title} ==\n{rooms.description(room)}"
+  if room == :throne { text.add("\n{vase(state.backlog)}") }
+  for thing in Thing.all {
+    if thing.flower() is some(flower) and flower.bed == room {
+      text.add(
+        "\n{prose.capitalized(thing.name)} grow here, and bring on {flower.brings_on.name} sneezes."
+      )
+    }
+  }
+
   text.add("\n{doors(room)}")
   text.add("\nEach has the next on their left, and the last has the first:")
   for person in state.palace.circle(room) {
@@ -62,9 +71,16 @@ fn doors(room: Room) -> Text {
   "Doors: {room.doors().map(door => Text(door.name)).join(", ")}."
 }
 
+fn vase(backlog: Backlog) -> Text {
+  "The vase holds {things.flowers_for(backlog.vase).name}, so he is prone to {backlog.vase.name} sneezes."
+}
+
 fn thing_whereabouts(palace: Palace, thing: Thing) -> Text {
-  if palace.holder(thing) is some(at) {
-    holder = palace.people[at]
+  if thing.flower() is some(flower) {
+    return "{prose.capitalized(thing.name)} grow {flower.bed.place}, and bring on {flower.brings_on.name} sneezes."
+  }
+
+  if palace.people.first_where(person => person.holding == thing) is some(holder) {
     return "{prose.capitalized(holder.who.title())} has {thing.title()}, {holder.room.place}."
   }
 

@@ -1,0 +1,56 @@
+// Getting flowers past the Usher and into the King's vase.
+import ./names { Name }
+import ./palace { Palace, Person }
+import ./prose
+import ./refusal { Refusal }
+import ./rooms { Room }
+import ./state { State }
+import ./things
+
+fn usher_position(palace: Palace) -> Size {
+  palace.find(:courtier(:usher)) else panic("courtiers never leave the palace")
+}
+
+// The throne room has two doors, so there's always one that he isn't watching.
+pub fn is_stopped_by_usher(palace: Palace, walker: Person, to: Room) -> Bool {
+  usher = palace.people[usher_position(palace)]
+  is_watching =
+    usher.room == :throne and usher.door == walker.room and not palace.is_bowing(:throne)
+  to == :throne and is_watching and walker.holding is some(thing) and thing.is_flower()
+}
+
+pub fn arrange(edit state: State, name: Name) {
+  me = state.person(name)
+  if me.room != :throne { fail Refusal("The King's vase is in the throne room.") }
+  flower = me.holding?.flower() else fail Refusal("You have no flowers to arrange.")
+  flowers = things.flowers_for(flower.brings_on).name
+  is_seen = not state.palace.is_bowing(:throne)
+
+  state.palace.put_down(state.position(name))
+  fit = state.backlog.provoke(flower.brings_on, if is_seen { name } else { none })
+  state.tell(name, "You slip the {flowers} into the vase.")
+  state.show_room(:throne, name, "{name} slips some {flowers} into the vase.")
+  state.tell_everyone(
+    if fit.is_empty() {
+      "The King smells {flowers}, but holds it in until the backlog is shorter."
+    } else {
+      numbers = prose.list(fit.map(sneeze => "No. {sneeze.number}"))
+      "ATISHOO! The King smells {flowers}. Added to the queue, {flower.brings_on.name}: {numbers}."
+    }
+  )
+
+  if is_seen { call_usher(edit state, me.door) }
+}
+
+// He can't be got rid of for good, and the next smuggler has to find another way in.
+fn call_usher(edit state: State, door: Room) {
+  at = usher_position(state.palace)
+  from = state.palace.people[at].room
+  if state.palace.is_bowing(from) { return }
+  state.palace.summon(at, :throne, door)
+  if from != :throne {
+    state.tell_all_in(from, "The Usher turns pale, and runs for the throne room.")
+  }
+
+  state.tell_all_in(:throne, "The Usher, too late, rushes to guard the {door.name} door.")
+}

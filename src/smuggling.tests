@@ -1,0 +1,42 @@
+import ./backlog { Sneeze }
+import ./game { Game }
+
+const fetch_orchids = "go gallery;go hothouse;take orchids;go gallery"
+const by_back_stairs = "go hall;go pantry;go chapel;go throne"
+
+test "flowers get in by the door that the Usher isn't watching, and order three sneezes" {
+  var game = Game(["Ann", "Bo"])
+  expect game.play("Ann", "{fetch_orchids};go throne").starts_with("The Usher bars the way.")
+  expect game.play("Ann", "arrange") == "The King's vase is in the throne room."
+  expect game.play("Ann", "{by_back_stairs};arrange").ends_with("guard the chapel door.")
+  expect game.heard("Bo").ends_with("thunderous: No. 41, No. 42 and No. 43.")
+  expect game.play("Bo", "queue all").ends_with("No. 43, Monday's thunderous, as ordered by Ann")
+  expect game.play("Ann", "look").contains("The vase holds orchids")
+  expect game.play("Ann", "arrange") == "You have no flowers to arrange."
+  expect game.play("Ann", "{fetch_orchids};go throne").starts_with("== The Throne Room ==")
+}
+
+test "a bow shuts the Usher's eyes too, and hides who smuggled" {
+  var game = Game(["Ann", "Bo"])
+  _ = game.play("Bo", "go gallery;go throne;proclaim")
+  expect not game.play("Ann", "{fetch_orchids};go throne;arrange").contains("Usher")
+  expect not game.heard("Bo").contains("Ann")
+  expect game.state.backlog.waiting.last() == Sneeze { number: 43, kind: :thunderous }
+}
+
+test "a thunderous sneeze carries a smuggler past the Usher" {
+  var game = Game(["Ann", "Bo", "Cy"])
+  _ = game.play("Bo", "proclaim")
+  game.wait(13s)
+  _ = game.play("Cy", "proclaim")
+  expect game.play("Ann", "{fetch_orchids};stand throne;proclaim thunderous;arrange")
+    .contains("ATISHOO!")
+}
+
+test "flowers grow in one room each, and wilt when they're put down" {
+  var game = Game(["Ann"])
+  expect game.play("Ann", "take lilies") == "You can't find any lilies here."
+  expect game.play("Ann", "where lilies").starts_with("Lilies grow in the moat")
+  expect game.play("Ann", "go bridge;go moat;pick lilies;go bridge;drop").contains("wilt")
+  expect game.play("Ann", "take lilies") == "You can't find any lilies here."
+}
