@@ -3,6 +3,7 @@
 import ./commands { Action }
 import ./etiquette
 import ./hands
+import ./honours
 import ./names { Name }
 import ./refusal { Refusal }
 import ./rooms { has_door, Room }
@@ -36,6 +37,8 @@ pub fn run(edit state: State, name: Name, action: Action, now: Moment) {
       state.tell(other, "A note from {name}: {words}")
     }
   }
+
+  honours.award(edit state)
 }
 
 fn go(edit state: State, name: Name, to: Room) {

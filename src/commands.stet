@@ -10,6 +10,7 @@ pub type Query =
   | look
   | map
   | who
+  | ambition
   | help
   | find_thing(Thing)
   | find_person(Who)
@@ -105,6 +106,7 @@ fn parse_words(words: [Str]) -> Command {
   match words {
     [] | ["look" | "l"] => :query(:look)
     ["map"] => :query(:map)
+    ["ambition" | "goal" | "score"] => :query(:ambition)
     ["who"] => :query(:who)
     ["help" | "?"] => :query(:help)
     ["queue" | "q"] => :query(:queue(false))

@@ -1,4 +1,5 @@
 // Coming on duty and going off it.
+import ./honours
 import ./names { Name }
 import ./palace { Person }
 import ./refusal { Refusal }
@@ -21,6 +22,9 @@ pub fn come_on(edit state: State, name: Name, session: SessionId) {
 
   // This news also wakes the older connection, which then finds that it has been relieved.
   state.tell(name, "\n{views.look(state, name)}")
+  deputy = state.deputy(name)
+  if not deputy.ambition.is_met(state.palace) { state.tell(name, "\n{views.ambition(deputy)}") }
+  honours.award(edit state)
 }
 
 pub fn go_off(edit state: State, name: Name) {

@@ -1,5 +1,6 @@
 // Helpers for playing the game with no server.
 import ./actions
+import ./ambitions { Ambition }
 import ./commands
 import ./duty
 import ./etiquette
@@ -15,11 +16,16 @@ pub fn Game.new(deputies: [Name]) -> Game {
   var game = Game { state: State.new() }
   for name in deputies {
     game.state.swear_in(name, Imprint("seal"))
+    game.set_ambition(name, :goose_in_treasury)  // No test achieves this by accident.
     duty.come_on(edit game.state, name, 1)
   }
 
   for name in deputies { _ = game.heard(name) }
   game
+}
+
+pub fn Game.set_ambition(edit self, name: Name, ambition: Ambition) {
+  @state.edit_deputy(name, deputy => { deputy.ambition = ambition })
 }
 
 // What a deputy has been told since this was last called.

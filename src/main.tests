@@ -84,17 +84,17 @@ test "a new deputy finds themselves in the hall, and can't take a courtier's nam
 test "a deputy goes off duty by quitting, by hanging up or when the server dies" {
   with_server(() => {
     for name in ["Ann", "Bo", "Cy"] { _ = swear_in(name) }
-    expect send("Cy", "who") == "On duty: Ann, Bo and Cy."
+    expect send("Cy", "who") == "On duty:\n  Ann, Deputy\n  Bo, Deputy\n  Cy, Deputy"
     expect write_bytes("Bo", "quit\n", 1s).is_closed()
     close("Cy")
     wait(1s)
-    expect send("Ann", "who").ends_with("On duty: Ann.")
+    expect send("Ann", "who").ends_with("On duty:\n  Ann, Deputy")
 
     power_loss()
     start([])
     _ = swear_in("Di")
     wait(1s)
-    expect send("Di", "who").ends_with("On duty: Di.")
+    expect send("Di", "who").ends_with("On duty:\n  Di, Deputy")
   })
 }
 
@@ -104,7 +104,7 @@ test "a deputy's new connection takes over from their old one" {
     _ = send("again", pass)
     expect receive("Ann") == "Your seal has been shown on another connection, which takes over."
     wait(1s)
-    expect send("again", "who") == "On duty: Ann."
+    expect send("again", "who") == "On duty:\n  Ann, Deputy"
   })
 }
 

@@ -52,6 +52,12 @@ pub fn Palace.new() -> Palace {
 
 pub fn Palace.find(self, who: Who) -> Size? { @people.find_where(person => person.who == who) }
 
+pub fn Palace.courtier_position(self, courtier: Courtier) -> Size {
+  @find(:courtier(courtier)) else panic("courtiers never leave the palace")
+}
+
+pub fn Palace.courtier(self, courtier: Courtier) -> Person { @people[@courtier_position(courtier)] }
+
 // The people in a room, in order. Each has the next on their left, and the last has the first.
 pub fn Palace.circle(self, room: Room) -> List<Person> {
   @people.filter(person => person.room == room)

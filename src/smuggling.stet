@@ -7,13 +7,9 @@ import ./rooms { Room }
 import ./state { State }
 import ./things
 
-fn usher_position(palace: Palace) -> Size {
-  palace.find(:courtier(:usher)) else panic("courtiers never leave the palace")
-}
-
 // The throne room has two doors, so there's always one that he isn't watching.
 pub fn is_stopped_by_usher(palace: Palace, walker: Person, to: Room) -> Bool {
-  usher = palace.people[usher_position(palace)]
+  usher = palace.courtier(:usher)
   is_watching =
     usher.room == :throne and usher.door == walker.room and not palace.is_bowing(:throne)
   to == :throne and is_watching and walker.holding is some(thing) and thing.is_flower()
@@ -44,7 +40,7 @@ pub fn arrange(edit state: State, name: Name) {
 
 // He can't be got rid of for good, and the next smuggler has to find another way in.
 fn call_usher(edit state: State, door: Room) {
-  at = usher_position(state.palace)
+  at = state.palace.courtier_position(:usher)
   from = state.palace.people[at].room
   if state.palace.is_bowing(from) { return }
   state.palace.summon(at, :throne, door)

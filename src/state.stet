@@ -1,6 +1,7 @@
 // All that's saved, and the rules that every change to it has to follow.
 import server/saved_state
 import server/store
+import ./ambitions { Ambition }
 import ./backlog { Backlog }
 import ./cast { Who }
 import ./names { Name }
@@ -18,6 +19,8 @@ pub type SessionId = Int
 // Someone who has been sworn in, whether or not they're connected.
 pub data Deputy {
   imprint: Imprint,
+  ambition: Ambition,
+  honours: Size = 0,           // One for each ambition achieved.
   session: SessionId? = none,  // The one connection that may act for them, while they're on duty.
   last_room: Room = :hall,     // Where they went off duty.
   breathless: Spell? = none,   // From their latest proclamation.
@@ -54,7 +57,7 @@ pub fn State.swear_in(edit self, name: Name, imprint: Imprint) {
   }
 
   if @deputies.size() >= max_deputies { fail Refusal("The roll of deputies is full.") }
-  @deputies.insert(name, Deputy { imprint })
+  @deputies.insert(name, Deputy { imprint, ambition: ambitions.choose(@palace) })
 }
 
 pub fn State.deputy(self, name: Name) -> Deputy {

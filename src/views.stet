@@ -6,7 +6,7 @@ import ./names { Name }
 import ./palace { Palace }
 import ./prose
 import ./rooms { Room }
-import ./state { State }
+import ./state { Deputy, State }
 import ./things { Thing }
 
 const short_queue_size = 8
@@ -15,7 +15,7 @@ const eyes_shut = "The room is bowing, and so are you. Your eyes are shut."
 
 const help = """
   SNEEZES   proclaim
-  LOOKING   look, map, who, where NAME, queue, queue all
+  LOOKING   look, map, who, ambition, where NAME, queue, queue all
   MOVING    go ROOM, stand DOOR, stand PERSON, beckon COURTIER
   HANDS     take THING, drop, give DEPUTY, arrange
   TALKING   say WORDS, shout WORDS, tell DEPUTY WORDS
@@ -28,7 +28,8 @@ pub fn answer(state: State, name: Name, query: Query) -> Text {
     :find_thing(_) | :find_person(_) if are_eyes_shut => eyes_shut
     :look => look(state, name)
     :map => "{rooms.plan}\n\nYou are {state.person(name).room.place}."
-    :who => on_duty(state.palace)
+    :who => on_duty(state)
+    :ambition => ambition(state.deputy(name))
     :find_thing(thing) => thing_whereabouts(state.palace, thing)
     :find_person(who) => person_whereabouts(state.palace, who)
     :help => help
@@ -95,8 +96,30 @@ fn person_whereabouts(palace: Palace, who: Who) -> Text {
   "{text}\n{courtier.description()}\nComes if beckoned with {courtier.fancy.title()}."
 }
 
-fn on_duty(palace: Palace) -> Text {
-  "On duty: {prose.list(palace.deputies().map(name => name))}."
+fn on_duty(state: State) -> Text {
+  var text = "On duty:"
+  for name in state.palace.deputies() { text.add("\n  {name}, {rank(state.deputy(name).honours)}") }
+  text
+}
+
+table rank_title(honours: Size) -> Str {
+  0       => "Deputy"
+  1..=2   => "Senior Deputy"
+  3..=5   => "Groom of the Handkerchief"
+  6..=9   => "Warden of the Pepper"
+  10..=17 => "Nostril Pursuivant"
+  else    => "Lord High Gesundheit"
+}
+
+fn rank(honours: Size) -> Text {
+  if honours == 0 { return rank_title(honours) }
+  "{rank_title(honours)} ({honours.with_noun("honour", "honours")})"
+}
+
+// This is only for the deputy's own eyes.
+pub fn ambition(deputy: Deputy) -> Text {
+  "Your rank is {rank(deputy.honours)}.\nYour secret ambition is to {deputy.ambition.wish}."
+    + "\n  {deputy.ambition.hint()}"
 }
 
 // Lists the oldest few sneezes, or all of them if `is_whole` is set.

@@ -1,0 +1,45 @@
+import ./duty
+import ./game { Game }
+
+// Leaves the crown with Ann, who has the goose on her left, and a double next in the queue.
+fn prepare_coronation(edit game: Game) {
+  _ = game.play("Ann", "go gallery;proclaim;take crown")
+  game.wait(10s)
+  _ = game.play("Ann", "go hall;go pantry;go garden;stand goose")
+}
+
+test "a lone deputy crowns the goose, and is given an honour and a new ambition" {
+  var game = Game(["Ann"])
+  game.set_ambition("Ann", :crowned_goose)
+  prepare_coronation(edit game)
+  expect game.play("Ann", "proclaim").contains("You have achieved your ambition: to get the crown")
+  deputy = game.state.deputy("Ann")
+  expect deputy.honours == 1 and not deputy.ambition.is_met(game.state.palace)
+}
+
+test "a friend's sneeze counts, even for a deputy who was off duty at the time" {
+  var game = Game(["Ann", "Bo", "Cy"])
+  for name in [Name("Bo"), Name("Cy")] { game.set_ambition(name, :crowned_goose) }
+  _ = game.play("Cy", "quit")
+  prepare_coronation(edit game)
+  expect game.play("Ann", "proclaim").contains("Bo has achieved a secret ambition")
+  expect game.state.deputy("Cy").honours == 0
+  duty.come_on(edit game.state, "Cy", 2)
+  expect game.play("Ann", "who")
+    .ends_with("Bo, Senior Deputy (1 honour)\n  Cy, Senior Deputy (1 honour)")
+}
+
+test "nothing that a rival is shown depends on my ambition until it's achieved" {
+  line =
+    each("look", "who", "where ann", "where crown", "ambition", "queue", "proclaim", "go pantry")
+  replies = [ambitions.Ambition.crowned_goose, ambitions.Ambition.wet_treasurer].map(ambition => {
+    var game = Game(["Ann", "Bo"])
+    game.set_ambition("Ann", ambition)
+    _ = game.play("Ann", "quit")
+    duty.come_on(edit game.state, "Ann", 2)
+    _ = game.play("Ann", "ambition")
+    game.heard("Bo") + game.play("Bo", line)
+  })
+
+  expect replies[0] == replies[1]
+}
