@@ -12,6 +12,8 @@ pub type Query =
   | who
   | ambition
   | help
+  | customs
+  | gazette
   | find_thing(Thing)
   | find_person(Who)
   | queue(is_whole: Bool)
@@ -107,6 +109,8 @@ fn parse_words(words: [Str]) -> Command {
     [] | ["look" | "l"] => :query(:look)
     ["map"] => :query(:map)
     ["ambition" | "goal" | "score"] => :query(:ambition)
+    ["customs" | "rules"] => :query(:customs)
+    ["gazette"] => :query(:gazette)
     ["who"] => :query(:who)
     ["help" | "?"] => :query(:help)
     ["queue" | "q"] => :query(:queue(false))

@@ -1,4 +1,5 @@
 // Coming on duty and going off it.
+import ./handbook
 import ./honours
 import ./names { Name }
 import ./palace { Person }
@@ -24,6 +25,7 @@ pub fn come_on(edit state: State, name: Name, session: SessionId) {
   state.tell(name, "\n{views.look(state, name)}")
   deputy = state.deputy(name)
   if not deputy.ambition.is_met(state.palace) { state.tell(name, "\n{views.ambition(deputy)}") }
+  if deputy.honours == 0 { state.tell(name, "\n{handbook.briefing}") }
   honours.award(edit state)
 }
 

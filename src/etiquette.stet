@@ -25,6 +25,7 @@ pub fn proclaim(edit state: State, name: Name, expected: Kind?, now: Moment) {
   state.edit_deputy(name, deputy => { deputy.breathless = Spell { began: now, length: breath } })
 
   sneeze = state.backlog.announce()
+  state.gazette.record_sneeze(sneeze, name, room)
   words = "{prose.title(sneeze)}, {prose.occasion(sneeze)}!"
   state.tell(name, "You proclaim {words}")
   state.tell_others(name, "{prose.capitalized(room.place)}, {name} proclaims {words}")

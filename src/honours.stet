@@ -19,6 +19,7 @@ fn reward(edit state: State, name: Name) {
     deputy.ambition = next
   })
 
+  state.gazette.record_honour(name, state.deputy(name).honours, achieved)
   state.tell_others(name, "*** {name} has achieved a secret ambition: to {achieved.wish}.")
   state.tell(name, "*** You have achieved your ambition: to {achieved.wish}.")
   state.tell_everyone("    The Gazette explains: {achieved.excuse()}")

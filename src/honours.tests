@@ -15,6 +15,9 @@ test "a lone deputy crowns the goose, and is given an honour and a new ambition"
   expect game.play("Ann", "proclaim").contains("You have achieved your ambition: to get the crown")
   deputy = game.state.deputy("Ann")
   expect deputy.honours == 1 and not deputy.ambition.is_met(game.state.palace)
+  page = game.play("Ann", "gazette")
+  expect page.contains("No. 2, Monday's double, by Ann in the garden.")
+  expect page.contains("There was no plot by Ann to get the crown on to the goose.")
 }
 
 test "a friend's sneeze counts, even for a deputy who was off duty at the time" {
@@ -30,8 +33,17 @@ test "a friend's sneeze counts, even for a deputy who was off duty at the time" 
 }
 
 test "nothing that a rival is shown depends on my ambition until it's achieved" {
-  line =
-    each("look", "who", "where ann", "where crown", "ambition", "queue", "proclaim", "go pantry")
+  line = each(
+    "look",
+    "who",
+    "gazette",
+    "where ann",
+    "where crown",
+    "ambition",
+    "queue",
+    "proclaim",
+    "go pantry",
+  )
   replies = [ambitions.Ambition.crowned_goose, ambitions.Ambition.wet_treasurer].map(ambition => {
     var game = Game(["Ann", "Bo"])
     game.set_ambition("Ann", ambition)

@@ -4,6 +4,7 @@ import server/store
 import ./ambitions { Ambition }
 import ./backlog { Backlog }
 import ./cast { Who }
+import ./gazette { Gazette }
 import ./names { Name }
 import ./news { News }
 import ./palace { Palace, Person }
@@ -29,6 +30,7 @@ pub data Deputy {
 pub type State {
   pub backlog: Backlog = Backlog.new(),
   pub palace: Palace = Palace.new(),
+  pub gazette: Gazette = Gazette.new(),
   pub latest_bows: Map<Room, Spell> = Map(),
   pub readonly news: News = News.new(),
   pub readonly deputies: store.Table<Name, Deputy> = store.Table(max_rows: max_deputies),

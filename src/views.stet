@@ -2,6 +2,7 @@
 import ./backlog { Backlog }
 import ./cast { Who }
 import ./commands { Query }
+import ./handbook
 import ./names { Name }
 import ./palace { Palace }
 import ./prose
@@ -13,15 +14,6 @@ const short_queue_size = 8
 
 const eyes_shut = "The room is bowing, and so are you. Your eyes are shut."
 
-const help = """
-  SNEEZES   proclaim
-  LOOKING   look, map, who, ambition, where NAME, queue, queue all
-  MOVING    go ROOM, stand DOOR, stand PERSON, beckon COURTIER
-  HANDS     take THING, drop, give DEPUTY, arrange
-  TALKING   say WORDS, shout WORDS, tell DEPUTY WORDS
-  LEAVING   quit
-  """
-
 pub fn answer(state: State, name: Name, query: Query) -> Text {
   are_eyes_shut = state.palace.is_bowing(state.person(name).room)
   match query {
@@ -32,7 +24,9 @@ pub fn answer(state: State, name: Name, query: Query) -> Text {
     :ambition => ambition(state.deputy(name))
     :find_thing(thing) => thing_whereabouts(state.palace, thing)
     :find_person(who) => person_whereabouts(state.palace, who)
-    :help => help
+    :help => handbook.help
+    :customs => handbook.customs
+    :gazette => state.gazette.page()
     :queue(is_whole) => queue(state.backlog, is_whole)
   }
 }
