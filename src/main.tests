@@ -1,6 +1,8 @@
 // These tests run the real main on a simulated network, disk and clock.
 import tasks
-import server/scenarios { checkpoint, close, power_loss, send_sigterm, start, wait, write_bytes }
+import server/scenarios {
+  checkpoint, close, move_clock, power_loss, send_sigterm, set_disk_fault, start, wait, write_bytes,
+}
 
 with scenarios
 
@@ -128,5 +130,111 @@ test "a line that's too long is refused, and a flood is slowed down but all carr
     expect exchange("Ann", "say hi\n".repeat(20)).count("You say") == 8
     wait(6s)
     expect receive("Ann").count("You say") == 12
+  })
+}
+
+test "deputies who proclaim at once get different sneezes, and everyone hears each once, in order" {
+  with_server(() => {
+    doors = ["pantry", "treasury", "gallery"]
+    names = ["Ann", "Bo", "Cy"]
+    _ = swear_in("Di")
+    for i, name in names {
+      _ = swear_in(name)
+      _ = send(name, "go {doors[i]}")
+    }
+
+    replies = simulate(only: [], () => tasks.map(names, name => send(name, "proclaim")))
+    heard = receive("Di").lines().filter_map(line => line.cut_text("proclaims No. ").1)
+    expect heard.map(rest => rest.cut(',').0).join(" ") == "1 2 3"
+    for number in 1..=3 {
+      expect replies.count(reply => reply.contains("You proclaim No. {number},")) == 1
+    }
+  })
+}
+
+test "when two deputies race for one sneeze, or for one thing, only one gets it" {
+  with_server(() => {
+    names = ["Ann", "Bo"]
+    for name in names { _ = swear_in(name) }
+    simulate(only: [], () => {
+      taken = tasks.map(names, name => send(name, "take trumpet"))
+      expect taken.count(reply => reply.contains("You pick up the trumpet")) == 1
+
+      _ = send("Bo", "go pantry")
+      proclaimed = tasks.map(names, name => send(name, "proclaim small"))
+      expect proclaimed.count(reply => reply.contains("You proclaim")) == 1
+      expect proclaimed.count(reply => reply.contains("Oldest first!")) == 1
+    })
+  })
+}
+
+test "a bow ends by itself, and reconnecting doesn't get anyone out of it" {
+  with_server(() => {
+    pass = swear_in("Ann")
+    _ = send("Ann", "proclaim")
+    close("Ann")
+    wait(1s)
+    expect send("Ann", pass).contains("Your eyes are shut.")
+    expect send("Ann", "go pantry") == "Nobody walks out on a bow."
+    wait(10s)
+    expect receive("Ann") == "The bow is over, and you open your eyes."
+  })
+}
+
+test "a bow ends if the clock is set back" {
+  with_server(() => {
+    _ = swear_in("Ann")
+    _ = send("Ann", "proclaim")
+    move_clock(-1h)
+    wait(1s)
+    expect receive("Ann") == "The bow is over, and you open your eyes."
+  })
+}
+
+test "the palace and my ambition stay as they were left, through a power failure and a long night" {
+  with_server(() => {
+    pass = swear_in("Ann")
+    _ = send("Ann", "go gallery\nproclaim\ntake crown")
+    ambition = send("Ann", "ambition")
+    power_loss()
+    start([])
+    close("Ann")  // That connection died with the server.
+    move_clock(12h)
+    wait(1s)
+    expect send("Ann", pass).contains("Lying here: the crown.")
+    expect send("Ann", "ambition") == ambition
+    expect send("Ann", "queue").contains("Oldest first:\n  No. 2,")
+    expect send("Ann", "gazette").contains("No. 1, Monday's small, by Ann in the gallery.")
+  })
+}
+
+test "whatever fails, a sneeze is either still waiting or announced and obeyed" {
+  with_server(() => {
+    pass = swear_in("Ann")
+    _ = send("Ann", "go pantry\nproclaim")
+    wait(11s)
+    _ = send("Ann", "go hall")
+    reply = simulate(() => send("Ann", "proclaim"))
+
+    _ = send("later", pass)
+    queue = send("later", "queue")
+    teapot = send("later", "where teapot")
+    was_saved = queue.contains("first:\n  No. 3,") and teapot.contains("The Admiral has")
+    was_dropped = queue.contains("first:\n  No. 2,") and teapot.contains("The Ambassador has")
+    expect was_saved or (was_dropped and not reply.contains("You proclaim"))
+  })
+}
+
+test "nobody hears of a proclamation that couldn't be saved" {
+  with_server(() => {
+    for name in ["Ann", "Bo"] { _ = swear_in(name) }
+    set_disk_fault(:full)
+    expect send("Ann", "proclaim").ends_with("can't be sure that was recorded. Come back shortly.")
+    expect send("Bo", "queue").starts_with("The announcer is 40 sneezes behind.")
+
+    set_disk_fault(:ok)
+    wait(6s)
+    expect receive("Bo") == "Deputy Ann goes off duty."
+    expect send("Bo", "proclaim").starts_with("You proclaim No. 1,")
   })
 }
