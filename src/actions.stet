@@ -20,8 +20,8 @@ pub fn run(edit state: State, name: Name, action: Action, now: Moment) {
     :stand_beside(other) => standing.stand_beside(edit state, name, other)
     :beckon(other) => standing.beckon(edit state, name, other)
     :pick_up(thing) => hands.pick_up(edit state, name, thing)
-    :drop => hands.drop(edit state, name)
-    :give(receiver) => hands.give(edit state, name, receiver)
+    :drop(named) => hands.drop(edit state, name, named)
+    :give(named, receiver) => hands.give(edit state, name, named, receiver)
     :arrange => smuggling.arrange(edit state, name)
     :say(words) => {
       state.tell(name, "You say: {words}")

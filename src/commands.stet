@@ -25,8 +25,8 @@ pub type Action =
   | stand_beside(Who)
   | beckon(Who)
   | pick_up(Thing)
-  | drop
-  | give(Who)
+  | drop(named: Thing?)
+  | give(named: Thing?, receiver: Who)
   | arrange
   | say(Text)
   | shout(Text)
@@ -37,11 +37,11 @@ pub type Command = query(Query) | action(Action) | quit
 // These are skipped, so that "go up to the throne room" is "go throne".
 const filler: List<Text> = [
   "the", "a", "to", "at", "in", "into", "up", "down", "by", "near", "beside", "room", "door", "is",
-  "from",
+  "from", "some",
 ]
 
 const not_names: List<Text> = [
-  "king", "you", "me", "someone", "everyone", "nobody", "look", "map", "who", "yes", "no",
+  "king", "you", "me", "someone", "everyone", "nobody", "look", "map", "who", "yes", "no", "vase",
 ]
 
 // Whether a deputy with this name, given in lower case, would be mistaken for something else.
@@ -93,6 +93,7 @@ fn parse_room(word: Str) -> Room {
 }
 
 fn parse_thing(word: Str) -> Thing {
+  if word == "flowers" { fail Refusal("Name them: daisies, lilies or orchids.") }
   Thing.from_name(word) else fail Refusal("There's nothing of that name in the palace.")
 }
 
@@ -106,7 +107,7 @@ fn parse_who(word: Str) -> Who {
 
 fn parse_words(words: [Str]) -> Command {
   match words {
-    [] | ["look" | "l"] => :query(:look)
+    [] | ["look" | "l" | "inventory" | "i"] | ["look", "vase"] => :query(:look)
     ["map"] => :query(:map)
     ["ambition" | "goal" | "score"] => :query(:ambition)
     ["customs" | "rules"] => :query(:customs)
@@ -120,21 +121,38 @@ fn parse_words(words: [Str]) -> Command {
     ["proclaim" | "p", ..] => fail Refusal(
       "Sneezes go oldest first. Just type proclaim, or name the kind to be sure of it."
     )
-    ["go"] => fail Refusal("Go where? Name a door, as in: go pantry.")
     ["go", room] => :action(:go(parse_room(room)))
     [word] if Room.from_name(word) is some(room) => :action(:go(room))
     ["stand", word] if Room.from_name(word) is some(door) => :action(:stand_by_door(door))
     ["stand", who] => :action(:stand_beside(parse_who(who)))
     ["beckon", who] => :action(:beckon(parse_who(who)))
     ["take" | "get" | "pick", thing] | ["take", thing, _] => :action(:pick_up(parse_thing(thing)))
-    ["drop"] | ["drop", _] => :action(:drop)
-    ["give", who] | ["give", _, who] => :action(:give(parse_who(who)))
+    ["drop"] => :action(:drop(none))
+    ["drop", thing] => :action(:drop(parse_thing(thing)))
+    ["give", who] => :action(:give(none, parse_who(who)))
+    ["give", thing, who] => :action(:give(parse_thing(thing), parse_who(who)))
     ["arrange" | "smuggle", ..] | ["put", _, "vase"] => :action(:arrange)
     ["where" | "look", word] if Thing.from_name(word) is some(thing) => :query(:find_thing(thing))
     ["where" | "look", who] => :query(:find_person(parse_who(who)))
     ["quit"] => :quit
+    [verb, ..] if example(verb) is some(line) =>
+      fail Refusal("The correct form is, for example: {line}")
     else => fail Refusal("Court etiquette has no form for that. Type help for what you can do.")
   }
+}
+
+table example(verb: Str) -> Str? {
+  "go"     => "go pantry"
+  "stand"  => "stand pantry (a door), or stand goose (a person)"
+  "beckon" => "beckon goose"
+  "take"   => "take trumpet"
+  "give"   => "give Ann"
+  "where"  => "where crown"
+  else     => none
+}
+
+expect parse("stand") fails Refusal {
+  message: "The correct form is, for example: stand pantry (a door), or stand goose (a person)",
 }
 
 expect parse(each("", "l", " LOOK  at the room")) == :query(:look)

@@ -1,6 +1,7 @@
 // Taking, dropping and giving. A bow doesn't stop any of it, and nobody sees who did it.
 import ./cast { Who }
 import ./names { Name }
+import ./palace { Person }
 import ./prose
 import ./refusal { Refusal }
 import ./state { State }
@@ -39,9 +40,9 @@ fn pilfer(edit state: State, name: Name, thing: Thing, from: Size) {
   }
 }
 
-pub fn drop(edit state: State, name: Name) {
+pub fn drop(edit state: State, name: Name, named: Thing? = none) {
   me = state.person(name)
-  thing = me.holding else fail Refusal("Your hands are empty.")
+  thing = held_by(me, named)
   state.palace.put_down(state.position(name))
   state.tell(
     name,
@@ -50,9 +51,9 @@ pub fn drop(edit state: State, name: Name) {
   state.show_room(me.room, name, "{name} puts down {thing.title()}.")
 }
 
-pub fn give(edit state: State, name: Name, receiver: Who) {
+pub fn give(edit state: State, name: Name, named: Thing?, receiver: Who) {
   me = state.person(name)
-  thing = me.holding else fail Refusal("Your hands are empty.")
+  thing = held_by(me, named)
   at = state.find_company(name, receiver)
   :deputy(other) = receiver else fail Refusal(
     "{prose.capitalized(receiver.title())} can't accept gifts. Only a double obliges a courtier."
@@ -65,4 +66,11 @@ pub fn give(edit state: State, name: Name, receiver: Who) {
   if state.palace.is_bowing(me.room) {
     state.tell(other, "Someone presses {thing.title()} into your hands.")
   }
+}
+
+// A double may have changed what's in a deputy's hands while they were typing.
+fn held_by(person: Person, named: Thing?) -> Thing {
+  thing = person.holding else fail Refusal("Your hands are empty.")
+  if named is not none and named != thing { fail Refusal("What you have is {thing.title()}.") }
+  thing
 }

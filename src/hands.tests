@@ -37,3 +37,9 @@ test "during a bow, a thing can be taken from anyone in the room, and nobody see
   game.wait(10s)
   expect game.play("Ann", "take teapot").starts_with("One doesn't snatch")
 }
+
+test "naming one thing never parts a deputy from another" {
+  var game = Game(["Ann", "Bo"])
+  line = each("drop crown", "give crown to Bo")
+  expect game.play("Ann", "take trumpet;{line}") == "What you have is the trumpet."
+}

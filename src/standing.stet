@@ -20,6 +20,8 @@ pub fn stand_beside(edit state: State, name: Name, other: Who) {
   room = state.person(name).room
   check_upright(state, room)
   at = state.find_company(name, other)
+
+  // allow(slow-guard): it looks through ten rooms at most.
   state.palace.join(state.position(name), at, :right)
   state.tell(
     name,
@@ -39,6 +41,7 @@ pub fn beckon(edit state: State, name: Name, other: Who) {
     fail Refusal("{title} comes only to someone holding {fancy}.")
   }
 
+  // allow(slow-guard): it looks through ten rooms at most.
   state.palace.join(at, state.position(name), :left)
   state.tell(
     name,

@@ -84,7 +84,7 @@ fn thing_whereabouts(palace: Palace, thing: Thing) -> Text {
 }
 
 fn person_whereabouts(palace: Palace, who: Who) -> Text {
-  at = palace.find(who) else return "{who.title()} isn't on duty."
+  at = palace.find(who) else return "No page has heard of a {who.title()} on duty today."
   text = "{prose.capitalized(who.title())} is {palace.people[at].room.place}."
   :courtier(courtier) = who else return text
   "{text}\n{courtier.description()}\nComes if beckoned with {courtier.fancy.title()}."
