@@ -1,4 +1,5 @@
 // The people of the palace.
+import ./backlog { Kind }
 import ./names { Name }
 import ./rooms { Room }
 import ./things { Thing }
@@ -25,6 +26,34 @@ pub table Courtier.description(self) -> Str {
   :usher      => "He is sworn to keep flowers from the King, but can watch only one door at a time."
   :bishop     => "He has blessed the King eleven thousand times, and is beginning to have doubts."
   :goose      => "Ennobled by a clerical error. Its manners are the best at court."
+}
+
+// What they're heard to say as they obey a sneeze.
+pub table remark(courtier: Courtier, kind: Kind) -> Str {
+  :ambassador | :small      => "In my country we simply say nothing."
+  :ambassador | :double     => "I must stress that this is not a concession."
+  :ambassador | :thunderous => "I am withdrawing for consultations!"
+  :admiral    | :small      => "Boom coming over!"
+  :admiral    | :double     => "To port, to port. That's left."
+  :admiral    | :thunderous => "Abandon room!"
+  :cook       | :small      => "If anything burns, it's on his head."
+  :cook       | :double     => "I don't know where that's been."
+  :cook       | :thunderous => "It was only a pinch!"
+  :treasurer  | :small      => "Oh look, a farthing. No, I mustn't look."
+  :treasurer  | :double     => "I shall want a receipt."
+  :treasurer  | :thunderous => "Which door is this? WHICH DOOR IS THIS?"
+  :dowager    | :small      => "I told him to wear a vest."
+  :dowager    | :double     => "In my day we passed things properly."
+  :dowager    | :thunderous => "I am not running. I am processing briskly."
+  :usher      | :small      => "Does anyone else smell pollen?"
+  :usher      | :double     => "Keep it moving, my lords, keep it moving."
+  :usher      | :thunderous => "But who will watch the door?"
+  :bishop     | :small      => "Bless him, I suppose."
+  :bishop     | :double     => "It is more blessed to pass than to receive."
+  :bishop     | :thunderous => "Go in peace! Faster!"
+  :goose      | :small      => "(honk)"
+  :goose      | :double     => "Honk. Honk."
+  :goose      | :thunderous => "HONK."
 }
 
 pub type Who = deputy(Name) | courtier(Courtier)

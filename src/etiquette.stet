@@ -1,5 +1,6 @@
 // Proclaiming a sneeze, and what the room then has to do.
-import ./backlog { Kind }
+import ./backlog { Kind, Sneeze }
+import ./cast { Courtier }
 import ./names { Name }
 import ./palace { Person }
 import ./prose
@@ -26,14 +27,24 @@ pub fn proclaim(edit state: State, name: Name, expected: Kind?, now: Moment) {
 
   sneeze = state.backlog.announce()
   state.gazette.record_sneeze(sneeze, name, room)
-  words = "{prose.title(sneeze)}, {prose.occasion(sneeze)}!"
+  words =
+    "{prose.title(sneeze)}, {prose.occasion(sneeze)}! (Next: {state.backlog.waiting[0].kind.name}.)"
   state.tell(name, "You proclaim {words}")
   state.tell_others(name, "{prose.capitalized(room.place)}, {name} proclaims {words}")
+  if remark(state, room, sneeze) is some(text) { state.tell_all_in(room, text) }
   match sneeze.kind {
     :small => bow(edit state, room, now)
     :double => pass_left(edit state, room)
     :thunderous => send_out(edit state, room)
   }
+}
+
+// The courtiers in a room take turns to have something to say.
+fn remark(state: State, room: Room, sneeze: Sneeze) -> Text? {
+  present = Courtier.all.filter(courtier => state.palace.courtier(courtier).room == room)
+  if present.is_empty() { return none }
+  speaker = present[sneeze.number.floor_mod(present.size)]
+  "{prose.capitalized(speaker.title)}: '{cast.remark(speaker, sneeze.kind)}'"
 }
 
 fn check_can_proclaim(state: State, name: Name, expected: Kind?, now: Moment) {

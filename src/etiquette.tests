@@ -7,7 +7,9 @@ test "a small sneeze shuts the eyes and stops the feet of the whole room, for te
   _ = game.play("Cy", "go pantry")
   expect game.play("Ann", "proclaim")
     .ends_with("The whole room bows with its eyes shut. Hands, however, are free.")
-  expect game.heard("Cy") == "In the hall, Ann proclaims No. 1, Monday's small, during the soup!"
+  expect game.heard("Cy")
+    == "In the hall, Ann proclaims No. 1, Monday's small sneeze, during the soup! (Next: double.)"
+  expect game.heard("Bo").contains("The Admiral: 'Boom coming over!'")
 
   game.wait(9s)
   expect game.play("Cy", "go hall").contains("eyes are shut")

@@ -89,7 +89,7 @@ fn swear_in(edit connection: listener.Connection, name: Name) {
   database.change(rules.no_caller(), (state, _) => state.swear_in(name, imprint))
   screen.show(
     edit connection,
-    "You are sworn in, Deputy {name}. To come back another day, give this line at the gate:"
+    "You are sworn in, Deputy {name}. To come back, give this line at the gate:"
       + "\n\n    {name} {seal}",
   )
 }

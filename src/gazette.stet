@@ -86,7 +86,7 @@ test "the Gazette keeps the latest five of each column, and the five most honour
 
   gazette.record_honour("Flo", 2, :audit)
   page = gazette.page()
-  expect page.contains("proclaimed:\n  No. 2, Monday's small, by Bo in the moat.")
+  expect page.contains("proclaimed:\n  No. 2, Monday's small sneeze, by Bo in the moat.")
   expect page.count("There was no plot") == 5
   expect page.ends_with("honoured:\n  Flo: 2\n  Al: 1\n  Bo: 1\n  Cy: 1\n  Di: 1")
 }

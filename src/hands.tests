@@ -8,7 +8,7 @@ test "a thing can be carried, given to a deputy and put down" {
   expect game.play("Ann", "give ann") == "That's you."
   expect game.play("Ann", "give the trumpet to Bo") == "You give the trumpet to Bo."
   expect game.play("Ann", "where is the trumpet") == "Bo has the trumpet, in the hall."
-  expect game.play("Bo", "go pantry;drop;look").ends_with("Lying here: the trumpet.")
+  expect game.play("Bo", "go pantry;drop;look").contains("Lying here: the trumpet.")
 }
 
 test "taking a second thing puts down the first, unless it can't be taken" {

@@ -28,7 +28,9 @@ fn swear_in(name: Str) -> Text {
 test "anyone may read the queue, which starts forty behind" {
   with_server(() => {
     short = send("visitor", "queue")
-    expect short.contains("40 sneezes behind. Oldest first:\n  No. 1, Monday's small, during the")
+    expect short.contains(
+      "40 sneezes behind. Oldest first:\n  No. 1, Monday's small sneeze, during the"
+    )
     expect short.contains("...and 32 more")
     expect send("visitor", "queue all").count("No. ") == 40
   })
@@ -204,7 +206,7 @@ test "the palace and my ambition stay as they were left, through a power failure
     expect send("Ann", pass).contains("Lying here: the crown.")
     expect send("Ann", "ambition") == ambition
     expect send("Ann", "queue").contains("Oldest first:\n  No. 2,")
-    expect send("Ann", "gazette").contains("No. 1, Monday's small, by Ann in the gallery.")
+    expect send("Ann", "gazette").contains("No. 1, Monday's small sneeze, by Ann in the gallery.")
   })
 }
 

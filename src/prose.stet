@@ -24,7 +24,8 @@ const occasions: List<Text> = [
 // Such as "No. 9, Tuesday's double". By the court's calendar, a day lasts six sneezes.
 pub fn title(sneeze: Sneeze) -> Text {
   day = weekdays[((sneeze.number - 1) / 6).floor_mod(weekdays.size)]
-  "No. {sneeze.number}, {day}'s {sneeze.kind.name}"
+  noun = if sneeze.kind is :double { "" } else { " sneeze" }
+  "No. {sneeze.number}, {day}'s {sneeze.kind.name}{noun}"
 }
 
 pub fn occasion(sneeze: Sneeze) -> Text {
@@ -33,7 +34,7 @@ pub fn occasion(sneeze: Sneeze) -> Text {
 }
 
 expect title(Sneeze { number: 9, kind: :double }) == "No. 9, Tuesday's double"
-expect title(Sneeze { number: 43, kind: :small }) == "No. 43, Monday's small"
+expect title(Sneeze { number: 43, kind: :small }) == "No. 43, Monday's small sneeze"
 
 pub fn capitalized(text: Str) -> Text {
   first = text.first_bytes(1)

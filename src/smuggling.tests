@@ -10,7 +10,8 @@ test "flowers get in by the door that the Usher isn't watching, and order three 
   expect game.play("Ann", "arrange") == "The King's vase is in the throne room."
   expect game.play("Ann", "{by_back_stairs};arrange").ends_with("guard the chapel door.")
   expect game.heard("Bo").ends_with("thunderous: No. 41, No. 42 and No. 43.")
-  expect game.play("Bo", "queue all").ends_with("No. 43, Monday's thunderous, as ordered by Ann")
+  expect game.play("Bo", "queue all")
+    .ends_with("No. 43, Monday's thunderous sneeze, as ordered by Ann")
   expect game.play("Ann", "look").contains("The vase holds orchids")
   expect game.play("Ann", "arrange") == "You have no flowers to arrange."
   expect game.play("Ann", "{fetch_orchids};go throne").starts_with("== The Throne Room ==")

@@ -4,7 +4,7 @@ import ./cast { Who }
 import ./commands { Query }
 import ./handbook
 import ./names { Name }
-import ./palace { Palace }
+import ./palace { Palace, Person }
 import ./prose
 import ./rooms { Room }
 import ./state { Deputy, State }
@@ -45,17 +45,26 @@ pub fn look(state: State, name: Name) -> Text {
   }
 
   text.add("\n{doors(room)}")
-  text.add("\nEach has the next on their left, and the last has the first:")
-  for person in state.palace.circle(room) {
-    title = if person.who == :deputy(name) { "you" } else { person.who.title() }
-    text.add("\n  {prose.capitalized(title)}, by the {person.door.name} door")
-    if person.holding is some(thing) { text.add(", with {thing.title()}") }
-  }
-
+  text.add("\n{company(state.palace.circle(room), name)}")
   lying = state.palace.things_in(room).map(thing => thing.title())
   if not lying.is_empty() { text.add("\nLying here: {prose.list(lying)}.") }
+  text + "\nNext in the queue: {prose.title(state.backlog.waiting[0])}."
+}
+
+fn company(circle: [Person], name: Name) -> Text {
+  if circle is [me] { return "You are alone, {stance(me)}." }
+  var text = "In a circle, each with the next on their left:"
+  for person in circle {
+    title = if person.who == :deputy(name) { "you" } else { person.who.title() }
+    text.add("\n  {prose.capitalized(title)}, {stance(person)}")
+  }
 
   text
+}
+
+fn stance(person: Person) -> Text {
+  place = "by the {person.door.name} door"
+  if person.holding is some(thing) { "{place}, with {thing.title()}" } else { place }
 }
 
 pub fn no_such_door(room: Room, door: Room) -> Text {
