@@ -3,20 +3,13 @@ import ./handbook
 import ./honours
 import ./names { Name }
 import ./palace { Person }
-import ./refusal { Refusal }
 import ./state { SessionId, State }
 import ./views
-
-pub const max_on_duty = 200
 
 // If the deputy is already on duty, this session takes over from the older one.
 pub fn come_on(edit state: State, name: Name, session: SessionId) {
   state.edit_deputy(name, deputy => { deputy.session = session })
   if state.palace.find(:deputy(name)) is none {
-    if state.palace.deputies().size >= max_on_duty {
-      fail Refusal("The palace is full. Try again shortly.")
-    }
-
     state.palace.enter(name, state.deputy(name).last_room)
     state.tell_others(name, "Deputy {name} comes on duty.")
   }

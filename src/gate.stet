@@ -18,6 +18,9 @@ const time_to_answer = 5m
 // This keeps one address from filling the roll.
 const oaths = rate.Rate { name: "oaths", n: 300, per: 1h }
 
+// Everyone is told of each return, so a deputy could drown them in it.
+const returns = rate.Rate { name: "returns", n: 20, per: 1m }
+
 const greeting = """
   THE BACKLOG OF ROYAL SNEEZES
 
@@ -58,6 +61,7 @@ fn identify(edit connection: listener.Connection, word: Str, seal: Str?) -> Name
   if commands.is_reserved(word) { fail Refusal("That name would cause confusion at court.") }
   if seal is some(given) {
     check_seal(connection, name, given)
+    if not rate.spend(returns, name, 1) { fail Refusal("The porter is dizzy. Wait a minute.") }
     screen.show(edit connection, "Welcome back, Deputy {name}.")
   } else {
     swear_in(edit connection, name)

@@ -240,3 +240,11 @@ test "nobody hears of a proclamation that couldn't be saved" {
     expect send("Bo", "proclaim").starts_with("You proclaim No. 1,")
   })
 }
+
+test "a deputy can't flood the others by coming back over and over" {
+  with_server(() => {
+    pass = swear_in("Ann")
+    for i in 0..20 { expect send("again-{i}", pass).contains("Welcome back") }
+    expect send("last", pass).ends_with("Wait a minute.")
+  })
+}

@@ -21,10 +21,12 @@ const pace = BucketLimit { n: 2, per: 1s, burst: 8 }
 const relieved = "Your seal has been shown on another connection, which takes over."
 
 pub const options: listener.Options = listener.Options {
+  max_connections: 200,
   idle_timeout: 30m,
   request_read_timeout: 5m,  // Some clients send each key as it's typed.
   shutdown_timeout: 4s,
   files_per_connection: 0,
+  memory_per_connection: 1 << 20,  // Enough for a long stretch of unread news.
 }
 
 pub fn handle_connection(edit connection: listener.Connection) {
@@ -42,9 +44,7 @@ fn play(edit connection: listener.Connection) {
     latest = state.news.latest()
     duty.come_on(edit state, name, id)
     latest
-  }) catch Refusal(refusal) {
-    return screen.show(edit connection, refusal.message)
-  }
+  })
 
   var allowance = Bucket.full(pace, Clock.monotonic())
   connection.idle_timeout = options.idle_timeout
