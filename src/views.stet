@@ -8,7 +8,7 @@ import ./palace { Palace, Person }
 import ./prose
 import ./rooms { Room }
 import ./state { Deputy, State }
-import ./things { Thing }
+import ./things { Flower, Thing }
 
 const short_queue_size = 8
 
@@ -38,9 +38,7 @@ pub fn look(state: State, name: Name) -> Text {
   if room == :throne { text.add("\n{vase(state.backlog)}") }
   for thing in Thing.all {
     if thing.flower() is some(flower) and flower.bed == room {
-      text.add(
-        "\n{prose.capitalized(thing.name)} grow here, and bring on {flower.brings_on.name} sneezes."
-      )
+      text.add("\n{flower_bed(thing, flower)}")
     }
   }
 
@@ -76,14 +74,17 @@ fn doors(room: Room) -> Text {
 }
 
 fn vase(backlog: Backlog) -> Text {
-  "The vase holds {things.flowers_for(backlog.vase).name}, so he is prone to {backlog.vase.name} sneezes."
+  flowers = things.flowers_for(backlog.vase)
+  "The vase holds {flowers.name}, so he is prone to {backlog.vase.name} sneezes."
+}
+
+fn flower_bed(thing: Thing, flower: Flower) -> Text {
+  name = prose.capitalized(thing.name)
+  "{name} grow {flower.bed.place}, and bring on {flower.brings_on.name} sneezes."
 }
 
 fn thing_whereabouts(palace: Palace, thing: Thing) -> Text {
-  if thing.flower() is some(flower) {
-    return "{prose.capitalized(thing.name)} grow {flower.bed.place}, and bring on {flower.brings_on.name} sneezes."
-  }
-
+  if thing.flower() is some(flower) { return flower_bed(thing, flower) }
   if palace.people.first_where(person => person.holding == thing) is some(holder) {
     return "{prose.capitalized(holder.who.title())} has {thing.title()}, {holder.room.place}."
   }
