@@ -17,3 +17,50 @@
    ambition can be achieved without help, however the palace was left.
 5. The palace stays as people leave it. What I was told has happened survives a crash.
 6. Nobody else learns my ambition before I achieve it, and nobody else can act as me.
+
+## Other rules that a player would notice
+**The queue**
+- It can be read at the gate, before giving a name, and during a bow.
+- A sneeze's weekday comes from its number, at six to the day, and not from the real date.
+- The King never sneezes just because time passes. He does when the queue would fall below five:
+  four in five of those are of the vase's kind, and the fifth goes through the kinds in turn.
+- Arranging flowers adds three sneezes at once, or as many as fit in a queue of 60. Anyone may
+  proclaim them.
+- `proclaim KIND` spends nothing unless the oldest sneeze is of that kind.
+- A deputy can proclaim once in three seconds. A room hears no sneeze during a bow, or for three
+  seconds after it.
+
+**Etiquette**
+- A bow lasts ten seconds, or two if the proclaimer is alone. Anyone who comes in joins it, even by
+  reconnecting. Bowing deputies can talk, take, drop, give and arrange, and aren't told who else did
+  what with their hands.
+- Everyone holds one thing at most. Taking a second puts down the first.
+- Courtiers accept no gifts, and come when beckoned only to someone in their room who holds what
+  they fancy. `look COURTIER` says what that is.
+- Someone who comes through a door stands by it, so a second thunderous sneeze sends them back.
+
+**Flowers**
+- They never run out where they grow, and are gone once put down.
+- The Usher stops only someone who walks into the throne room with flowers, by his door, while he's
+  there with his eyes open. A thunderous sneeze carries a smuggler past him.
+- When flowers are arranged, he runs from wherever he is to the door where the smuggler stands,
+  unless either of them is bowing. Flowers arranged in a bow don't show who ordered the sneezes.
+
+**Deputies**
+- A name is 2 to 16 letters, A to Z, in either case, and can't be that of a room, a thing or a
+  courtier, or one of a few common words. A lost seal can't be replaced.
+- Showing a seal on a second connection ends the first.
+- A deputy who disconnects, or is connected when the server stops, leaves what they held on the
+  floor. They come back to the same room, with the same ambition and honours.
+- An ambition is drawn at random from those that aren't yet true. It's achieved whoever brings it
+  about, and is then made public and replaced. For a deputy who's away, it has to be true still when
+  they come back.
+
+**Limits**
+- 200 connections, lines of 512 bytes, and 30 minutes of silence. At the gate: ten lines of 128
+  bytes, and five minutes of silence.
+- After a burst of eight, commands are slowed to two a second.
+- 300 new names an hour from one address, a million in all, and 20 returns a minute for one name.
+- A client that stops reading while 2,000 more notices are posted is told that it may have missed
+  some.
+- If a change can't be saved, that player is told so and disconnected.
