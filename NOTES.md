@@ -35,6 +35,7 @@
   reconnecting. Bowing deputies can talk, take, drop, give and arrange, and aren't told who else did
   what with their hands.
 - Everyone holds one thing at most. Taking a second puts down the first.
+- If several people hold the same flowers, a pilferer robs the first of them in the circle.
 - Courtiers accept no gifts, and come when beckoned only to someone in their room who holds what
   they fancy. `look COURTIER` says what that is.
 - Someone who comes through a door stands by it, so a second thunderous sneeze sends them back.

@@ -1,0 +1,164 @@
+// Four deputies play at once, and come and go. After each step, the palace has to match the model,
+// and each deputy has to have been told the right things.
+import random
+import ./ambitions { Ambition }
+import ./cast { Who }
+import ./commands { Action }
+import ./drawn { company, Step }
+import ./duty
+import ./game { Game }
+import ./model { Model, world_of }
+import ./names { Name }
+import ./state { State }
+
+// What's worth a test, for checking that the drawn play gets there.
+type Event =
+  | overlapping_bows
+  | thrown_into_bow
+  | returned_into_bow
+  | left_during_bow
+  | pilfered
+  | gave
+  | beckoned
+  | arranged
+  | arranged_in_bow
+  | honoured
+
+type Contest { game: Game, model: Model, events: Set<Event> = Set() }
+
+fn play(seed: u64, steps: Int) -> Set<Event> {
+  var game = Game(company), rng = random.new(seed)
+  for name in company { game.set_ambition(name, drawn.pick(edit rng, Ambition.all)) }
+  var contest = Contest { game, model: Model(world_of(game.state)) }
+  for _ in 0..steps {
+    contest.step(drawn.next_step(edit rng, contest.game.state.palace))
+  }
+
+  contest.events
+}
+
+fn Contest.step(edit self, step: Step) {
+  before = copy @game.state
+  match step {
+    :act(name, action) => @act(name, action)
+    :come_on(name) => {
+      was_away = not @model.is_on_duty(name)
+      duty.come_on(edit @game.state, name, 2)
+      @model.come_on(name)
+      @note(:returned_into_bow, was_away and @is_bowing(name))
+    }
+    :go_off(name) => {
+      @note(:left_during_bow, @is_bowing(name))
+      duty.go_off(edit @game.state, name)
+      @model.go_off(name)
+    }
+    :wait(time) => {
+      @game.wait(time)
+      @model.wait(time)
+    }
+  }
+
+  expect world_of(@game.state) == @model.world
+  @note(:overlapping_bows, @model.world.bowing.size > 1)
+  for name in company {
+    @check_honours(name, before)
+    heard = @game.heard(name)
+    expect proclamations_in(heard) == 0  // `act` has taken all that there should be.
+    if not @model.is_on_duty(name) { expect heard == "" }
+  }
+}
+
+fn Contest.note(edit self, event: Event, has_happened: Bool) {
+  if has_happened { @events.add(event) }
+}
+
+fn Contest.is_bowing(self, name: Name) -> Bool {
+  @model.is_on_duty(name) and @model.is_bowing(@model.spot(:deputy(name)).room)
+}
+
+fn Contest.circle(self, name: Name) -> List<Who> {
+  @game.state.palace.circle(@game.state.person(name).room).map(person => person.who)
+}
+
+fn Contest.act(edit self, name: Name, action: Action) {
+  before = copy @model
+  was_bowing = @is_bowing(name)
+  is_allowed = @model.act(name, action, @circle(name))
+  reply = @game.play(name, drawn.line(action))
+  for hearer in company {
+    heard = if hearer == name { copy reply } else { @game.heard(hearer) }
+    if is_allowed and before.is_on_duty(hearer) {
+      check_heard(before, name, action, hearer, heard)
+    } else if hearer != name {
+      expect heard == ""
+    }
+  }
+
+  if not is_allowed { return }
+  match action {
+    :stand_beside(who) | :beckon(who) => {
+      circle = @circle(name)
+      at = circle.find(:deputy(name)) else panic("a deputy is in their own circle")
+      expect circle[(at + 1) % circle.size] == who
+    }
+    else => {}
+  }
+
+  @note(:thrown_into_bow, reply.contains("Everyone leaves") and @is_bowing(name))
+  @note(:pilfered, reply.contains("Going by feel"))
+  @note(:gave, action is :give(_, _))
+  @note(:beckoned, action is :beckon(_))
+  @note(if was_bowing { :arranged_in_bow } else { :arranged }, action is :arrange)
+}
+
+fn proclamations_in(heard: Str) -> Int {
+  heard.count("You proclaim No.") + heard.count("proclaims No.")
+}
+
+// Checks what a deputy on duty was told of an action that was allowed.
+fn check_heard(before: Model, actor: Name, action: Action, hearer: Name, heard: Str) {
+  room = before.spot(:deputy(actor)).room
+  is_present = before.spot(:deputy(hearer)).room == room
+  expect proclamations_in(heard) == if action is :proclaim(_) { 1 } else { 0 }
+  expect heard.contains("psst") == match action {
+    :say(_) => is_present
+    :shout(_) => true
+    :tell(other, _) => hearer == other or hearer == actor
+    else => false
+  }
+
+  if action is :proclaim(_) {
+    sneeze = before.world.queue[0]
+    first = heard.lines()[0]
+    by = if hearer == actor { "You proclaim" } else { "{actor} proclaims" }
+    expect first.contains("{by} No. {sneeze.number}, ") and first.contains("'s {sneeze.kind.name}")
+    expect hearer == actor or first.lower_ascii().starts_with(room.place)
+    expect (heard.contains("room bows") or heard.contains("You bow"))
+      == (is_present and sneeze.kind == :small)
+    expect heard.contains("Everyone passes") == (is_present and sneeze.kind == :double)
+    expect heard.contains("Everyone leaves") == (is_present and sneeze.kind == :thunderous)
+  }
+
+  // Hands aren't seen from another room, or with eyes shut.
+  if action is :pick_up(_) | :drop(_) | :give(_, _) | :arrange and hearer != actor {
+    expect heard.contains(actor) == (is_present and not before.is_bowing(room))
+  }
+}
+
+// An ambition is rewarded as soon as it's true and its owner is on duty, and at no other time.
+fn Contest.check_honours(edit self, name: Name, before: State) {
+  (earlier, deputy) = (before.deputy(name), @game.state.deputy(name))
+  if @model.is_on_duty(name) and @model.is_true(earlier.ambition) {
+    expect deputy.honours == earlier.honours + 1 and not @model.is_true(deputy.ambition)
+    @events.add(:honoured)
+  } else {
+    expect deputy.honours == earlier.honours and deputy.ambition == earlier.ambition
+  }
+}
+
+test "the play of several deputies agrees with a plain model" (seed: u64) { _ = play(seed, 300) }
+
+test "a long game agrees with the model, and has all that's worth testing in it" {
+  events = play(1, 6_000)
+  expect Event.all.filter(event => not events.has(event)) == []
+}

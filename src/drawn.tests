@@ -1,0 +1,88 @@
+// Draws the play of several deputies. Most steps suit where the deputy stands, so that bows, thefts
+// and smuggling really happen, and the rest may be anything.
+import random { Rng }
+import ./backlog { Kind }
+import ./cast { Courtier, Who }
+import ./commands { Action }
+import ./names { Name }
+import ./palace { Palace, Person }
+import ./rooms { Room }
+import ./things { Thing }
+
+pub const company: List<Name> = ["Ann", "Bo", "Cy", "Di"]
+
+pub type Step = act(Name, Action) | come_on(Name) | go_off(Name) | wait(Duration)
+
+pub fn pick<T: Copy>(edit rng: Rng, choices: [T]) -> T { choices[rng.below(choices.size)] }
+
+pub fn next_step(edit rng: Rng, palace: Palace) -> Step {
+  name = pick(edit rng, company)
+  at = palace.find(:deputy(name)) else return :come_on(name)
+  match rng.below(40) {
+    0 => :go_off(name)
+    1 => :come_on(name)  // A second connection takes over.
+    2..=6 => :wait(pick(edit rng, [999ms, 1s, 1s, 2s, 3s, 7s]))
+    else => :act(name, next_action(edit rng, palace, palace.people[at]))
+  }
+}
+
+fn next_action(edit rng: Rng, palace: Palace, me: Person) -> Action {
+  is_apt = rng.below(5) > 0
+  circle = palace.circle(me.room)
+  everyone = Courtier.all.map(each => Who.courtier(each)) + company.map(each => Who.deputy(each))
+  near = palace.things_in(me.room)
+    + circle.filter_map(person => person.holding)
+    + Thing.all.filter(thing => thing.flower()?.bed == me.room)
+
+  room = pick(edit rng, if is_apt { me.room.doors() } else { copy Room.all[..] })
+  who = pick(edit rng, if is_apt { circle.map(person => person.who) } else { everyone })
+  thing = pick(edit rng, if is_apt and near.size > 0 { near } else { copy Thing.all[..] })
+  named: Thing? = if is_apt { none } else { thing }
+  if me.holding?.flower() is not none and rng.below(3) > 0 { return smuggle(edit rng, me.room) }
+  match rng.below(24) {
+    0..=3 => :proclaim(if is_apt { none } else { pick(edit rng, Kind.all) })
+    4..=8 => :go(room)
+    9 => :stand_by_door(room)
+    10 => :stand_beside(who)
+    11..=12 => :beckon(who)
+    13..=16 => :pick_up(thing)
+    17 => :drop(named)
+    18..=19 => :give(named, who)
+    20 => :arrange
+    21 => :say("psst")
+    22 => :shout("psst")
+    else => :tell(pick(edit rng, company), "psst")
+  }
+}
+
+// The next step toward the vase, by either of the throne room's doors.
+fn smuggle(edit rng: Rng, room: Room) -> Action {
+  match room {
+    :throne => :arrange
+    :gallery | :chapel => :go(:throne)
+    :hothouse => :go(:gallery)
+    :pantry => :go(:chapel)
+    :hall => :go(pick(edit rng, [Room.gallery, Room.pantry]))
+    :garden => :go(:pantry)
+    :treasury | :bridge => :go(:hall)
+    :moat => :go(:garden)
+  }
+}
+
+// What a player types for an action.
+pub fn line(action: Action) -> Text {
+  match action {
+    :proclaim(kind) => "proclaim {kind?.name else ""}"
+    :go(room) => "go {room.name}"
+    :stand_by_door(room) => "stand {room.name}"
+    :stand_beside(who) => "stand {who.title()}"
+    :beckon(who) => "beckon {who.title()}"
+    :pick_up(thing) => "take {thing.name}"
+    :drop(thing) => "drop {thing?.name else ""}"
+    :give(thing, who) => "give {thing?.name else ""} {who.title()}"
+    :arrange => "arrange"
+    :say(words) => "say {words}"
+    :shout(words) => "shout {words}"
+    :tell(name, words) => "tell {name} {words}"
+  }
+}
