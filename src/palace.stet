@@ -18,6 +18,13 @@ pub type Palace {
   // The rooms in which everyone is bowing, including anyone who came in late.
   pub readonly bowing: List<Room> = [],
 }
+  // Nobody is in two places.
+  // allow(slow-guard): it's only run on reading the saved palace, which has about 200 people at most.
+  claim every i in 0..@people.size {
+    every j in 0..i { @people[i].who != @people[j].who }
+  }
+  // No courtier ever leaves.
+  claim every courtier in Courtier.all { @people.any(person => person.who == :courtier(courtier)) }
   // Everyone's nearest door is a door of the room that they're in.
   claim every person in @people { has_door(person.room, person.door) }
   // Each treasure is in exactly one place, which is someone's hands or a floor.
@@ -52,6 +59,42 @@ pub fn Palace.new() -> Palace {
 
 pub fn Palace.find(self, who: Who) -> Size? { @people.find_where(person => person.who == who) }
 
+// Where someone is and what they hold, or none for a deputy who is off duty. Claims use this, since
+// positions in `people` change.
+pub spec fn Palace.entry(self, who: Who) -> Person? {
+  opaque
+
+  claim every person in @people {
+    if person.who == who { result == person }
+  }
+
+  claim if result is some(person) { person.who == who and @people.has(person) }
+
+  @people.first_where(person => person.who == who)
+}
+
+// Whether everyone but `changed` is as they were in `earlier`.
+pub spec fn Palace.differs_only_in(self, earlier: Palace, changed: Who) -> Bool {
+  every who: Who { who == changed or @entry(who) == earlier.entry(who) }
+}
+
+// Whether `person` is now as given, and that's all that has changed but the order of a circle.
+pub spec fn Palace.only_moved(self, earlier: Palace, person: Person) -> Bool {
+  @entry(person.who) == person
+    and @differs_only_in(earlier, person.who)
+    and @floor == earlier.floor
+    and @bowing == earlier.bowing
+}
+
+// The floor once someone has let go of what they hold. Flowers wilt.
+pub spec fn floor_after_drop(floor: [Dropped], person: Person) -> [Dropped] {
+  if person.holding is some(thing) and not thing.is_flower() {
+    floor + [Dropped { thing, room: person.room }]
+  } else {
+    floor
+  }
+}
+
 pub fn Palace.courtier_position(self, courtier: Courtier) -> Size {
   @find(:courtier(courtier)) else panic("courtiers never leave the palace")
 }
@@ -85,6 +128,7 @@ pub fn Palace.is_bowing(self, room: Room) -> Bool { @bowing.has(room) }
 
 pub fn Palace.enter(edit self, name: Name, room: Room) {
   require @find(:deputy(name)) is none
+  claim @only_moved(old self, Person { who: :deputy(name), room, door: main_door(room) })
 
   @people.push(Person { who: :deputy(name), room, door: main_door(room) })
 }
@@ -92,6 +136,9 @@ pub fn Palace.enter(edit self, name: Name, room: Room) {
 // What they were holding stays behind.
 pub fn Palace.leave(edit self, at: Size) {
   require at < @people.size and @people[at].who is :deputy(_)
+  spec leaver = (old @people)[at]
+  claim @entry(leaver.who) is none and @differs_only_in(old self, leaver.who)
+  claim @floor == floor_after_drop(old @floor, leaver) and @bowing == old @bowing
 
   @put_down(at)
   _ = @people.remove(at)
@@ -100,6 +147,8 @@ pub fn Palace.leave(edit self, at: Size) {
 pub fn Palace.walk(edit self, at: Size, to: Room) {
   require at < @people.size and has_door(@people[at].room, to)
   require not @is_bowing(@people[at].room)
+  spec walker = (old @people)[at]
+  claim @only_moved(old self, Person { ..walker, room: to, door: walker.room })
 
   @people[at].door = @people[at].room
   @people[at].room = to
@@ -108,6 +157,7 @@ pub fn Palace.walk(edit self, at: Size, to: Room) {
 pub fn Palace.stand_by_door(edit self, at: Size, door: Room) {
   require at < @people.size and has_door(@people[at].room, door)
   require not @is_bowing(@people[at].room)
+  claim @only_moved(old self, Person { ..(old @people)[at], door })
 
   @people[at].door = door
 }
@@ -116,6 +166,7 @@ pub fn Palace.stand_by_door(edit self, at: Size, door: Room) {
 pub fn Palace.summon(edit self, at: Size, room: Room, door: Room) {
   require at < @people.size and has_door(room, door)
   require not @is_bowing(@people[at].room)
+  claim @only_moved(old self, Person { ..(old @people)[at], room, door })
 
   @people[at].room = room
   @people[at].door = door
@@ -123,15 +174,28 @@ pub fn Palace.summon(edit self, at: Size, room: Room, door: Room) {
 
 pub type Side = left | right
 
+// Whether `left` comes straight after `right` in `people`, and so in any circle that they share.
+pub spec fn Palace.are_neighbours(self, right: Who, left: Who) -> Bool {
+  any i in 1..@people.size { @people[i - 1].who == right and @people[i].who == left }
+}
+
 // Moves someone to one side of a host, and to the host's door. It changes positions in `people`.
 pub fn Palace.join(edit self, mover: Size, host: Size, side: Side) {
   require mover < @people.size and host < @people.size and mover != host
   require @people[mover].room == @people[host].room and not @is_bowing(@people[host].room)
+  spec before = old @people
+  claim @only_moved(old self, Person { ..before[mover], door: before[host].door })
+  claim match side {
+    :left => @are_neighbours(before[host].who, before[mover].who)
+    :right => @are_neighbours(before[mover].who, before[host].who)
+  }
 
   @people[mover].door = @people[host].door
   person = @people.remove(mover)
   host_now = if mover < host { host - 1 } else { host }
   @people.insert(if side is :left { host_now + 1 } else { host_now }, person)
+  prove every each in before { each.who == before[mover].who or @people.has(each) }
+  prove every each in @people { each.who == before[mover].who or before.has(each) }
 }
 
 // ## Hands
@@ -139,6 +203,10 @@ pub fn Palace.join(edit self, mover: Size, host: Size, side: Side) {
 // Flowers are used up by this.
 pub fn Palace.put_down(edit self, at: Size) {
   require at < @people.size
+  spec holder = (old @people)[at]
+  claim @people.size == old @people.size and @people[at] == Person { ..holder, holding: none }
+  claim @differs_only_in(old self, holder.who) and @bowing == old @bowing
+  claim @floor == floor_after_drop(old @floor, holder)
 
   thing = @people[at].holding else return
   @people[at].holding = none
@@ -148,6 +216,20 @@ pub fn Palace.put_down(edit self, at: Size) {
 // Returns false if the thing neither lies nor grows in their room.
 pub fn Palace.pick_up(edit self, at: Size, thing: Thing) -> Bool {
   require at < @people.size and @people[at].holding is none
+  spec taker = (old @people)[at]
+  spec lying = Dropped { thing, room: taker.room }
+  claim result
+    == if thing.is_flower() { thing.flower()?.bed == taker.room } else { (old @floor).has(lying) }
+  claim if result {
+    @entry(taker.who) == Person { ..taker, holding: thing }
+  } else {
+    self == old self
+  }
+
+  claim @differs_only_in(old self, taker.who) and @bowing == old @bowing
+
+  // All else stays on the floor.
+  claim every each: Dropped { each == lying or @floor.has(each) == (old @floor).has(each) }
 
   room = @people[at].room
   if thing.flower() is some(flower) {
@@ -163,6 +245,15 @@ pub fn Palace.pick_up(edit self, at: Size, thing: Thing) -> Bool {
 pub fn Palace.hand_over(edit self, from: Size, to: Size) {
   require from < @people.size and to < @people.size
   require @people[from].room == @people[to].room and @people[to].holding is none
+  spec giver = (old @people)[from]
+  spec receiver = (old @people)[to]
+  claim @entry(giver.who) == Person { ..giver, holding: none }
+  claim @entry(receiver.who) == Person { ..receiver, holding: giver.holding }
+  claim every who: Who {
+    who == giver.who or who == receiver.who or @entry(who) == (old self).entry(who)
+  }
+
+  claim @floor == old @floor and @bowing == old @bowing
 
   @people[to].holding = @people[from].holding.take()
 }
@@ -208,7 +299,7 @@ spec fn is_on_left(people: [Person], room: Room, giver: Int, receiver: Int) -> B
 // For a double.
 pub fn Palace.pass_left(edit self, room: Room) {
   spec before = old @people
-  claim @people.size == before.size and @floor == old @floor
+  claim @people.size == before.size and @floor == old @floor and @bowing == old @bowing
 
   // Everyone in the room gets what their neighbor held.
   claim every giver in 0..before.size {
@@ -257,7 +348,7 @@ pub fn Palace.pass_left(edit self, room: Room) {
 // For a thunderous sneeze.
 pub fn Palace.send_out(edit self, room: Room) {
   spec before = old @people
-  claim @people.size == before.size and @floor == old @floor
+  claim @people.size == before.size and @floor == old @floor and @bowing == old @bowing
 
   // Everyone in the room goes through their nearest door with what they hold, and nobody else
   // moves.
