@@ -5,6 +5,7 @@ import ./etiquette
 import ./hands
 import ./honours
 import ./names { Name }
+import ./palace { Person }
 import ./refusal { Refusal }
 import ./rooms { has_door, Room }
 import ./smuggling
@@ -42,6 +43,16 @@ pub fn run(edit state: State, name: Name, action: Action, now: Moment) {
 }
 
 fn go(edit state: State, name: Name, to: Room) {
+  spec before = old state.palace
+  spec me = (old state).person(name)
+  claim succeeds
+    == (has_door(me.room, to)
+      and not before.is_bowing(me.room)
+      and not smuggling.is_stopped_by_usher(before, me, to))
+  claim if succeeds {
+    state.palace.only_moved(before, Person { ..me, room: to, door: me.room })
+  }
+
   from = state.person(name).room
   if state.palace.is_bowing(from) { fail Refusal("Nobody walks out on a bow.") }
   if to == from { fail Refusal("You are already {to.place}.") }

@@ -1,13 +1,48 @@
 // Taking, dropping and giving. A bow doesn't stop any of it, and nobody sees who did it.
 import ./cast { Who }
 import ./names { Name }
-import ./palace { Person }
+import ./palace { Dropped, Person }
 import ./prose
 import ./refusal { Refusal }
 import ./state { State }
 import ./things { Thing }
 
 pub fn pick_up(edit state: State, name: Name, thing: Thing) {
+  spec before = old state.palace
+  spec me = (old state).person(name)
+  spec is_free = if thing.is_flower() {
+    thing.flower()?.bed == me.room
+  } else {
+    before.floor.has(Dropped { thing, room: me.room })
+  }
+
+  spec is_held_here =
+    before.people.any(person => person.room == me.room and person.holding == thing)
+  claim succeeds
+    == (me.holding != thing and (is_free or (is_held_here and before.is_bowing(me.room))))
+  claim if succeeds {
+    state.palace.entry(me.who) == Person { ..me, holding: thing }
+  }
+
+  // What they held before is put down, and all else stays on the floor.
+  claim if succeeds {
+    every each: Dropped {
+      each.thing == thing
+        or state.palace.floor.has(each) == palace.floor_after_drop(before.floor, me).has(each)
+    }
+  }
+
+  // Anyone else can only lose that thing, and only during a bow in the same room.
+  claim every who: Who {
+    who == me.who
+      or state.palace.entry(who) == before.entry(who)
+      or (before.is_bowing(me.room)
+        and before.entry(who) is some(victim)
+        and victim.room == me.room
+        and victim.holding == thing
+        and state.palace.entry(who) == Person { ..victim, holding: none })
+  }
+
   me = state.person(name)
   if me.holding == thing { fail Refusal("You already have {thing.title()}.") }
   grows_here = thing.flower()?.bed == me.room
@@ -41,6 +76,16 @@ fn pilfer(edit state: State, name: Name, thing: Thing, from: Size) {
 }
 
 pub fn drop(edit state: State, name: Name, named: Thing? = none) {
+  spec before = old state.palace
+  spec me = (old state).person(name)
+  claim succeeds == (me.holding is not none and (named is none or named == me.holding))
+  claim if succeeds {
+    state.palace.entry(me.who) == Person { ..me, holding: none }
+      and state.palace.floor == palace.floor_after_drop(before.floor, me)
+  }
+
+  claim state.palace.differs_only_in(before, me.who)
+
   me = state.person(name)
   thing = held_by(me, named)
   state.palace.put_down(state.position(name))
@@ -52,6 +97,24 @@ pub fn drop(edit state: State, name: Name, named: Thing? = none) {
 }
 
 pub fn give(edit state: State, name: Name, named: Thing?, receiver: Who) {
+  spec before = old state.palace
+  spec me = (old state).person(name)
+  spec can_receive = receiver is :deputy(_)
+    and before.are_together(me.who, receiver)
+    and before.entry(receiver)?.holding is none
+  claim succeeds
+    == (can_receive and me.holding is not none and (named is none or named == me.holding))
+  claim if succeeds and before.entry(receiver) is some(them) {
+    state.palace.entry(me.who) == Person { ..me, holding: none }
+      and state.palace.entry(receiver) == Person { ..them, holding: me.holding }
+  }
+
+  claim every who: Who {
+    who == me.who or who == receiver or state.palace.entry(who) == before.entry(who)
+  }
+
+  claim state.palace.floor == before.floor
+
   me = state.person(name)
   thing = held_by(me, named)
   at = state.find_company(name, receiver)

@@ -73,6 +73,11 @@ pub spec fn Palace.entry(self, who: Who) -> Person? {
   @people.first_where(person => person.who == who)
 }
 
+// Whether these are two different people in one room.
+pub spec fn Palace.are_together(self, one: Who, other: Who) -> Bool {
+  one != other and @entry(one) is some(person) and @entry(other)?.room == person.room
+}
+
 // Whether everyone but `changed` is as they were in `earlier`.
 pub spec fn Palace.differs_only_in(self, earlier: Palace, changed: Who) -> Bool {
   every who: Who { who == changed or @entry(who) == earlier.entry(who) }
@@ -99,7 +104,11 @@ pub fn Palace.courtier_position(self, courtier: Courtier) -> Size {
   @find(:courtier(courtier)) else panic("courtiers never leave the palace")
 }
 
-pub fn Palace.courtier(self, courtier: Courtier) -> Person { @people[@courtier_position(courtier)] }
+pub fn Palace.courtier(self, courtier: Courtier) -> Person {
+  claim @entry(:courtier(courtier)) == result
+
+  @people[@courtier_position(courtier)]
+}
 
 // The people in a room, in order. Each has the next on their left, and the last has the first.
 pub fn Palace.circle(self, room: Room) -> List<Person> {
@@ -115,6 +124,17 @@ fn deputies_among(people: [Person]) -> List<Name> {
 }
 
 pub fn Palace.holder_in(self, room: Room, thing: Thing) -> Size? {
+  claim result is none or thing.is_flower() or not @floor.has(Dropped { thing, room })
+
+  prove Thing.all.has(thing)
+  prove thing.is_flower()
+    or @people.count(person => person.holding == thing) + @floor.count(each => each.thing == thing)
+      == 1
+  prove if @floor.has(Dropped { thing, room }) { @floor.count(each => each.thing == thing) >= 1 }
+  prove every person in @people {
+    if person.holding == thing { @people.count(each => each.holding == thing) >= 1 }
+  }
+
   @people.find_where(person => person.room == room and person.holding == thing)
 }
 
@@ -205,6 +225,7 @@ pub fn Palace.put_down(edit self, at: Size) {
   require at < @people.size
   spec holder = (old @people)[at]
   claim @people.size == old @people.size and @people[at] == Person { ..holder, holding: none }
+  claim every i in 0..@people.size { i == at or @people[i] == (old @people)[i] }
   claim @differs_only_in(old self, holder.who) and @bowing == old @bowing
   claim @floor == floor_after_drop(old @floor, holder)
 

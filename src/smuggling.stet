@@ -1,4 +1,5 @@
 // Getting flowers past the Usher and into the King's vase.
+import ./cast { Who }
 import ./names { Name }
 import ./palace { Palace, Person }
 import ./prose
@@ -16,6 +17,40 @@ pub fn is_stopped_by_usher(palace: Palace, walker: Person, to: Room) -> Bool {
 }
 
 pub fn arrange(edit state: State, name: Name) {
+  spec before = old state.palace
+  spec me = (old state).person(name)
+  spec usher = before.courtier(:usher)
+  spec is_seen = not before.is_bowing(:throne)
+  claim succeeds == (me.room == :throne and me.holding?.flower() is not none)
+  claim if succeeds { state.palace.entry(me.who) == Person { ..me, holding: none } }
+
+  // The Usher runs to the smuggler's door unless either is bowing, and nobody else stirs.
+  claim if succeeds {
+    state.palace.entry(usher.who)
+      == if is_seen and not before.is_bowing(usher.room) {
+        Person { ..usher, room: :throne, door: me.door }
+      } else {
+        usher
+      }
+  }
+
+  claim every who: Who {
+    who == me.who or who == usher.who or state.palace.entry(who) == before.entry(who)
+  }
+
+  claim state.palace.floor == before.floor
+
+  // The flowers order their own kind, and a bow hides who arranged them.
+  claim if succeeds and me.holding?.flower() is some(flower) {
+    spec earlier = old state.backlog.waiting
+    state.backlog.vase == flower.brings_on
+      and state.backlog.waiting.size == min(earlier.size + 3, 60)
+      and every i in earlier.size..state.backlog.waiting.size {
+        state.backlog.waiting[i].kind == flower.brings_on
+          and (is_seen or state.backlog.waiting[i].ordered_by is none)
+      }
+  }
+
   me = state.person(name)
   if me.room != :throne { fail Refusal("The King's vase is in the throne room.") }
   flower = me.holding?.flower() else fail Refusal("You have no flowers to arrange.")

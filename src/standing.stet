@@ -1,6 +1,7 @@
 // Getting people into position before a sneeze.
 import ./cast { Who }
 import ./names { Name }
+import ./palace { Person }
 import ./prose
 import ./refusal { Refusal }
 import ./rooms { has_door, Room }
@@ -8,6 +9,11 @@ import ./state { State }
 import ./views
 
 pub fn stand_by_door(edit state: State, name: Name, door: Room) {
+  spec before = old state.palace
+  spec me = (old state).person(name)
+  claim succeeds == (has_door(me.room, door) and not before.is_bowing(me.room))
+  claim if succeeds { state.palace.only_moved(before, Person { ..me, door }) }
+
   room = state.person(name).room
   check_upright(state, room)
   if not has_door(room, door) { fail Refusal(views.no_such_door(room, door)) }
@@ -17,6 +23,14 @@ pub fn stand_by_door(edit state: State, name: Name, door: Room) {
 }
 
 pub fn stand_beside(edit state: State, name: Name, other: Who) {
+  spec before = old state.palace
+  spec me = (old state).person(name)
+  claim succeeds == (before.are_together(me.who, other) and not before.is_bowing(me.room))
+  claim if succeeds and before.entry(other) is some(host) {
+    state.palace.only_moved(before, Person { ..me, door: host.door })
+      and state.palace.are_neighbours(me.who, other)
+  }
+
   room = state.person(name).room
   check_upright(state, room)
   at = state.find_company(name, other)
@@ -31,6 +45,16 @@ pub fn stand_beside(edit state: State, name: Name, other: Who) {
 }
 
 pub fn beckon(edit state: State, name: Name, other: Who) {
+  spec before = old state.palace
+  spec me = (old state).person(name)
+  spec is_tempted = other is :courtier(courtier) and me.holding == courtier.fancy
+  claim succeeds
+    == (is_tempted and before.are_together(me.who, other) and not before.is_bowing(me.room))
+  claim if succeeds and before.entry(other) is some(guest) {
+    state.palace.only_moved(before, Person { ..guest, door: me.door })
+      and state.palace.are_neighbours(me.who, other)
+  }
+
   me = state.person(name)
   check_upright(state, me.room)
   at = state.find_company(name, other)

@@ -78,7 +78,11 @@ pub fn State.position(self, name: Name) -> Size {
   @palace.find(:deputy(name)) else panic("the deputy is on duty")
 }
 
-pub fn State.person(self, name: Name) -> Person { @palace.people[@position(name)] }
+pub fn State.person(self, name: Name) -> Person {
+  claim @palace.entry(:deputy(name)) == result
+
+  @palace.people[@position(name)]
+}
 
 // The position of someone else who is in the deputy's room.
 pub fn State.find_company(self, name: Name, other: Who) -> Size {
