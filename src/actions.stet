@@ -14,6 +14,10 @@ import ./state { State }
 import ./views
 
 pub fn run(edit state: State, name: Name, action: Action, now: Moment) {
+  // Talk changes nothing in the palace, and only a proclamation or flowers change the queue.
+  claim if action is :say(_) | :shout(_) | :tell(_, _) { state.palace == old state.palace }
+  claim action is :proclaim(_) | :arrange or state.backlog == old state.backlog
+
   match action {
     :proclaim(expected) => etiquette.proclaim(edit state, name, expected, now)
     :go(room) => go(edit state, name, room)

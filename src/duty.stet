@@ -1,13 +1,26 @@
 // Coming on duty and going off it.
+import ./cast { Who }
 import ./handbook
 import ./honours
 import ./names { Name }
 import ./palace { Person }
-import ./state { SessionId, State }
+import ./rooms { main_door }
+import ./state { Deputy, SessionId, State }
 import ./views
 
 // If the deputy is already on duty, this session takes over from the older one.
 pub fn come_on(edit state: State, name: Name, session: SessionId) {
+  spec before = old state.palace
+  spec room = (old state).deputy(name).last_room
+  claim state.backlog == old state.backlog
+
+  // They come back empty-handed to the room that they left, and nothing else moves.
+  claim if before.entry(:deputy(name)) is none {
+    state.palace.only_moved(before, Person { who: :deputy(name), room, door: main_door(room) })
+  } else {
+    state.palace == before
+  }
+
   state.edit_deputy(name, deputy => { deputy.session = session })
   if state.palace.find(:deputy(name)) is none {
     state.palace.enter(name, state.deputy(name).last_room)
@@ -23,6 +36,17 @@ pub fn come_on(edit state: State, name: Name, session: SessionId) {
 }
 
 pub fn go_off(edit state: State, name: Name) {
+  spec before = old state.palace
+  spec me = (old state).person(name)
+  claim state.backlog == old state.backlog and state.palace.bowing == before.bowing
+  claim state.palace.entry(me.who) is none and state.palace.differs_only_in(before, me.who)
+  claim state.palace.floor == palace.floor_after_drop(before.floor, me)
+
+  // Their room is remembered, and they keep their ambition and honours.
+  claim state.deputies.differs_only_at(old state.deputies, name)
+  claim state.deputies.row(name)
+    == Deputy { ..(old state).deputy(name), session: none, last_room: me.room }
+
   Person { room, holding, .. } = state.person(name)
   state.palace.leave(state.position(name))
   state.edit_deputy(name, deputy => {
@@ -33,5 +57,23 @@ pub fn go_off(edit state: State, name: Name) {
   state.tell_others(name, "Deputy {name} goes off duty.")
   if holding is some(thing) and not thing.is_flower() {
     state.show_room(room, name, "{name} has left {thing.title()} behind.")
+  }
+}
+
+// Takes off duty the deputies whose connections have closed.
+pub fn dismiss(edit state: State, absent: [(Name, SessionId)]) {
+  spec before = old state.palace
+  claim state.backlog == old state.backlog and state.palace.bowing == before.bowing
+  claim every each in before.floor { state.palace.floor.has(each) }
+
+  // Nobody else is touched.
+  claim every who: Who {
+    state.palace.entry(who) == before.entry(who)
+      or (state.palace.entry(who) is none and absent.any(((name, _)) => who == :deputy(name)))
+  }
+
+  for (name, id) in absent {
+    // They may have come back on a new connection meanwhile.
+    if state.acts_for(id, name) { go_off(edit state, name) }
   }
 }

@@ -92,7 +92,24 @@ pub fn finished_bows(state: State, now: Moment) -> List<Room> {
 }
 
 pub fn end_finished_bows(edit state: State, now: Moment) {
-  for room in finished_bows(state, now) {
+  spec before = old state.palace
+  claim state.backlog == old state.backlog
+  claim state.palace.people == before.people and state.palace.floor == before.floor
+
+  // A bow ends when its time is up, and no sooner.
+  claim every room in Room.all {
+    state.palace.is_bowing(room)
+      == (before.is_bowing(room)
+        and (old state.latest_bows).get(room) is some(spell)
+        and spell.covers(now))
+  }
+
+  finished = finished_bows(state, now)
+  for at, room in finished {
+    invariant every each in Room.all {
+      state.palace.is_bowing(each) == (before.is_bowing(each) and not finished[..at].has(each))
+    }
+
     state.palace.rise(room)
     state.tell_all_in(room, "The bow is over, and you open your eyes.")
   }

@@ -27,10 +27,5 @@ fn make_round() {
 fn dismiss_absent_deputies() {
   absent = database.state().sessions().filter(((_, id)) => not Presence.is_open(id))
   if absent.is_empty() { return }
-  database.change(rules.no_caller(), (state, _) => {
-    for (name, id) in absent {
-      // They may have come back on a new connection meanwhile.
-      if state.acts_for(id, name) { duty.go_off(edit state, name) }
-    }
-  })
+  database.change(rules.no_caller(), (state, _) => duty.dismiss(edit state, absent))
 }

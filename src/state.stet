@@ -54,6 +54,13 @@ pub State is saved_state.Stored {
 // ## Deputies
 
 pub fn State.swear_in(edit self, name: Name, imprint: Imprint) {
+  claim @palace == old @palace and @backlog == old @backlog
+
+  // A name that's on the roll is never given out again.
+  claim if succeeds {
+    (old @deputies).row(name) is none and @deputies.differs_only_at(old @deputies, name)
+  }
+
   if @deputies.has(name) {
     fail Refusal("There's already a Deputy {name}. Add your seal after the name, or pick another.")
   }
