@@ -2,6 +2,7 @@
 import ./backlog { Kind, Sneeze }
 import ./cast { Courtier }
 import ./names { Name }
+import ./news { Notice, Proclamation }
 import ./palace { Person }
 import ./prose
 import ./refusal { Refusal }
@@ -21,16 +22,43 @@ const recovery = 3s
 
 // A deputy who names the kind that they expect doesn't spend another if a rival got in first.
 pub fn proclaim(edit state: State, name: Name, expected: Kind?, now: Moment) {
+  spec before = old state.palace
+  spec room = (old state).person(name).room
+  spec oldest = (old state.backlog.waiting)[0]
+  spec is_too_soon = ((old state.latest_bows).get(room) is some(bow)
+      and bow.extended(3s).covers(now))
+    or ((old state).deputy(name).breathless is some(spell) and spell.covers(now))
+  claim fails
+    == (before.is_bowing(room) or is_too_soon or (expected is some(kind) and kind != oldest.kind))
+  claim if fails { identical(state, old state) }
+
+  // The oldest sneeze is the one that's taken, and the one that everyone on duty is told of.
+  claim if succeeds {
+    state.backlog.announced == oldest.number and state.backlog.continues(old state.backlog)
+  }
+
+  claim if succeeds {
+    state.news.last_proclamation() == Notice {
+      audience: before.deputies(),
+      story: :proclamation(Proclamation {
+        sneeze: oldest,
+        by: name,
+        room,
+        next: (old state.backlog.waiting)[1].kind,
+      }),
+    }
+  }
+
+  // Its etiquette falls on the proclaimer's room, and nothing else happens in the palace.
+  claim if succeeds { state.palace.has_obeyed(before, oldest.kind, room) }
+
   room = state.person(name).room
   check_can_proclaim(state, name, expected, now)
   state.edit_deputy(name, deputy => { deputy.breathless = Spell { began: now, length: breath } })
 
   sneeze = state.backlog.announce()
   state.gazette.record_sneeze(sneeze, name, room)
-  words =
-    "{prose.title(sneeze)}, {prose.occasion(sneeze)}! (Next: {state.backlog.waiting[0].kind.name}.)"
-  state.tell(name, "You proclaim {words}")
-  state.tell_others(name, "{prose.capitalized(room.place)}, {name} proclaims {words}")
+  state.tell_of_sneeze(Proclamation { sneeze, by: name, room, next: state.backlog.waiting[0].kind })
   if remark(state, room, sneeze) is some(text) { state.tell_all_in(room, text) }
   match sneeze.kind {
     :small => bow(edit state, room, now)

@@ -2,13 +2,26 @@
 // anything that wasn't saved, and everyone hears things in the same order. Each connection keeps
 // its own place in it, so a slow one holds up nobody else.
 import server/store
+import ./backlog { Kind, Sneeze }
 import ./names { Name }
+import ./prose
+import ./rooms { Room }
 
 const max_notices = 2_000
 
-data Notice { audience: List<Name>, text: Text }
+// A sneeze as it's announced. `next` is the kind of the one behind it.
+pub data Proclamation { sneeze: Sneeze, by: Name, room: Room, next: Kind }
 
-pub type News { notices: store.Table<Int, Notice, store.Unsaved> = store.Table() }
+pub type Story = words(Text) | proclamation(Proclamation)
+
+pub data Notice { audience: List<Name>, story: Story }
+
+pub type News {
+  notices: store.Table<Int, Notice, store.Unsaved> = store.Table(),
+  // The latest notice of a proclamation, which `State.rules` compares with the queue. It's a table
+  // of one row, since other fields are saved.
+  last_proclaimed: store.Table<Int, Notice, store.Unsaved> = store.Table(),
+}
 
 pub News is store.Tables
 
@@ -17,11 +30,41 @@ pub fn News.new() -> News { News {} }
 // Notices are numbered from 1, so this is 0 if there have been none.
 pub fn News.latest(self) -> Int { @notices.all().reversed().limit(1).keys().first() else 0 }
 
+pub fn News.last_proclamation(self) -> Notice? { @last_proclaimed.get(0) }
+
 pub fn News.post(edit self, audience: [Name], text: Str) {
-  if audience.is_empty() { return }
+  if not audience.is_empty() { @add(Notice { audience, story: :words(text) }) }
+}
+
+pub fn News.proclaim(edit self, audience: [Name], proclamation: Proclamation) {
+  spec notice = Notice { audience, story: :proclamation(proclamation) }
+  claim @notices.row((old self).latest() + 1) == notice and @last_proclamation() == notice
+
+  if @last_proclamation()?.story is some(:proclamation(last))
+      and last.sneeze.number >= proclamation.sneeze.number {
+    panic("a sneeze is proclaimed only once")
+  }
+
+  notice = Notice { audience, story: :proclamation(proclamation) }
+  @add(notice)
+  @last_proclaimed.put(0, notice)
+}
+
+fn News.add(edit self, take notice: Notice) {
   number = @latest() + 1
-  @notices.insert(number, Notice { audience, text })
+  @notices.insert(number, notice)
   @notices.remove(number - max_notices)
+}
+
+fn Story.text_for(self, reader: Name) -> Text {
+  match self {
+    :words(text) => text
+    :proclamation(Proclamation { sneeze, by, room, next }) => {
+      words = "{prose.title(sneeze)}, {prose.occasion(sneeze)}! (Next: {next.name}.)"
+      if reader == by { return "You proclaim {words}" }
+      "{prose.capitalized(room.place)}, {by} proclaims {words}"
+    }
+  }
 }
 
 // What there is for a deputy after the notice numbered `seen`.
@@ -30,7 +73,7 @@ pub fn News.since(self, seen: Int, name: Name) -> List<Text> {
   if @latest() - seen > max_notices { texts.push("(You may have missed some news.)") }
   for row in @notices.all().after(seen) {
     notice = row.value()
-    if notice.audience.has(name) { texts.push(notice.text) }
+    if notice.audience.has(name) { texts.push(notice.story.text_for(name)) }
   }
 
   texts

@@ -1,6 +1,7 @@
 // Where everyone and everything is. Other modules can only change that through the methods here,
 // which name a person by their position in `people`.
 import server/store
+import ./backlog { Kind }
 import ./cast { Courtier, Who }
 import ./names { Name }
 import ./rooms { has_door, main_door, Room }
@@ -115,7 +116,11 @@ pub fn Palace.circle(self, room: Room) -> List<Person> {
   @people.filter(person => person.room == room)
 }
 
-pub fn Palace.deputies(self) -> List<Name> { deputies_among(@people) }
+pub fn Palace.deputies(self) -> List<Name> {
+  claim every name: Name { result.has(name) == (@entry(:deputy(name)) is not none) }
+
+  deputies_among(@people)
+}
 
 pub fn Palace.deputies_in(self, room: Room) -> List<Name> { deputies_among(@circle(room)) }
 
@@ -282,13 +287,22 @@ pub fn Palace.hand_over(edit self, from: Size, to: Size) {
 // ## Etiquette
 // None of this asks whether a person is a deputy or a courtier.
 
+// Whether this is `earlier` after a sneeze in `room`, and after nothing else.
+pub spec fn Palace.has_obeyed(self, earlier: Palace, kind: Kind, room: Room) -> Bool {
+  @floor == earlier.floor
+    and every each in Room.all {
+      @is_bowing(each) == (earlier.is_bowing(each) or (each == room and kind == :small))
+    }
+    and match kind {
+      :small => @people == earlier.people
+      :double => have_passed_left(earlier.people, @people, room)
+      :thunderous => have_left(earlier.people, @people, room)
+    }
+}
+
 // For a small sneeze.
 pub fn Palace.bow(edit self, room: Room) {
-  claim every each in Room.all {
-    @is_bowing(each) == (each == room or (old self).is_bowing(each))
-  }
-
-  claim @people == old @people and @floor == old @floor
+  claim @has_obeyed(old self, :small, room)
 
   @bowing.push_unique(room)
 }
@@ -317,25 +331,27 @@ spec fn is_on_left(people: [Person], room: Room, giver: Int, receiver: Int) -> B
   none_in(people, room, giver + 1, people.size) and none_in(people, room, 0, receiver)
 }
 
+spec fn have_passed_left(before: [Person], after: [Person], room: Room) -> Bool {
+  after.size == before.size
+    // Everyone in the room gets what their neighbor held.
+    and every giver in 0..before.size {
+      every receiver in 0..before.size {
+        if is_on_left(before, room, giver, receiver) {
+          after[receiver].holding == before[giver].holding
+        }
+      }
+    }
+    // Nobody moves, and nobody elsewhere gains or loses anything.
+    and every i in 0..before.size {
+      after[i] == Person { ..before[i], holding: after[i].holding }
+        and (before[i].room == room or after[i] == before[i])
+    }
+}
+
 // For a double.
 pub fn Palace.pass_left(edit self, room: Room) {
   spec before = old @people
-  claim @people.size == before.size and @floor == old @floor and @bowing == old @bowing
-
-  // Everyone in the room gets what their neighbor held.
-  claim every giver in 0..before.size {
-    every receiver in 0..before.size {
-      if is_on_left(before, room, giver, receiver) {
-        @people[receiver].holding == before[giver].holding
-      }
-    }
-  }
-
-  // Nobody moves, and nobody elsewhere gains or loses anything.
-  claim every i in 0..before.size {
-    @people[i] == Person { ..before[i], holding: @people[i].holding }
-      and (before[i].room == room or @people[i] == before[i])
-  }
+  claim @has_obeyed(old self, :double, room) and @bowing == old @bowing
 
   // The first person's hands carry each thing on to the next, and end up with the last one's.
   first = @people.find_where(person => person.room == room) else return
@@ -366,22 +382,21 @@ pub fn Palace.pass_left(edit self, room: Room) {
   }
 }
 
-// For a thunderous sneeze.
-pub fn Palace.send_out(edit self, room: Room) {
-  spec before = old @people
-  claim @people.size == before.size and @floor == old @floor and @bowing == old @bowing
-
-  // Everyone in the room goes through their nearest door with what they hold, and nobody else
-  // moves.
-  claim every i in 0..before.size {
-    @people[i]
+// Everyone in the room goes through their nearest door with what they hold, and nobody else moves.
+spec fn have_left(before: [Person], after: [Person], room: Room) -> Bool {
+  after.size == before.size and every i in 0..before.size {
+    after[i]
       == if before[i].room == room {
         Person { ..before[i], room: before[i].door, door: room }
       } else {
         before[i]
       }
   }
+}
 
+// For a thunderous sneeze.
+pub fn Palace.send_out(edit self, room: Room) {
+  claim @has_obeyed(old self, :thunderous, room) and @bowing == old @bowing
   claim every person in @people { person.room != room }
 
   for edit person in @people {

@@ -6,7 +6,7 @@ import ./backlog { Backlog }
 import ./cast { Who }
 import ./gazette { Gazette }
 import ./names { Name }
-import ./news { News }
+import ./news { News, Proclamation }
 import ./palace { Palace, Person }
 import ./refusal { Refusal }
 import ./rooms { Room }
@@ -108,6 +108,10 @@ pub fn State.sessions(self) -> List<(Name, SessionId)> {
 pub fn State.tell(edit self, name: Name, text: Str) { @news.post([name], text) }
 
 pub fn State.tell_everyone(edit self, text: Str) { @news.post(@palace.deputies(), text) }
+
+pub fn State.tell_of_sneeze(edit self, proclamation: Proclamation) {
+  @news.proclaim(@palace.deputies(), proclamation)
+}
 
 pub fn State.tell_others(edit self, actor: Name, text: Str) {
   @news.post(@palace.deputies().filter(name => name != actor), text)
