@@ -85,6 +85,12 @@ pub fn Backlog.provoke(edit self, kind: Kind, ordered_by: Name?) -> List<Sneeze>
 
 // Whether `self` could follow `earlier` with no sneeze lost, altered or put back.
 pub fn Backlog.continues(self, earlier: Backlog) -> Bool {
+  spec spent = @announced - earlier.announced
+  claim result
+    == (0 <= spent <= 1
+      and @waiting.size >= earlier.waiting.size - spent
+      and every i in spent..earlier.waiting.size { @waiting[i - spent] == earlier.waiting[i] })
+
   spent = @announced - earlier.announced
   if not 0 <= spent <= 1 { return false }
   kept = earlier.waiting[spent..]

@@ -1,4 +1,5 @@
 // Helpers for playing the game with no server.
+import server/saved_state
 import ./actions
 import ./ambitions { Ambition }
 import ./commands
@@ -11,6 +12,13 @@ import ./state { State }
 import ./views
 
 pub type Game { pub state: State, now: Moment = Moment.epoch(), seen: Map<Name, Int> = Map() }
+
+// The first of the rules on saved changes that this change would break.
+pub fn broken_rule(before: State, after: State) -> Text? {
+  var tx = saved_state.fake_tx("", Moment.epoch())
+  saved_state.run_rules(before, after, edit tx)
+  tx.broken_rule.map(rule => "{rule.text()}")
+}
 
 pub fn Game.new(deputies: [Name]) -> Game {
   var game = Game { state: State.new() }
@@ -57,6 +65,7 @@ fn Game.run(edit self, name: Name, line: Str) -> Text fails Refusal {
     :action(action) => {
       var draft = copy @state
       actions.run(edit draft, name, action, @now)
+      expect broken_rule(@state, draft) is none
       @state = draft
     }
     :quit => duty.go_off(edit @state, name)

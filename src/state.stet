@@ -4,6 +4,7 @@ import server/store
 import ./ambitions { Ambition }
 import ./backlog { Backlog }
 import ./cast { Who }
+import ./conduct
 import ./gazette { Gazette }
 import ./names { Name }
 import ./news { News, Proclamation }
@@ -44,10 +45,18 @@ pub fn State.new() -> State { State {} }
 
 pub State is saved_state.Stored {
   fn rules(before: State, after: State, edit tx: saved_state.Tx) {
-    tx.guard_rule(
+    kept_order = tx.keeps_rule(
       "sneezes leave the queue one by one, oldest first",
       after.backlog.continues(before.backlog),
     )
+    proved require kept_order
+
+    kept_telling = tx.keeps_rule(
+      "everyone on duty is told of the sneeze that leaves the queue, and of no other",
+      conduct.tells_of_sneeze(before, after),
+    )
+    proved require kept_telling
+    proved require tx.skips_proof or conduct.obeys_sneeze(before, after)
   }
 }
 
