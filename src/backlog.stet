@@ -56,7 +56,7 @@ pub fn Backlog.announce(edit self) -> Sneeze {
   claim @announced == old @announced + 1
 
   // The others all stay, in order.
-  claim @waiting.size >= old @waiting.size - 1
+  claim @waiting.size == max(old @waiting.size - 1, 5) and @vase == old @vase
   claim every i in 1..old @waiting.size { @waiting[i - 1] == (old @waiting)[i] }
 
   if @waiting.size == min_waiting {

@@ -1,5 +1,9 @@
 // What any one change may do, whoever makes it. `State.rules` holds every change to these.
+import ./backlog { Kind }
+import ./cast { Courtier }
 import ./news { Proclamation }
+import ./palace { Person }
+import ./rooms { Room }
 import ./state { State }
 
 // What was proclaimed in this change, if anything was.
@@ -24,4 +28,66 @@ pub spec fn obeys_sneeze(before: State, after: State) -> Bool {
   if proclaimed(before, after) is some(Proclamation { sneeze, room, .. }) {
     after.palace.has_obeyed(before.palace, sneeze.kind, room)
   }
+}
+
+fn is_proclaimed(before: State, after: State, kind: Kind, room: Room) -> Bool {
+  proclaimed(before, after) is some(it) and it.sneeze.kind == kind and it.room == room
+}
+
+// Whether a deputy in the throne room has parted with some flowers.
+fn may_have_arranged(before: State, after: State) -> Bool {
+  before.palace.people.any(person => {
+    person.room == :throne
+      and person.who is :deputy(_)
+      and person.holding?.flower() is not none
+      and after.palace.people.has(Person { ..person, holding: none })
+  })
+}
+
+// Only a double gets a courtier to accept a thing, and they lose one otherwise only in a bow.
+pub fn keeps_courtiers_things(before: State, after: State) -> Bool {
+  Courtier.all.all(courtier => {
+    was = before.palace.courtier(courtier)
+    holding = after.palace.courtier(courtier).holding
+    holding == was.holding
+      or is_proclaimed(before, after, :double, was.room)
+      or (holding is none and before.palace.is_bowing(was.room))
+  })
+}
+
+// Only a thunderous sneeze gets a courtier out of a room, unless it's the Usher running to the
+// vase.
+pub fn keeps_courtiers_rooms(before: State, after: State) -> Bool {
+  Courtier.all.all(courtier => {
+    was = before.palace.courtier(courtier)
+    room = after.palace.courtier(courtier).room
+    room == was.room
+      or (room == was.door and is_proclaimed(before, after, :thunderous, was.room))
+      or (courtier == :usher and room == :throne and may_have_arranged(before, after))
+  })
+}
+
+pub fn bows_only_for_sneezes(before: State, after: State) -> Bool {
+  after.palace.bowing.all(
+    room => before.palace.is_bowing(room) or is_proclaimed(before, after, :small, room)
+  )
+}
+
+// A treasure lies where it was left until a deputy in that room has it.
+pub fn keeps_floor(before: State, after: State) -> Bool {
+  before.palace.floor.all(lying => {
+    after.palace.floor.has(lying)
+      or after.palace.people.any(
+        person => person.who is :deputy(_)
+          and person.room == lying.room
+          and person.holding == lying.thing
+      )
+  })
+}
+
+// The King sneezes only for flowers, or to replace a sneeze when the queue is at its shortest.
+pub fn adds_sneezes_for_cause(before: State, after: State) -> Bool {
+  (was, now) = (before.backlog, after.backlog)
+  kept = was.waiting.size - (now.announced - was.announced)
+  (now.waiting.size == max(kept, 5) and now.vase == was.vase) or may_have_arranged(before, after)
 }

@@ -57,6 +57,36 @@ pub State is saved_state.Stored {
     )
     proved require kept_telling
     proved require tx.skips_proof or conduct.obeys_sneeze(before, after)
+
+    kept_things = tx.keeps_rule(
+      "a courtier's hands change only by a double, or by theft in a bow",
+      conduct.keeps_courtiers_things(before, after),
+    )
+    proved require kept_things
+
+    kept_rooms = tx.keeps_rule(
+      "a courtier changes rooms only for a thunderous sneeze, or the Usher for flowers",
+      conduct.keeps_courtiers_rooms(before, after),
+    )
+    proved require kept_rooms
+
+    kept_bows = tx.keeps_rule(
+      "only a small sneeze starts a bow",
+      conduct.bows_only_for_sneezes(before, after),
+    )
+    proved require kept_bows
+
+    kept_floor = tx.keeps_rule(
+      "a treasure lies where it was left until a deputy there picks it up",
+      conduct.keeps_floor(before, after),
+    )
+    proved require kept_floor
+
+    kept_cause = tx.keeps_rule(
+      "the King sneezes only for flowers, or when the queue is short",
+      conduct.adds_sneezes_for_cause(before, after),
+    )
+    proved require kept_cause
   }
 }
 

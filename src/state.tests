@@ -1,4 +1,6 @@
 // These break the rules in `State.rules` on purpose, which no command does.
+import ./backlog { Kind }
+import ./cast { Courtier }
 import ./game { broken_rule }
 
 const out_of_order = "sneezes leave the queue one by one, oldest first"
@@ -31,12 +33,22 @@ test "a change can't skip a sneeze or put one back" {
   expect broken_rule(after_announcing(1), after_announcing(each(0, 3))) == out_of_order
 }
 
+// Ann is at the vase, with lilies.
+fn with_flowers() -> State {
+  var state = State.new()
+  state.palace.enter("Ann", :moat)
+  expect state.palace.pick_up(state.position("Ann"), :lilies)
+  state.palace.summon(state.position("Ann"), :throne, :chapel)
+  state
+}
+
 test "a change can't remove or alter a sneeze that's waiting" {
-  var doubles = State.new(), smalls = State.new()
+  var doubles = with_flowers(), smalls = with_flowers()
+  doubles.palace.put_down(doubles.position("Ann"))
   _ = doubles.backlog.provoke(:double, none)
   _ = smalls.backlog.provoke(:small, none)
-  expect is_allowed(State.new(), doubles)
-  expect broken_rule(doubles, State.new()) == out_of_order
+  expect is_allowed(with_flowers(), doubles)
+  expect broken_rule(doubles, with_flowers()) == out_of_order
   expect broken_rule(doubles, smalls) == out_of_order
 }
 
@@ -59,4 +71,50 @@ test "a change can't proclaim a sneeze and leave it in the queue" {
   var state = two_on_duty(), scratch = two_on_duty()
   state.tell_of_sneeze(take_sneeze(edit scratch))
   expect broken_rule(two_on_duty(), state) == untold
+}
+
+fn expect_refused(before: State, rule: Str, change: fn(edit State)) {
+  var after = copy before
+  change(edit after)
+  expect broken_rule(before, after) is some(name) and name.starts_with(rule)
+}
+
+test "no etiquette is saved without its own sneeze, in its own room" {
+  // The queue opens with a small sneeze, a double and a thunderous one.
+  kind = each(Kind.all)
+  before = after_announcing(each(0..3))
+  is_proclaimed = each(false, true)
+  room = each(Room.hall, Room.pantry)
+  var after = copy before
+  if is_proclaimed { after.tell_of_sneeze(take_sneeze(edit after)) }
+  match kind {
+    :small => after.palace.bow(room)
+    :double => after.palace.pass_left(room)
+    :thunderous => after.palace.send_out(room)
+  }
+
+  is_due = is_proclaimed and room == :hall and before.backlog.waiting[0].kind == kind
+  expect is_allowed(before, after) == (is_due or after.palace == before.palace)
+}
+
+test "a change can't rob a courtier outside a bow, or hand one a thing even in a bow" {
+  var state = two_on_duty()
+  (ann, ambassador) = (state.position("Ann"), state.palace.courtier_position(:ambassador))
+  expect_refused(state, "a courtier's hands", draft => draft.palace.hand_over(ambassador, ann))
+  state.palace.bow(:hall)
+  state.palace.hand_over(ambassador, ann)
+  expect_refused(state, "a courtier's hands", draft => draft.palace.hand_over(ann, ambassador))
+}
+
+test "a change can't move a courtier, tidy a floor or add a sneeze for no reason" {
+  var state = two_on_duty()
+  state.palace.walk(state.palace.courtier_position(:usher), :chapel)
+  at = state.palace.courtier_position(each(Courtier.usher, Courtier.goose))
+  expect_refused(state, "a courtier changes", draft => draft.palace.summon(at, :throne, :chapel))
+  expect_refused(state, "the King sneezes", draft => { _ = draft.backlog.provoke(:small, none) })
+  expect_refused(state, "a treasure lies", draft => {
+    ann = draft.position("Ann")
+    expect draft.palace.pick_up(ann, :trumpet)
+    draft.palace.walk(ann, :bridge)
+  })
 }
