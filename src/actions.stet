@@ -14,9 +14,32 @@ import ./state { State }
 import ./views
 
 pub fn run(edit state: State, name: Name, action: Action, now: Moment) {
+  spec before = old state.palace
+  spec room = (old state).person(name).room
+
   // Talk changes nothing in the palace, and only a proclamation or flowers change the queue.
-  claim if action is :say(_) | :shout(_) | :tell(_, _) { state.palace == old state.palace }
+  claim if action is :say(_) | :shout(_) | :tell(_, _) { state.palace == before }
   claim action is :proclaim(_) | :arrange or state.backlog == old state.backlog
+
+  // Nobody does anything to a deputy in another room.
+  claim if succeeds {
+    every other: Name {
+      before.entry(:deputy(other))?.room == room
+        or state.palace.entry(:deputy(other)) == before.entry(:deputy(other))
+    }
+  }
+
+  // Without a sneeze, another deputy stays put, and keeps what they hold unless they're bowing.
+  claim if succeeds and action is not :proclaim(_) {
+    every other: Name {
+      if other != name and before.entry(:deputy(other)) is some(was) {
+        state.palace.entry(was.who) is some(person)
+          and person.room == was.room
+          and person.door == was.door
+          and (person.holding == was.holding or was.holding is none or before.is_bowing(was.room))
+      }
+    }
+  }
 
   match action {
     :proclaim(expected) => etiquette.proclaim(edit state, name, expected, now)
