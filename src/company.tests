@@ -148,11 +148,12 @@ fn check_heard(before: Model, actor: Name, action: Action, hearer: Name, heard: 
 // An ambition is rewarded as soon as it's true and its owner is on duty, and at no other time.
 fn Contest.check_honours(edit self, name: Name, before: State) {
   (earlier, deputy) = (before.deputy(name), @game.state.deputy(name))
-  if @model.is_on_duty(name) and @model.is_true(earlier.ambition) {
-    expect deputy.honours == earlier.honours + 1 and not @model.is_true(deputy.ambition)
+  if @model.is_on_duty(name) and @model.is_true(earlier.secret_ambition()) {
+    expect deputy.honours == earlier.honours + 1 and not @model.is_true(deputy.secret_ambition())
     @events.add(:honoured)
   } else {
-    expect deputy.honours == earlier.honours and deputy.ambition == earlier.ambition
+    expect deputy.honours == earlier.honours
+      and deputy.secret_ambition() == earlier.secret_ambition()
   }
 }
 

@@ -1,11 +1,12 @@
 // Coming on duty and going off it.
 import ./cast { Who }
+import ./deputies { SessionId }
 import ./handbook
 import ./honours
 import ./names { Name }
 import ./palace { Person }
 import ./rooms { main_door }
-import ./state { Deputy, SessionId, State }
+import ./state { State }
 import ./views
 
 // If the deputy is already on duty, this session takes over from the older one.
@@ -29,23 +30,26 @@ pub fn come_on(edit state: State, name: Name, session: SessionId) {
 
   // This news also wakes the older connection, which then finds that it has been relieved.
   state.tell(name, "\n{views.look(state, name)}")
-  deputy = state.deputy(name)
-  if not deputy.ambition.is_met(state.palace) { state.tell(name, "\n{views.ambition(deputy)}") }
-  if deputy.honours == 0 { state.tell(name, "\n{handbook.briefing}") }
+  honours.remind(edit state, name, "\n")
+  if state.deputy(name).honours == 0 { state.tell(name, "\n{handbook.briefing}") }
   honours.award(edit state)
 }
 
 pub fn go_off(edit state: State, name: Name) {
   spec before = old state.palace
   spec me = (old state).person(name)
+  spec was = (old state).deputy(name)
   claim state.backlog == old state.backlog and state.palace.bowing == before.bowing
   claim state.palace.entry(me.who) is none and state.palace.differs_only_in(before, me.who)
   claim state.palace.floor == palace.floor_after_drop(before.floor, me)
 
   // Their room is remembered, and they keep their ambition and honours.
   claim state.deputies.differs_only_at(old state.deputies, name)
-  claim state.deputies.row(name)
-    == Deputy { ..(old state).deputy(name), session: none, last_room: me.room }
+  claim state.deputies.row(name) is some(deputy)
+    and deputy.session is none
+    and deputy.last_room == me.room
+    and deputy.honours == was.honours
+    and deputy.secret_ambition() == was.secret_ambition()
 
   Person { room, holding, .. } = state.person(name)
   state.palace.leave(state.position(name))

@@ -33,7 +33,7 @@ pub fn Game.new(deputies: [Name]) -> Game {
 }
 
 pub fn Game.set_ambition(edit self, name: Name, ambition: Ambition) {
-  @state.edit_deputy(name, deputy => { deputy.ambition = ambition })
+  @state.edit_deputy(name, deputy => deputy.set_ambition(ambition))
 }
 
 // What a deputy has been told since this was last called.

@@ -1,27 +1,41 @@
 // Rewards the ambitions that have come true, whoever brought that about.
-import ./ambitions
 import ./names { Name }
+import ./news { News }
 import ./state { State }
 import ./views
 
 // A deputy who is off duty is rewarded when they come back, if it's still true then.
 pub fn award(edit state: State) {
+  // Until someone on duty has succeeded, nobody's ambition makes any difference.
+  claim if every name in (old state).palace.deputies() {
+    not (old state).deputy(name).has_succeeded(old state.palace)
+  } {
+    identical(state, old state)
+  }
+
   for name in state.palace.deputies() {
-    if state.deputy(name).ambition.is_met(state.palace) { reward(edit state, name) }
+    if state.deputy(name).has_succeeded(state.palace) { reward(edit state, name) }
   }
 }
 
 fn reward(edit state: State, name: Name) {
-  achieved = state.deputy(name).ambition
-  next = ambitions.choose(state.palace)
-  state.edit_deputy(name, deputy => {
-    deputy.honours += 1
-    deputy.ambition = next
-  })
+  var deputy = state.deputy(name)
+  achieved = deputy.take_honour(state.palace)
+  state.edit_deputy(name, row => { row = deputy })
 
-  state.gazette.record_honour(name, state.deputy(name).honours, achieved)
+  state.gazette.record_honour(name, deputy.honours, achieved)
   state.tell_others(name, "*** {name} has achieved a secret ambition: to {achieved.wish}.")
   state.tell(name, "*** You have achieved your ambition: to {achieved.wish}.")
   state.tell_everyone("    The Gazette explains: {achieved.excuse()}")
-  state.tell(name, views.ambition(state.deputy(name)))
+  remind(edit state, name, "")
+}
+
+// Tells a deputy their ambition, unless they're about to be rewarded for it.
+pub fn remind(edit state: State, name: Name, preface: Str) fails nothing uses nothing {
+  // It tells nobody else, and does nothing else.
+  claim before News.add(_, notice) { notice.audience == [name] }
+  claim state.has_only_news_since(old state)
+
+  deputy = state.deputy(name)
+  if not deputy.has_succeeded(state.palace) { state.tell(name, preface + views.ambition(deputy)) }
 }

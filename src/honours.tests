@@ -1,5 +1,6 @@
 import ./duty
 import ./game { Game }
+import ./ambitions
 
 // Leaves the crown with Ann, who has the goose on her left, and a double next in the queue.
 fn prepare_coronation(edit game: Game) {
@@ -14,7 +15,7 @@ test "a lone deputy crowns the goose, and is given an honour and a new ambition"
   prepare_coronation(edit game)
   expect game.play("Ann", "proclaim").contains("You have achieved your ambition: to get the crown")
   deputy = game.state.deputy("Ann")
-  expect deputy.honours == 1 and not deputy.ambition.is_met(game.state.palace)
+  expect deputy.honours == 1 and not deputy.secret_ambition().is_met(game.state.palace)
   page = game.play("Ann", "gazette")
   expect page.contains("No. 2, Monday's double, by Ann in the garden.")
   expect page.contains("There was no plot by Ann to get the crown on to the goose.")

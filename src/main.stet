@@ -7,10 +7,19 @@ import system
 import tasks
 import server/listener
 import server/saved_state
+import ./deputies { Deputy }
+import ./honours
 import ./presence { Presence }
 import ./rounds
+import ./secrecy
 import ./state { database }
 import ./talk
+import ./views
+
+// Nothing else can learn anything of an ambition that hasn't been achieved. secrecy.stet and the
+// claims in honours.stet say what these do with it.
+claim never uses Deputy.secret_ambition except [views.answer, honours.remind]
+claim never uses Deputy.has_succeeded except [honours.award, honours.remind]
 
 data Options is cli.Cli {
   listen: net.Address,  // where players connect

@@ -8,6 +8,7 @@ import ./prose
 import ./rooms { Room }
 
 const max_notices = 2_000
+const missed = "(You may have missed some news.)"
 
 // A sneeze as it's announced. `next` is the kind of the one behind it.
 pub data Proclamation { sneeze: Sneeze, by: Name, room: Room, next: Kind }
@@ -67,10 +68,21 @@ fn Story.text_for(self, reader: Name) -> Text {
   }
 }
 
+spec fn News.is_for(self, name: Name, text: Text) -> Bool {
+  any number: Int {
+    @notices.row(number) is some(notice)
+      and notice.audience.has(name)
+      and text == notice.story.text_for(name)
+  }
+}
+
 // What there is for a deputy after the notice numbered `seen`.
 pub fn News.since(self, seen: Int, name: Name) -> List<Text> {
+  // Nobody reads what's meant for someone else.
+  claim every text in result { text == missed or @is_for(name, text) }
+
   var texts = List<Text>()
-  if @latest() - seen > max_notices { texts.push("(You may have missed some news.)") }
+  if @latest() - seen > max_notices { texts.push(missed) }
   for row in @notices.all().after(seen) {
     notice = row.value()
     if notice.audience.has(name) { texts.push(notice.story.text_for(name)) }

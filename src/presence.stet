@@ -1,6 +1,6 @@
 // Which connections are open. This isn't saved, so after a restart there are none, and the rounds
 // take everyone off duty just as if they had hung up.
-import ./state { SessionId }
+import ./deputies { SessionId }
 
 pub shared port Presence = OpenSessions { open, close, is_open }
 

@@ -1,10 +1,10 @@
 // All that's saved, and the rules that every change to it has to follow.
 import server/saved_state
 import server/store
-import ./ambitions { Ambition }
 import ./backlog { Backlog }
 import ./cast { Who }
 import ./conduct
+import ./deputies { Deputy, SessionId }
 import ./gazette { Gazette }
 import ./names { Name }
 import ./news { News, Proclamation }
@@ -15,18 +15,6 @@ import ./seals { Imprint }
 import ./spell { Spell }
 
 const max_deputies = 1_000_000
-
-pub type SessionId = Int
-
-// Someone who has been sworn in, whether or not they're connected.
-pub data Deputy {
-  imprint: Imprint,
-  ambition: Ambition,
-  honours: Size = 0,           // One for each ambition achieved.
-  session: SessionId? = none,  // The one connection that may act for them, while they're on duty.
-  last_room: Room = :hall,     // Where they went off duty.
-  breathless: Spell? = none,   // From their latest proclamation.
-}
 
 pub type State {
   pub backlog: Backlog = Backlog.new(),
@@ -105,7 +93,7 @@ pub fn State.swear_in(edit self, name: Name, imprint: Imprint) {
   }
 
   if @deputies.size() >= max_deputies { fail Refusal("The roll of deputies is full.") }
-  @deputies.insert(name, Deputy { imprint, ambition: ambitions.choose(@palace) })
+  @deputies.insert(name, Deputy(imprint, @palace))
 }
 
 pub fn State.deputy(self, name: Name) -> Deputy {
@@ -143,6 +131,10 @@ pub fn State.sessions(self) -> List<(Name, SessionId)> {
 
 // ## Telling deputies
 // What's told is heard with eyes shut too, and what's shown isn't.
+
+pub spec fn State.has_only_news_since(self, earlier: State) -> Bool {
+  identical(self, State { ..earlier, news: @news })
+}
 
 pub fn State.tell(edit self, name: Name, text: Str) { @news.post([name], text) }
 

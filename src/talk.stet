@@ -7,13 +7,14 @@ import server/listener
 import server/rules
 import ./actions
 import ./commands
+import ./deputies { SessionId }
 import ./duty
 import ./gate
 import ./names { Name }
 import ./presence
 import ./refusal { Refusal }
 import ./screen
-import ./state { database, SessionId }
+import ./state { database }
 import ./views
 
 const max_line_size = 512

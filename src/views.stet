@@ -2,12 +2,13 @@
 import ./backlog { Backlog }
 import ./cast { Who }
 import ./commands { Query }
+import ./deputies { Deputy }
 import ./handbook
 import ./names { Name }
 import ./palace { Palace, Person }
 import ./prose
 import ./rooms { Room }
-import ./state { Deputy, State }
+import ./state { State }
 import ./things { Flower, Thing }
 
 const short_queue_size = 8
@@ -20,7 +21,7 @@ pub fn answer(state: State, name: Name, query: Query) -> Text {
     :find_thing(_) | :find_person(_) if are_eyes_shut => eyes_shut
     :look => look(state, name)
     :map => "{rooms.plan}\n\nYou are {state.person(name).room.place}."
-    :who => on_duty(state)
+    :who => on_duty(state.palace.deputies().map(each => (each, state.deputy(each).honours)))
     :ambition => ambition(state.deputy(name))
     :find_thing(thing) => thing_whereabouts(state.palace, thing)
     :find_person(who) => person_whereabouts(state.palace, who)
@@ -100,9 +101,9 @@ fn person_whereabouts(palace: Palace, who: Who) -> Text {
   "{text}\n{courtier.description()}\nComes if beckoned with {courtier.fancy.title()}."
 }
 
-fn on_duty(state: State) -> Text {
+fn on_duty(honours: [(Name, Size)]) -> Text {
   var text = "On duty:"
-  for name in state.palace.deputies() { text.add("\n  {name}, {rank(state.deputy(name).honours)}") }
+  for (name, count) in honours { text.add("\n  {name}, {rank(count)}") }
   text
 }
 
@@ -122,8 +123,9 @@ fn rank(honours: Size) -> Text {
 
 // This is only for the deputy's own eyes.
 pub fn ambition(deputy: Deputy) -> Text {
-  "Your rank is {rank(deputy.honours)}.\nYour secret ambition is to {deputy.ambition.wish}."
-    + "\n  {deputy.ambition.hint()}"
+  secret = deputy.secret_ambition()
+  "Your rank is {rank(deputy.honours)}.\nYour secret ambition is to {secret.wish}."
+    + "\n  {secret.hint()}"
 }
 
 // Lists the oldest few sneezes, or all of them if `is_whole` is set.
