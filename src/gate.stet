@@ -8,7 +8,7 @@ import ./names { Name }
 import ./refusal { Refusal }
 import ./screen
 import ./seals { Imprint }
-import ./state { database }
+import ./state { database, State }
 import ./views
 
 const max_line_size = 128
@@ -30,6 +30,10 @@ const greeting = """
 
 // Returns none if the visitor leaves, or never gives a name that will do.
 pub fn admit(edit connection: listener.Connection) -> Name? {
+  claim if succeeds and result is some(name) {
+    check_seal(name: name) returned _ or swear_in(name: name) returned _
+  }
+
   connection.idle_timeout = time_to_answer
   screen.show(edit connection, greeting)
   for _ in 0..max_lines {
@@ -71,6 +75,8 @@ fn identify(edit connection: listener.Connection, word: Str, seal: Str?) -> Name
 }
 
 fn check_seal(connection: listener.Connection, name: Name, seal: Str) {
+  claim if succeeds { Imprint.matches(seal: seal) returned true }
+
   outcome = auth_throttle.attempt(auth_throttle.from_conn(connection.socket), () => {
     deputy = try database.state().deputies.get(name)
     if deputy.imprint.matches(seal) { true } else { none }
@@ -84,6 +90,8 @@ fn check_seal(connection: listener.Connection, name: Name, seal: Str) {
 }
 
 fn swear_in(edit connection: listener.Connection, name: Name) {
+  claim if succeeds { State.swear_in(name: name) returned _ }
+
   if not rate.spend(oaths, "{connection.source()}", 1) {
     fail Refusal("Too many oaths have been sworn from your address. Try again later.")
   }

@@ -7,8 +7,13 @@ import system
 import tasks
 import server/listener
 import server/saved_state
+import ./actions
 import ./deputies { Deputy }
+import ./duty
+import ./gate
 import ./honours
+import ./names { Name }
+import ./news { News }
 import ./presence { Presence }
 import ./rounds
 import ./secrecy
@@ -20,6 +25,16 @@ import ./views
 // claims in honours.stet say what these do with it.
 claim never uses Deputy.secret_ambition except [views.answer, honours.remind]
 claim never uses Deputy.has_succeeded except [honours.award, honours.remind]
+
+// A connection acts, asks and hears only as the deputy whom the gate let in on it.
+spec fn is_admitted(name: Name) -> Bool {
+  any gate.admit(_) returned admitted { admitted == name }
+}
+
+claim before duty.come_on(_, name, _) inside talk.handle_connection { is_admitted(name) }
+claim before actions.run(_, name, _, _) inside talk.handle_connection { is_admitted(name) }
+claim before views.answer(_, name, _) inside talk.handle_connection { is_admitted(name) }
+claim before News.since(_, _, name) inside talk.handle_connection { is_admitted(name) }
 
 data Options is cli.Cli {
   listen: net.Address,  // where players connect

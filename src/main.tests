@@ -59,6 +59,15 @@ test "a name belongs to whoever has its seal, even after a power failure" {
   })
 }
 
+test "one deputy's seal doesn't let them in as another" {
+  with_server(() => {
+    pass = swear_in("Ann")
+    _ = swear_in("Bo")
+    expect send("rival", pass.replace("Ann", "Bo")).contains("That isn't the seal")
+    expect receive("Bo") == ""
+  })
+}
+
 test "when two visitors ask for a name at once, one gets it" {
   with_server(() => {
     replies = simulate(only: [], () => tasks.map_index(2, i => send("visitor-{i}", "ann")))
