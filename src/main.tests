@@ -1,8 +1,12 @@
 // These tests run the real main on a simulated network, disk and clock.
 import tasks
+import server/rules
 import server/scenarios {
   checkpoint, close, move_clock, power_loss, send_sigterm, set_disk_fault, start, wait, write_bytes,
 }
+
+import ./ambitions { Ambition }
+import ./seals { Imprint }
 
 with scenarios
 
@@ -256,4 +260,49 @@ test "a deputy can't flood the others by coming back over and over" {
     for i in 0..20 { expect send("again-{i}", pass).contains("Welcome back") }
     expect send("last", pass).ends_with("Wait a minute.")
   })
+}
+
+// The real server, on a new palace whose roll has Ann with this ambition, and Bo.
+fn serve_with_secret(ambition: Ambition) -> u8 {
+  enrol("Ann", ambition) catch _ { return 1 }
+  enrol("Bo", :audit) catch _ { return 1 }
+  main()
+}
+
+// Their seal is their name, in lower case.
+fn enrol(name: Name, ambition: Ambition) {
+  with saved_state.Store = database.open_in("data", saved_state.Options {}) {
+    database.change(rules.no_caller(), (state, _) => {
+      state.swear_in(name, Imprint(name.lower_ascii()))
+      state.edit_deputy(name, deputy => deputy.set_ambition(ambition))
+    })
+  }
+}
+
+fn shown_to_outsiders(ambition: Ambition) -> List<Text> {
+  var texts = List<Text>()
+  scenarios.run(() => serve_with_secret(ambition), settings: ["--listen", "127.0.0.1:8090"], () => {
+    texts.push(send("Bo", "bo bo"))
+    for stage in ["away", "on duty", "away again"] {
+      if stage == "on duty" {
+        expect send("Ann", "ann ann\nambition").contains(ambition.wish)
+      }
+
+      if stage == "away again" { close("Ann") }
+      wait(1s)
+      for line in ["queue all", "help", "ambition ann", "ann", "ann bo"] {
+        texts.push(send(stage, line))
+      }
+
+      for line in ["who", "where ann", "tell ann hi", "gazette"] { texts.push(send("Bo", line)) }
+    }
+  })
+
+  texts
+}
+
+test "neither the gate nor a rival's connection gives away an ambition" {
+  texts = shown_to_outsiders(each(Ambition.crowned_goose, Ambition.old_flames))
+  expect texts == shown_to_outsiders(:wet_treasurer)
+  expect texts.count(text => text.contains("There's already a Deputy Ann")) == 3
 }

@@ -1,0 +1,102 @@
+// Plays one game several times over, with nothing changed but Ann's ambition. Until she achieves
+// it, the others have to be shown just the same. main.tests does that for the gate.
+import clock { FakeRandom }
+import random
+import ./drawn { company, Step }
+import ./duty
+import ./game { Game }
+
+const rivals: List<Name> = ["Bo", "Cy", "Di"]
+
+const queries = [
+  "look", "map", "who", "ambition", "gazette", "queue", "where ann", "where goose", "where crown",
+]
+
+fn game_where_ann_wants(ambition: Ambition) -> Game {
+  var game = Game(company)
+  game.set_ambition("Ann", ambition)
+  game
+}
+
+// Takes a step, and returns all that Ann's rivals are told of it.
+fn shown(edit game: Game, step: Step) -> Text {
+  var text = ""
+  match step {
+    :act(name, action) => {
+      reply = game.play(name, drawn.line(action))
+      if name != "Ann" { text.add(reply) }
+    }
+    :come_on(name) => duty.come_on(edit game.state, name, 2)
+    :go_off(name) => duty.go_off(edit game.state, name)
+    :wait(time) => game.wait(time)
+  }
+
+  for name in rivals { text.add("\n{name}: {game.heard(name)}") }
+  text
+}
+
+// What the rivals are shown at each step of a drawn game, up to the one at which Ann succeeds.
+fn transcript(seed: u64, steps: Int, ambition: Ambition) -> List<Text> {
+  // Each game draws the same ambitions for the rivals.
+  with Random = FakeRandom { seed } {
+    var game = game_where_ann_wants(ambition), rng = random.new(seed), texts = List<Text>()
+    for _ in 0..steps {
+      var text = shown(edit game, drawn.next_step(edit rng, game.state.palace))
+      if game.state.deputy("Ann").honours > 0 { break }
+      (asker, query) = (drawn.pick(edit rng, rivals), drawn.pick(edit rng, queries))
+      if game.state.palace.deputies().has(asker) { text.add(game.play(asker, query)) }
+      texts.push(text)
+    }
+
+    texts
+  }
+}
+
+test "in drawn play, rivals are shown the same whatever Ann wants" (
+  seed: u64,
+  one: Ambition,
+  other: Ambition,
+) {
+  (first, second) = (transcript(seed, 200, one), transcript(seed, 200, other))
+  for at in 0..min(first.size, second.size) { expect first[at] == second[at] }
+}
+
+// Ann talks, uses her hands and smuggles. While she's away, Bo crowns the goose and then robs it,
+// so one of the ambitions comes true and stops being so.
+const script = """
+  Ann: ambition;say hello;shout hello;tell bo hello;take trumpet;give bo
+  Bo: tell ann hello;give ann;take trumpet;stand ann;beckon ann;where ann
+  Ann: drop;go gallery;go hothouse;take orchids;go gallery;go throne;go hall;go pantry;go chapel
+  Ann: go throne;arrange;quit
+  Bo: go gallery;proclaim;take crown
+  Bo: go hall;go pantry;go garden;stand goose;proclaim;where crown;who;gazette;where ann;tell ann hi
+  Cy: go bridge;go moat;proclaim
+  Cy: go moat;proclaim
+  Bo: proclaim small;take crown
+  """
+
+fn scripted_transcript(ambition: Ambition) -> List<Text> {
+  var game = game_where_ann_wants(ambition), texts = List<Text>()
+  for turn in script.lines() {
+    (word, lines) = turn.cut(':')
+    player = Name(word)
+    for line in (lines else "").split(';') {
+      reply = game.play(player, line)
+      if player != "Ann" { texts.push(reply) }
+      for name in rivals { texts.push(game.heard(name)) }
+    }
+
+    game.wait(13s)
+  }
+
+  texts.push(shown(edit game, :come_on("Ann")))
+  texts
+}
+
+test "no ambition shows in talk, hands or flowers, nor by coming true while its owner is away" {
+  texts = scripted_transcript(each(Ambition.all))
+  expect texts == scripted_transcript(:goose_in_treasury)
+  for event in ["ATISHOO!", "Bo passes the crown to the goose", "the crown away from the goose"] {
+    expect texts.any(text => text.contains(event))
+  }
+}
