@@ -306,3 +306,91 @@ test "neither the gate nor a rival's connection gives away an ambition" {
   expect texts == shown_to_outsiders(:wet_treasurer)
   expect texts.count(text => text.contains("There's already a Deputy Ann")) == 3
 }
+
+type Player = ann | bo | cy
+type Move = proclaim | go(Exit) | hang_up | take_over | pause | power_failure
+type Exit = hall | pantry | gallery
+type Moves = List<(Player, Move)> where it.size <= 24
+
+// A connection, and how many sneezes it has heard of or been too late for.
+data Seat { connection: Text, heard: Int }
+
+fn sneezes_in(text: Str) -> List<Int> {
+  text.lines().filter_map(line => {
+    rest = try (line.cut_text("proclaims No. ").1 else line.cut_text("You proclaim No. ").1)
+    rest.cut(',').0.to_int()
+  })
+}
+
+fn play_on_server(moves: [(Player, Move)]) {
+  passes = ["Ann", "Bo", "Cy"].map(name => swear_in(name))
+  var seats = Map<Player, Seat>(), proclaimed = 0
+  for turn, (player, move) in moves {
+    if move is :take_over or not seats.has(player) {
+      seats[player] = Seat { connection: "seat-{turn}", heard: proclaimed }
+      expect send("seat-{turn}", passes[Int(player)]).contains("Welcome back")
+    }
+
+    connection = copy seats[player].connection
+    var reply = ""
+    match move {
+      :proclaim => reply = send(connection, "proclaim")
+      :go(exit) => reply = send(connection, "go {exit.name}")
+      :take_over => {}
+      :pause => wait(7s)
+      :hang_up => {
+        close(connection)
+        _ = seats.swap_remove(player)
+      }
+      :power_failure => {
+        power_loss()
+        start([])
+        seats.clear()
+      }
+    }
+
+    proclaimed += reply.count("You proclaim No.")
+    for each, edit seat in seats {
+      text = if each == player and reply != "" { copy reply } else { receive(seat.connection) }
+      expect sneezes_in(text) == List.filled_by(proclaimed - seat.heard, i => seat.heard + i + 1)
+      seat.heard = proclaimed
+    }
+  }
+
+  expect send("visitor", "queue").contains("Oldest first:\n  No. {proclaimed + 1},")
+}
+
+test "whoever comes and goes, each sneeze is heard once by all who are there" (moves: Moves) {
+  with_server(() => play_on_server(moves))
+}
+
+test "two bows overlap, and each outlasts a power failure and ends in its own time" {
+  with_server(() => {
+    passes = ["Ann", "Bo", "Cy"].map(name => swear_in(name))
+    _ = send("Ann", "go pantry")
+    _ = send("Bo", "go gallery")
+    _ = send("Cy", "go bridge")
+
+    // Nos. 8 and 10 are small, and No. 9 is a double.
+    for _ in 1..=7 {
+      expect send("Cy", "proclaim").contains("You proclaim")
+      wait(14s)
+    }
+
+    expect send("Ann", "proclaim small").contains("The whole room bows")
+    expect send("Cy", "proclaim double").contains("You proclaim")
+    wait(5s)
+    expect send("Bo", "proclaim small").contains("The whole room bows")
+    power_loss()
+    start([])
+    for i in 0..2 {
+      expect send("again-{i}", passes[i]).contains("Your eyes are shut.")
+    }
+
+    wait(5s)
+    expect send("again-0", "go hall").contains("== The Great Hall ==")
+    expect send("again-1", "go hall").ends_with("Nobody walks out on a bow.")
+    wait(5s)
+    expect receive("again-1") == "The bow is over, and you open your eyes."
+  })
+}
