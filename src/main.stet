@@ -25,6 +25,10 @@ import ./views
 // claims in honours.stet say what these do with it.
 claim never uses Deputy.secret_ambition except [views.answer, honours.remind]
 claim never uses Deputy.has_succeeded except [honours.award, honours.remind]
+claim never uses Deputy.take_honour except [honours.award]
+
+// An answer may hold the asker's ambition, so it can't be used in the news.
+claim never uses views.answer except [talk.answer]
 
 // A connection acts, asks and hears only as the deputy whom the gate let in on it.
 spec fn is_admitted(name: Name) -> Bool {

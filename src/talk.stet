@@ -6,7 +6,7 @@ import tasks
 import server/listener
 import server/rules
 import ./actions
-import ./commands
+import ./commands { Query }
 import ./deputies { SessionId }
 import ./duty
 import ./gate
@@ -107,11 +107,7 @@ type Reply = text(Text) | in_the_news | farewell
 
 fn respond(name: Name, id: SessionId, line: [u8]) -> Reply {
   match commands.parse(line) {
-    :query(query) => {
-      state = database.state()
-      if not state.acts_for(id, name) { return :in_the_news }
-      :text(views.answer(state, name, query))
-    }
+    :query(query) => answer(name, id, query)
     :action(action) => {
       database.change(rules.no_caller(), (state, tx) => {
         if state.acts_for(id, name) { actions.run(edit state, name, action, tx.now) }
@@ -121,6 +117,11 @@ fn respond(name: Name, id: SessionId, line: [u8]) -> Reply {
     }
     :quit => :farewell
   }
+}
+
+fn answer(name: Name, id: SessionId, query: Query) -> Reply {
+  state = database.state()
+  if state.acts_for(id, name) { :text(views.answer(state, name, query)) } else { :in_the_news }
 }
 
 pub fn send_goodbye(socket: net.Conn, reason: listener.EndReason) {
