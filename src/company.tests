@@ -6,7 +6,7 @@ import ./cast { Who }
 import ./commands { Action }
 import ./drawn { company, Step }
 import ./duty
-import ./game { Game }
+import ./game { broken_rule, Game }
 import ./model { Model, world_of }
 import ./names { Name }
 import ./state { State }
@@ -59,6 +59,7 @@ fn Contest.step(edit self, step: Step) {
   }
 
   expect world_of(@game.state) == @model.world
+  expect broken_rule(before, @game.state) is none
   @note(:overlapping_bows, @model.world.bowing.size > 1)
   for name in company {
     @check_honours(name, before)

@@ -65,7 +65,6 @@ fn Game.run(edit self, name: Name, line: Str) -> Text fails Refusal {
     :action(action) => {
       var draft = copy @state
       actions.run(edit draft, name, action, @now)
-      expect broken_rule(@state, draft) is none
       @state = draft
     }
     :quit => duty.go_off(edit @state, name)
