@@ -20,6 +20,8 @@ pub fn award(edit state: State) {
 
 fn reward(edit state: State, name: Name) {
   var deputy = state.deputy(name)
+
+  // allow(slow-guard): it looks through the people in the palace twice at most.
   achieved = deputy.take_honour(state.palace)
   state.edit_deputy(name, row => { row = deputy })
 
