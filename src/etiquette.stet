@@ -1,6 +1,6 @@
 // Proclaiming a sneeze, and what the room then has to do.
 import ./backlog { Kind, Sneeze }
-import ./cast { Courtier }
+import ./cast { Courtier, Who }
 import ./names { Name }
 import ./news { Notice, Proclamation }
 import ./palace { Person }
@@ -51,6 +51,9 @@ pub fn proclaim(edit state: State, name: Name, expected: Kind?, now: Moment) {
 
   // Its etiquette falls on the proclaimer's room, and nothing else happens in the palace.
   claim if succeeds { state.palace.has_obeyed(before, oldest.kind, room) }
+  claim every who: Who {
+    before.entry(who)?.room == room or state.palace.entry(who) == before.entry(who)
+  }
 
   room = state.person(name).room
   check_can_proclaim(state, name, expected, now)

@@ -132,10 +132,6 @@ pub fn Palace.holder_in(self, room: Room, thing: Thing) -> Size? {
   claim result is none or thing.is_flower() or not @floor.has(Dropped { thing, room })
 
   prove Thing.all.has(thing)
-  prove thing.is_flower()
-    or @people.count(person => person.holding == thing) + @floor.count(each => each.thing == thing)
-      == 1
-  prove if @floor.has(Dropped { thing, room }) { @floor.count(each => each.thing == thing) >= 1 }
   prove every person in @people {
     if person.holding == thing { @people.count(each => each.holding == thing) >= 1 }
   }
@@ -220,7 +216,6 @@ pub fn Palace.join(edit self, mover: Size, host: Size, side: Side) {
   host_now = if mover < host { host - 1 } else { host }
   @people.insert(if side is :left { host_now + 1 } else { host_now }, person)
   prove every each in before { each.who == before[mover].who or @people.has(each) }
-  prove every each in @people { each.who == before[mover].who or before.has(each) }
 }
 
 // ## Hands
