@@ -8,6 +8,9 @@
   throne.
 - **Does "the palace stays as people leave it" cover a restart?** Taken as yes, so it's saved on
   disk. It's also taken to mean that no courtier or thing moves unless a deputy causes it.
+- **May the Usher leave a room without a thunderous sneeze?** `customs` says that only such a sneeze
+  gets a courtier to go where you want, but he also runs to the throne room when flowers are
+  arranged. That's kept as the one exception, since nobody chooses the room and no ambition needs it.
 
 ## Rules that must always hold
 1. Every sneeze is announced exactly once, oldest first, and anyone may read the queue.
@@ -52,7 +55,9 @@
   courtier, or one of a few common words. A lost seal can't be replaced.
 - Showing a seal on a second connection ends the first.
 - A deputy who disconnects, or is connected when the server stops, leaves what they held on the
-  floor. They come back to the same room, with the same ambition and honours.
+  floor. They come back to the same room, by its main door, with the same ambition and honours. One
+  who is back before they're missed, which takes a fifth of a second, keeps their place and their
+  hold, as does one who takes over from another connection.
 - An ambition is drawn at random from those that aren't yet true. It's achieved whoever brings it
   about, and is then made public and replaced. For a deputy who's away, it has to be true still when
   they come back.
