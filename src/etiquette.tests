@@ -49,3 +49,14 @@ test "a refused proclamation spends nothing" {
   expect game.play("Ann", "go moat;proclaim").contains("breath")
   expect game.state.backlog.announced == 1
 }
+
+test "nobody misses a sneeze when a full palace is thrown from room to room" {
+  names = List.filled_by(200, i => Name("Dep{Char(u8(97 + i / 26))}{Char(u8(97 + i % 26))}"))
+  var game = Game(names)
+  for _ in 0..4 { _ = game.state.backlog.provoke(:thunderous, none) }
+  for _ in 0..40 { _ = game.state.backlog.announce() }
+
+  // These could all be saved together, before any connection has had a turn.
+  for name in names[..12] { _ = game.play(name, "proclaim thunderous") }
+  expect game.heard(names[199]).count("proclaims No.") == 12
+}
