@@ -33,13 +33,28 @@ pub fn News.latest(self) -> Int { @notices.all().reversed().limit(1).keys().firs
 
 pub fn News.last_proclamation(self) -> Notice? { @last_proclaimed.get(0) }
 
+// Whether every sneeze after the one numbered `after` is still here, if it was in `earlier`.
+spec fn News.keeps_sneezes(self, earlier: News, after: Int) -> Bool {
+  every number: Int {
+    if earlier.notices.row(number) is some(notice)
+        and notice.story is :proclamation(proclamation)
+        and proclamation.sneeze.number > after {
+      @notices.row(number) == notice
+    }
+  }
+}
+
 pub fn News.post(edit self, audience: [Name], text: Str) {
+  // No amount of other news pushes out a sneeze.
+  claim @keeps_sneezes(old self, 0)
+
   if not audience.is_empty() { @add(Notice { audience, story: :words(text) }) }
 }
 
 pub fn News.proclaim(edit self, audience: [Name], proclamation: Proclamation) {
   spec notice = Notice { audience, story: :proclamation(proclamation) }
   claim @notices.row((old self).latest() + 1) == notice and @last_proclamation() == notice
+  claim @keeps_sneezes(old self, proclamation.sneeze.number - 2_000)
 
   if @last_proclamation()?.story is some(:proclamation(last))
       and last.sneeze.number >= proclamation.sneeze.number {
@@ -80,6 +95,13 @@ spec fn News.is_for(self, name: Name, text: Text) -> Bool {
 pub fn News.since(self, seen: Int, name: Name) -> List<Text> {
   // Nobody reads what's meant for someone else.
   claim every text in result { text == missed or @is_for(name, text) }
+
+  // Nothing that's kept for them is left out.
+  claim every number: Int {
+    if number > seen and @notices.row(number) is some(notice) and notice.audience.has(name) {
+      result.has(notice.story.text_for(name))
+    }
+  }
 
   var texts = List<Text>()
   if @latest() - seen > max_notices { texts.push(missed) }

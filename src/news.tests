@@ -1,0 +1,31 @@
+fn proclaim_to_ann(edit news: News, number: Int) {
+  sneeze = Sneeze { number, kind: :double }
+  news.proclaim(["Ann"], Proclamation { sneeze, by: "Ann", room: :hall, next: :double })
+}
+
+fn sneezes_in(texts: [Text]) -> List<Int> {
+  texts.filter_map(text => (try text.strip_prefix("You proclaim No. ")).cut(',').0.to_int())
+}
+
+type Event = sneeze | ann_reads | talk(Amount)
+type Amount = Int where 0 <= it <= 2_500
+type Events = List<Event> where it.size <= 12
+
+test "whatever else is posted, a late reader gets each sneeze once and in order" (events: Events) {
+  var news = News.new(), proclaimed = 0, seen = 0, heard = List<Int>()
+  for event in events + [Event.ann_reads] {
+    match event {
+      :sneeze => {
+        proclaimed += 1
+        proclaim_to_ann(edit news, proclaimed)
+      }
+      :talk(amount) => for _ in 0..amount { news.post(["Bo"], "psst") }
+      :ann_reads => {
+        heard += sneezes_in(news.since(seen, "Ann"))
+        seen = news.latest()
+      }
+    }
+  }
+
+  expect heard == List.filled_by(proclaimed, i => i + 1)
+}
