@@ -67,6 +67,6 @@
   bytes, and five minutes of silence.
 - After a burst of eight, commands are slowed to two a second.
 - 300 new names an hour from one address, a million in all, and 20 returns a minute for one name.
-- A client that stops reading while 2,000 more notices are posted is told that it may have missed
-  some.
+- A deputy who falls 2,000 notices behind, whoever those were for, is told that they may have missed
+  some. They still get every sneeze, unless they're 2,000 sneezes behind.
 - If a change can't be saved, that player is told so and disconnected.

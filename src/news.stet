@@ -7,7 +7,10 @@ import ./names { Name }
 import ./prose
 import ./rooms { Room }
 
+// One crowded room can post more than `max_notices` before any connection has had a turn, so a
+// sneeze is kept for longer.
 const max_notices = 2_000
+const max_sneezes = 2_000
 const missed = "(You may have missed some news.)"
 
 // A sneeze as it's announced. `next` is the kind of the one behind it.
@@ -33,7 +36,7 @@ pub fn News.latest(self) -> Int { @notices.all().reversed().limit(1).keys().firs
 
 pub fn News.last_proclamation(self) -> Notice? { @last_proclaimed.get(0) }
 
-// Whether every sneeze after the one numbered `after` is still here, if it was in `earlier`.
+// Whether each sneeze in `earlier` is still here, if its number is above `after`.
 spec fn News.keeps_sneezes(self, earlier: News, after: Int) -> Bool {
   every number: Int {
     if earlier.notices.row(number) is some(notice)
@@ -64,12 +67,22 @@ pub fn News.proclaim(edit self, audience: [Name], proclamation: Proclamation) {
   notice = Notice { audience, story: :proclamation(proclamation) }
   @add(notice)
   @last_proclaimed.put(0, notice)
+  @forget_sneeze(proclamation.sneeze.number - max_sneezes)
 }
 
 fn News.add(edit self, take notice: Notice) {
   number = @latest() + 1
   @notices.insert(number, notice)
-  @notices.remove(number - max_notices)
+  stale = number - max_notices
+  if @notices.get(stale)?.story is some(:words(_)) { @notices.remove(stale) }
+}
+
+// By the time that a sneeze is forgotten, so is all that came before it.
+fn News.forget_sneeze(edit self, number: Int) {
+  oldest = @notices.all().limit(1).keys().first() else return
+  if @notices.get(oldest)?.story is some(:proclamation(it)) and it.sneeze.number <= number {
+    @notices.remove(oldest)
+  }
 }
 
 fn Story.text_for(self, reader: Name) -> Text {
@@ -106,6 +119,12 @@ pub fn News.since(self, seen: Int, name: Name) -> List<Text> {
   var texts = List<Text>()
   if @latest() - seen > max_notices { texts.push(missed) }
   for row in @notices.all().after(seen) {
+    invariant every number: Int {
+      if number > seen and @notices.row(number) is some(kept) and kept.audience.has(name) {
+        _rest.rows_left().has(number) or texts.has(kept.story.text_for(name))
+      }
+    }
+
     notice = row.value()
     if notice.audience.has(name) { texts.push(notice.story.text_for(name)) }
   }

@@ -29,3 +29,16 @@ test "whatever else is posted, a late reader gets each sneeze once and in order"
 
   expect heard == List.filled_by(proclaimed, i => i + 1)
 }
+
+test "the news holds no more than the latest 2,000 notices and the latest 2,000 sneezes" {
+  var news = News.new()
+  talk = each(0, 2)
+  for number in 1..=2_100 {
+    proclaim_to_ann(edit news, number)
+    for _ in 0..talk { news.post(["Ann"], "psst") }
+  }
+
+  texts = news.since(0, "Ann")
+  expect texts[0] == missed and sneezes_in(texts) == List.filled_by(2_000, i => i + 101)
+  expect news.notices.size() == if talk == 0 { 2_000 } else { 2_000 + 1_334 }
+}
