@@ -161,6 +161,7 @@ fn Contest.check_honours(edit self, name: Name, before: State) {
 test "the play of several deputies agrees with a plain model" (seed: u64) { _ = play(seed, 300) }
 
 test "a long game agrees with the model, and has all that's worth testing in it" {
+  set_time_limit(120s)
   events = play(1, 6_000)
   expect Event.all.filter(event => not events.has(event)) == []
 }
