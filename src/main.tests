@@ -148,6 +148,24 @@ test "a line that's too long is refused, and a flood is slowed down but all carr
   })
 }
 
+test "news doesn't wait for the end of a line that's too long" {
+  with_server(() => {
+    for name in ["Ann", "Bo"] { _ = swear_in(name) }
+    _ = exchange("Ann", "say {"a".repeat(600)}")
+    _ = send("Bo", "proclaim")
+    expect receive("Ann").contains("Bo proclaims No. 1,")
+  })
+}
+
+test "news doesn't wait for a command that's being slowed down" {
+  with_server(() => {
+    for name in ["Ann", "Bo"] { _ = swear_in(name) }
+    expect exchange("Ann", "who\n".repeat(9)).count("On duty") == 8
+    _ = send("Bo", "proclaim")
+    expect write_bytes("Ann", "", 100ms).bytes().contains("Bo proclaims No. 1,")
+  })
+}
+
 test "deputies who proclaim at once get different sneezes, and everyone hears each once, in order" {
   with_server(() => {
     doors = ["pantry", "treasury", "gallery"]
