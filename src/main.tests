@@ -166,6 +166,45 @@ test "news doesn't wait for a command that's being slowed down" {
   })
 }
 
+// What a client may send, whether or not it ends a line.
+type Input = command | flood | word | long_speech | huge_speech
+type Inputs = List<Input> where it.size <= 6
+
+fn typed(input: Input) -> Text {
+  match input {
+    :command => "who\n"
+    :flood => "who\n".repeat(9)
+    :word => "say "
+    :long_speech => "say ".repeat(128)
+    :huge_speech => "say ".repeat(5_000)
+  }
+}
+
+test "whatever a deputy sends, news reaches them at once and each line gets its reply" (
+  inputs: Inputs,
+) {
+  with_server(() => {
+    for name in ["Ann", "Bo"] { _ = swear_in(name) }
+    var sent = "", received = ""
+    for i, input in inputs + [Input.command] {
+      sent.add(typed(input))
+      received.add(write_bytes("Ann", typed(input), 10ms).bytes().utf8_lossy())
+      _ = send("Bo", "shout {i}")
+      received.add(write_bytes("Ann", "", 10ms).bytes().utf8_lossy())
+      expect received.contains("Bo shouts: {i}")
+    }
+
+    wait(30s)
+    received.add(receive("Ann"))
+    lines = sent.lines()
+    too_long = lines.count(line => line.size > 512)
+    questions = lines.count(line => line == "who")
+    expect received.count("more than the clerks can write") == too_long
+    expect received.count("On duty:") == questions
+    expect received.count("You say:") == lines.size - too_long - questions
+  })
+}
+
 test "deputies who proclaim at once get different sneezes, and everyone hears each once, in order" {
   with_server(() => {
     doors = ["pantry", "treasury", "gallery"]
