@@ -2,9 +2,9 @@
 import error
 import net
 import rate_limit { Bucket, BucketLimit }
-import tasks
 import server/listener
 import server/rules
+import server/saved_state
 import ./actions
 import ./commands { Query }
 import ./deputies { SessionId }
@@ -47,20 +47,25 @@ fn play(edit connection: listener.Connection) {
     latest
   })
 
-  var allowance = Bucket.full(pace, Clock.monotonic())
+  var allowance = Bucket.full(pace, Clock.monotonic()), is_too_long = false
+  var held_back: List<u8>? = none
   connection.idle_timeout = options.idle_timeout
+
+  // Each wait for a line, or for its turn, ends as soon as there's news.
   loop {
     if not catch_up(edit connection, name, id, edit seen) { return }
     watch = database.watch(state => state.news.latest() > seen)
-    connection.mark_idle()
-    line = connection.read_line_or(max_line_size, watch.key, () => watch.is_due()) catch :too_long {
-      connection.skip_line()
-      screen.show(edit connection, "That's more than the clerks can write on one line.")
+    request =
+      held_back.take() else read_line(edit connection, edit is_too_long, watch) else continue
+
+    // This slows a client that's sending commands faster than a person could.
+    if allowance.try_take(pace, Clock.monotonic()) is :wait(delay) {
+      held_back = request
+      connection.flush()
+      _ = connection.wait_for(watch.key, delay, () => watch.is_due())
       continue
     }
 
-    request = line else continue
-    keep_pace(edit connection, edit allowance)
     reply = respond(name, session.id, request) catch Refusal(refusal) {
       Reply.text(refusal.message)
     }
@@ -95,12 +100,24 @@ fn catch_up(
   true
 }
 
-// Holds back a client that's sending commands faster than a person could.
-fn keep_pace(edit connection: listener.Connection, edit allowance: Bucket) {
-  while allowance.try_take(pace, Clock.monotonic()) is :wait(delay) {
-    connection.flush()
-    if tasks.sleep(delay) is not :woke { fail listener.EndReason.aborted }
+// Returns none if there's news first, or if the line is too long. Such a line is dropped a piece at
+// a time, and `is_too_long` is set until its end arrives.
+fn read_line(
+  edit connection: listener.Connection,
+  edit is_too_long: Bool,
+  watch: saved_state.Watch,
+) -> List<u8>? {
+  connection.mark_idle()
+  line = connection.read_line_or(max_line_size, watch.key, () => watch.is_due()) catch :too_long {
+    is_too_long = true
+    connection.skip(connection.buffered().find_or_end('\n'))
+    return none
   }
+
+  if line is none or not is_too_long { return line }
+  is_too_long = false
+  screen.show(edit connection, "That's more than the clerks can write on one line.")
+  none
 }
 
 type Reply = text(Text) | in_the_news | farewell
