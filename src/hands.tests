@@ -43,3 +43,15 @@ test "naming one thing never parts a deputy from another" {
   line = each("drop crown", "give crown to Bo")
   expect game.play("Ann", "take trumpet;{line}") == "What you have is the trumpet."
 }
+
+test "a pilferer robs the one whom they name" {
+  var game = Game(["Ann", "Bo", "Cy"])
+  for name in [Name("Ann"), Name("Bo")] {
+    _ = game.play(name, "bridge;moat;take lilies;bridge;hall")
+  }
+
+  expect game.play("Cy", "proclaim;take lilies from Bo").ends_with("some lilies away from Bo.")
+  expect game.play("Cy", "take teapot from the admiral") == "The Admiral doesn't have the teapot."
+  expect game.play("Cy", "take teapot from the goose") == "You can't find the goose here."
+  expect game.play("Cy", "take trumpet from the floor").ends_with("You pick up the trumpet.")
+}

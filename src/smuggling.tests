@@ -41,3 +41,12 @@ test "flowers grow in one room each, and wilt when they're put down" {
   expect game.play("Ann", "go bridge;go moat;pick lilies;go bridge;drop").contains("wilt")
   expect game.play("Ann", "take lilies") == "You can't find any lilies here."
 }
+
+test "naming one thing never puts another in the vase" {
+  var game = Game(["Ann"])
+  line = each("arrange lilies", "smuggle lilies into the throne room", "put the crown in the vase")
+  expect game.play("Ann", "{fetch_orchids};{by_back_stairs};{line}")
+    == "What you have is some orchids."
+  expect game.play("Ann", each("arrange orchids", "arrange the flowers", "put flowers in the vase"))
+    .starts_with("You slip the orchids")
+}
