@@ -1,4 +1,6 @@
+import ./cast
 import ./game { Game }
+import ./things { Thing }
 
 test "a deputy walks through doors, and is seen from both sides" {
   var game = Game(["Ann", "Bo", "Cy"])
@@ -53,6 +55,50 @@ test "no commands from two deputies make the server panic" (lines: [(Bool, Word,
     line = "{verb.name} {object?.name else ""}"
     expect not game.play(if is_ann { "Ann" } else { "Bo" }, line).is_empty()
     game.wait(100ms * Int(pause))
+  }
+}
+
+// Bo and Cy hold lilies, the Usher holds nothing and Ann holds orchids. They're all bowing by the
+// vase, with the trumpet on the floor and Di's hands free.
+fn bow_at_the_vase() -> Game {
+  var game = Game(["Ann", "Bo", "Cy", "Di"])
+  upstairs = "pantry;chapel;throne"
+  _ = game.play("Ann", "gallery;hothouse;take orchids;gallery;hall;{upstairs}")
+  for name in [Name("Bo"), Name("Cy")] {
+    _ = game.play(name, "bridge;moat;take lilies;garden;{upstairs}")
+  }
+
+  expect game.play("Di", "take trumpet;{upstairs};drop;proclaim").contains("The whole room bows")
+  game
+}
+
+const verbs = ["take", "get", "pick", "drop", "give", "put", "arrange", "smuggle"]
+const nouns = ["", "lilies", "orchids", "trumpet", "crown", "bo", "cy", "di", "usher", "vase"]
+
+test "however a command is worded, it moves only the thing named, and touches only the one named" {
+  start = bow_at_the_vase()
+  verb = each(verbs)
+  for first in nouns {
+    for second in nouns {
+      var game = copy start
+      _ = game.play("Ann", "{verb} {first} {second}")
+      things = [first, second].filter_map(word => Thing.from_name(word))
+      people = [first, second]
+        .filter_map(word => cast.parse_who(word))
+        .filter(who => start.state.palace.find(who) is not none)
+
+      // Taking a second thing puts down the first, so then it's the new one that counts.
+      holding = game.state.person("Ann").holding
+      if holding != :orchids {
+        expect things.is_empty() or things.has(holding else :orchids)
+      }
+
+      for person in game.state.palace.people {
+        if person.who != :deputy("Ann") and not start.state.palace.people.has(person) {
+          expect people.is_empty() or people.has(person.who)
+        }
+      }
+    }
   }
 }
 
