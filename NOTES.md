@@ -38,7 +38,9 @@
   reconnecting. Bowing deputies can talk, take, drop, give and arrange, and aren't told who else did
   what with their hands.
 - Everyone holds one thing at most. Taking a second puts down the first.
-- If several people hold the same flowers, a pilferer robs the first of them in the circle.
+- `take THING from PERSON` robs that person or nobody. With no name, if several people hold the same
+  flowers, it robs the first of them in the circle.
+- `drop`, `give` and `arrange` do nothing if they name a thing that the deputy isn't holding.
 - Courtiers accept no gifts, and come when beckoned only to someone in their room who holds what
   they fancy. `look COURTIER` says what that is.
 - Someone who comes through a door stands by it, so a second thunderous sneeze sends them back.

@@ -19,7 +19,7 @@ pub fn run(edit state: State, name: Name, action: Action, now: Moment) {
 
   // Talk changes nothing in the palace, and only a proclamation or flowers change the queue.
   claim if action is :say(_) | :shout(_) | :tell(_, _) { state.palace == before }
-  claim action is :proclaim(_) | :arrange or state.backlog == old state.backlog
+  claim action is :proclaim(_) | :arrange(_) or state.backlog == old state.backlog
 
   // Nobody does anything to a deputy in another room.
   claim if succeeds {
@@ -47,10 +47,10 @@ pub fn run(edit state: State, name: Name, action: Action, now: Moment) {
     :stand_by_door(door) => standing.stand_by_door(edit state, name, door)
     :stand_beside(other) => standing.stand_beside(edit state, name, other)
     :beckon(other) => standing.beckon(edit state, name, other)
-    :pick_up(thing) => hands.pick_up(edit state, name, thing)
+    :pick_up(thing, holder) => hands.pick_up(edit state, name, thing, holder)
     :drop(named) => hands.drop(edit state, name, named)
     :give(named, receiver) => hands.give(edit state, name, named, receiver)
-    :arrange => smuggling.arrange(edit state, name)
+    :arrange(named) => smuggling.arrange(edit state, name, named)
     :say(words) => {
       state.tell(name, "You say: {words}")
       state.tell_room(state.person(name).room, name, "{name} says: {words}")

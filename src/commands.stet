@@ -24,10 +24,10 @@ pub type Action =
   | stand_by_door(Room)
   | stand_beside(Who)
   | beckon(Who)
-  | pick_up(Thing)
+  | pick_up(thing: Thing, holder: Who?)
   | drop(named: Thing?)
   | give(named: Thing?, receiver: Who)
-  | arrange
+  | arrange(named: Thing?)
   | say(Text)
   | shout(Text)
   | tell(Name, Text)
@@ -105,6 +105,11 @@ fn parse_who(word: Str) -> Who {
   cast.parse_who(word) else fail Refusal("There's nobody of that name in the palace.")
 }
 
+// Returns none for a place, as in "take daisies from the garden".
+fn parse_holder(word: Str) -> Who? {
+  if word == "floor" or Room.from_name(word) is not none { none } else { parse_who(word) }
+}
+
 fn parse_words(words: [Str]) -> Command {
   match words {
     [] | ["look" | "l" | "inventory" | "i"] | ["look", "vase"] => :query(:look)
@@ -126,12 +131,14 @@ fn parse_words(words: [Str]) -> Command {
     ["stand", word] if Room.from_name(word) is some(door) => :action(:stand_by_door(door))
     ["stand", who] => :action(:stand_beside(parse_who(who)))
     ["beckon", who] => :action(:beckon(parse_who(who)))
-    ["take" | "get" | "pick", thing] | ["take", thing, _] => :action(:pick_up(parse_thing(thing)))
+    ["take" | "get" | "pick", thing] => :action(:pick_up(parse_thing(thing), none))
+    ["take", thing, source] => :action(:pick_up(parse_thing(thing), parse_holder(source)))
     ["drop"] => :action(:drop(none))
     ["drop", thing] => :action(:drop(parse_thing(thing)))
     ["give", who] => :action(:give(none, parse_who(who)))
     ["give", thing, who] => :action(:give(parse_thing(thing), parse_who(who)))
-    ["arrange" | "smuggle", ..] | ["put", _, "vase"] => :action(:arrange)
+    ["arrange" | "smuggle", ..] | ["put", _, "vase"] =>
+      :action(:arrange(words.filter_map(word => Thing.from_name(word)).first()))
     ["where" | "look", word] if Thing.from_name(word) is some(thing) => :query(:find_thing(thing))
     ["where" | "look", who] => :query(:find_person(parse_who(who)))
     ["quit"] => :quit

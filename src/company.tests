@@ -18,6 +18,7 @@ type Event =
   | returned_into_bow
   | left_during_bow
   | pilfered
+  | pilfered_by_name
   | gave
   | beckoned
   | arranged
@@ -107,9 +108,10 @@ fn Contest.act(edit self, name: Name, action: Action) {
 
   @note(:thrown_into_bow, reply.contains("Everyone leaves") and @is_bowing(name))
   @note(:pilfered, reply.contains("Going by feel"))
+  @note(:pilfered_by_name, action is :pick_up(_, some(_)))
   @note(:gave, action is :give(_, _))
   @note(:beckoned, action is :beckon(_))
-  @note(if was_bowing { :arranged_in_bow } else { :arranged }, action is :arrange)
+  @note(if was_bowing { :arranged_in_bow } else { :arranged }, action is :arrange(_))
 }
 
 fn proclamations_in(heard: Str) -> Int {
@@ -141,7 +143,7 @@ fn check_heard(before: Model, actor: Name, action: Action, hearer: Name, heard: 
   }
 
   // Hands aren't seen from another room, or with eyes shut.
-  if action is :pick_up(_) | :drop(_) | :give(_, _) | :arrange and hearer != actor {
+  if action is :pick_up(_, _) | :drop(_) | :give(_, _) | :arrange(_) and hearer != actor {
     expect heard.contains(actor) == (is_present and not before.is_bowing(room))
   }
 }

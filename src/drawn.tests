@@ -45,10 +45,11 @@ fn next_action(edit rng: Rng, palace: Palace, me: Person) -> Action {
     9 => :stand_by_door(room)
     10 => :stand_beside(who)
     11..=12 => :beckon(who)
-    13..=16 => :pick_up(thing)
+    13..=15 => :pick_up(thing, none)
+    16 => :pick_up(thing, who)
     17 => :drop(named)
     18..=19 => :give(named, who)
-    20 => :arrange
+    20 => :arrange(named)
     21 => :say("psst")
     22 => :shout("psst")
     else => :tell(pick(edit rng, company), "psst")
@@ -58,7 +59,7 @@ fn next_action(edit rng: Rng, palace: Palace, me: Person) -> Action {
 // The next step toward the vase, by either of the throne room's doors.
 fn smuggle(edit rng: Rng, room: Room) -> Action {
   match room {
-    :throne => :arrange
+    :throne => :arrange(none)
     :gallery | :chapel => :go(:throne)
     :hothouse => :go(:gallery)
     :pantry => :go(:chapel)
@@ -77,10 +78,10 @@ pub fn line(action: Action) -> Text {
     :stand_by_door(room) => "stand {room.name}"
     :stand_beside(who) => "stand {who.title()}"
     :beckon(who) => "beckon {who.title()}"
-    :pick_up(thing) => "take {thing.name}"
+    :pick_up(thing, holder) => "take {thing.name} {holder?.title() else ""}"
     :drop(thing) => "drop {thing?.name else ""}"
     :give(thing, who) => "give {thing?.name else ""} {who.title()}"
-    :arrange => "arrange"
+    :arrange(thing) => "arrange {thing?.name else ""}"
     :say(words) => "say {words}"
     :shout(words) => "shout {words}"
     :tell(name, words) => "tell {name} {words}"

@@ -13,7 +13,7 @@ pub const help = """
   stand DOOR       make that your nearest door
   stand PERSON     stand so that they're on your left
   beckon COURTIER  bring them to your door, if you hold what they fancy
-  take THING       pick it up, or during a bow, pilfer it
+  take THING       pick it up, or during a bow, pilfer it (from PERSON)
   drop             put down what you're holding
   give DEPUTY      hand it over
   arrange          put your flowers in the King's vase

@@ -7,7 +7,7 @@ import ./refusal { Refusal }
 import ./state { State }
 import ./things { Thing }
 
-pub fn pick_up(edit state: State, name: Name, thing: Thing) {
+pub fn pick_up(edit state: State, name: Name, thing: Thing, holder: Who?) {
   spec before = old state.palace
   spec me = (old state).person(name)
   spec is_free = if thing.is_flower() {
@@ -18,8 +18,15 @@ pub fn pick_up(edit state: State, name: Name, thing: Thing) {
 
   spec is_held_here =
     before.people.any(person => person.room == me.room and person.holding == thing)
-  claim succeeds
-    == (me.holding != thing and (is_free or (is_held_here and before.is_bowing(me.room))))
+  spec is_within_reach = if holder is some(who) {
+    before.are_together(me.who, who)
+      and before.entry(who)?.holding == thing
+      and before.is_bowing(me.room)
+  } else {
+    is_free or (is_held_here and before.is_bowing(me.room))
+  }
+
+  claim succeeds == (me.holding != thing and is_within_reach)
   claim if succeeds {
     state.palace.entry(me.who) == Person { ..me, holding: thing }
   }
@@ -32,11 +39,13 @@ pub fn pick_up(edit state: State, name: Name, thing: Thing) {
     }
   }
 
-  // Anyone else can only lose that thing, and only during a bow in the same room.
+  // Anyone else can only lose that thing, and only during a bow in the same room. If a holder is
+  // named, nobody else loses anything.
   claim every who: Who {
     who == me.who
       or state.palace.entry(who) == before.entry(who)
       or (before.is_bowing(me.room)
+        and (holder is none or holder == who)
         and before.entry(who) is some(victim)
         and victim.room == me.room
         and victim.holding == thing
@@ -45,6 +54,15 @@ pub fn pick_up(edit state: State, name: Name, thing: Thing) {
 
   me = state.person(name)
   if me.holding == thing { fail Refusal("You already have {thing.title()}.") }
+  if holder is some(who) {
+    at = state.find_company(name, who)
+    if state.palace.people[at].holding != thing {
+      fail Refusal("{prose.capitalized(who.title())} doesn't have {missing(thing)}.")
+    }
+
+    return pilfer(edit state, name, thing, at)
+  }
+
   grows_here = thing.flower()?.bed == me.room
   if not grows_here and state.palace.holder_in(me.room, thing) is some(at) {
     return pilfer(edit state, name, thing, at)
@@ -52,13 +70,15 @@ pub fn pick_up(edit state: State, name: Name, thing: Thing) {
 
   if me.holding is not none { drop(edit state, name) }
   if not state.palace.pick_up(state.position(name), thing) {
-    fail Refusal(
-      "You can't find {if thing.is_flower() { "any" } else { "the" }} {thing.name} here."
-    )
+    fail Refusal("You can't find {missing(thing)} here.")
   }
 
   state.tell(name, "You pick up {thing.title()}.")
   state.show_room(me.room, name, "{name} picks up {thing.title()}.")
+}
+
+fn missing(thing: Thing) -> Text {
+  if thing.is_flower() { "any {thing.name}" } else { thing.title() }
 }
 
 fn pilfer(edit state: State, name: Name, thing: Thing, from: Size) {
@@ -132,7 +152,7 @@ pub fn give(edit state: State, name: Name, named: Thing?, receiver: Who) {
 }
 
 // A double may have changed what's in a deputy's hands while they were typing.
-fn held_by(person: Person, named: Thing?) -> Thing {
+pub fn held_by(person: Person, named: Thing?) -> Thing {
   thing = person.holding else fail Refusal("Your hands are empty.")
   if named is not none and named != thing { fail Refusal("What you have is {thing.title()}.") }
   thing

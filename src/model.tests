@@ -112,7 +112,13 @@ pub fn Model.act(edit self, name: Name, action: Action, circle: [Who]) -> Bool {
   others = @people_in(room).filter(who => who != me)
   match action {
     :proclaim(expected) => return @proclaim(name, expected, circle)
-    :pick_up(thing) => return @pick_up(me, thing, circle)
+    :pick_up(thing, none) => return @pick_up(me, thing, circle)
+    :pick_up(thing, some(who)) if not can_move and others.has(who) and holding != thing => {
+      if @spot(who).holding != thing { return false }
+      @put_down(me)
+      @hold(who, none)
+      @hold(me, thing)
+    }
     :go(to) if can_move and has_door(room, to) and not @is_barred(me, to) => @move(me, to, room)
     :stand_by_door(to) if can_move and has_door(room, to) => @move(me, room, to)
     :stand_beside(who) if can_move and others.has(who) => @move(me, room, @spot(who).door)
@@ -127,7 +133,7 @@ pub fn Model.act(edit self, name: Name, action: Action, circle: [Who]) -> Bool {
       @hold(who, holding)
       @hold(me, none)
     }
-    :arrange if room == :throne => {
+    :arrange(named) if room == :throne and (named is none or named == holding) => {
       kind = kind_of(holding else return false) else return false
       @hold(me, none)
       @world.vase = kind

@@ -1,12 +1,13 @@
 // Getting flowers past the Usher and into the King's vase.
 import ./cast { Who }
+import ./hands
 import ./names { Name }
 import ./palace { Palace, Person }
 import ./prose
 import ./refusal { Refusal }
 import ./rooms { Room }
 import ./state { State }
-import ./things
+import ./things { Thing }
 
 // The throne room has two doors, so there's always one that he isn't watching.
 pub fn is_stopped_by_usher(palace: Palace, walker: Person, to: Room) -> Bool {
@@ -16,12 +17,15 @@ pub fn is_stopped_by_usher(palace: Palace, walker: Person, to: Room) -> Bool {
   to == :throne and is_watching and walker.holding is some(thing) and thing.is_flower()
 }
 
-pub fn arrange(edit state: State, name: Name) {
+pub fn arrange(edit state: State, name: Name, named: Thing?) {
   spec before = old state.palace
   spec me = (old state).person(name)
   spec usher = before.courtier(:usher)
   spec is_seen = not before.is_bowing(:throne)
-  claim succeeds == (me.room == :throne and me.holding?.flower() is not none)
+  claim succeeds
+    == (me.room == :throne
+      and me.holding?.flower() is not none
+      and (named is none or named == me.holding))
   claim if succeeds { state.palace.entry(me.who) == Person { ..me, holding: none } }
 
   // The Usher runs to the smuggler's door unless either is bowing, and nobody else stirs.
@@ -54,7 +58,7 @@ pub fn arrange(edit state: State, name: Name) {
   me = state.person(name)
   if me.room != :throne { fail Refusal("The King's vase is in the throne room.") }
   flower = me.holding?.flower() else fail Refusal("You have no flowers to arrange.")
-  flowers = things.flowers_for(flower.brings_on).name
+  flowers = hands.held_by(me, named).name
   is_seen = not state.palace.is_bowing(:throne)
 
   state.palace.put_down(state.position(name))
