@@ -67,6 +67,8 @@
 **Limits**
 - 200 connections, lines of 512 bytes, and 30 minutes of silence. At the gate: ten lines of 128
   bytes, and five minutes of silence.
+- Output is wrapped at 78 columns, even inside a word, and what runs over is indented. So on a
+  terminal at least that wide, nobody's speech can begin a line and pass for an event.
 - After a burst of eight, commands are slowed to two a second.
 - 300 new names an hour from one address, a million in all, and 20 returns a minute for one name.
 - A deputy who falls 2,000 notices behind, whoever those were for, is told that they may have missed
