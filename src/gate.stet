@@ -64,7 +64,7 @@ fn identify(edit connection: listener.Connection, word: Str, seal: Str?) -> Name
   name = names.parse(word) else fail Refusal("A name is one word of 2 to 16 letters, A to Z.")
   if commands.is_reserved(word) { fail Refusal("That name would cause confusion at court.") }
   if seal is some(given) {
-    check_seal(connection, name, given)
+    check_seal(auth_throttle.from_conn(connection.socket), database.state(), name, given)
     if not rate.spend(returns, name, 1) { fail Refusal("The porter is dizzy. Wait a minute.") }
     screen.show(edit connection, "Welcome back, Deputy {name}.")
   } else {
@@ -74,11 +74,14 @@ fn identify(edit connection: listener.Connection, word: Str, seal: Str?) -> Name
   name
 }
 
-fn check_seal(connection: listener.Connection, name: Name, seal: Str) {
-  claim if succeeds { Imprint.matches(seal: seal) returned true }
+fn check_seal(origin: auth_throttle.Source, state: State, name: Name, seal: Str) {
+  // The seal is that name's own.
+  claim if succeeds {
+    state.deputies.row(name) is some(deputy) and deputy.imprint.matches(seal)
+  }
 
-  outcome = auth_throttle.attempt(auth_throttle.from_conn(connection.socket), () => {
-    deputy = try database.state().deputies.get(name)
+  outcome = auth_throttle.attempt(origin, () => {
+    deputy = try state.deputies.get(name)
     if deputy.imprint.matches(seal) { true } else { none }
   })
 
