@@ -319,6 +319,21 @@ test "a deputy can't flood the others by coming back over and over" {
   })
 }
 
+// Gives a line at the gate 300 times, which takes 30 connections.
+fn pester_the_porter(line: Str) {
+  for i in 0..30 {
+    expect send("pest-{i}", "{line}\n".repeat(10)).ends_with("shuts the gate.")
+  }
+}
+
+test "asking for a name that's taken doesn't use up an address's new names" {
+  with_server(() => {
+    _ = swear_in("Ann")
+    pester_the_porter("ann")
+    expect send("Bo", "Bo").contains("You are sworn in")
+  })
+}
+
 // The real server, on a new palace whose roll has Ann with this ambition, and Bo.
 fn serve_with_secret(ambition: Ambition) -> u8 {
   enrol("Ann", ambition) catch _ { return 1 }
