@@ -334,6 +334,24 @@ test "asking for a name that's taken doesn't use up an address's new names" {
   })
 }
 
+test "whatever the porter has refused, an address has just 300 new names, and a name 20 returns" {
+  set_time_limit(120s)
+  with_server(() => {
+    pass = swear_in("Ann")
+    refused = ["ann", "ann {"0".repeat(32)}", "mary jane", "goose", "x", "ann2", "queue", "help"]
+    expect not send("pest", refused.join("\n")).contains("== The Great Hall ==")
+    for i in 1..=300 {
+      name = "Dep{Char(u8(97 + i / 26))}{Char(u8(97 + i % 26))}"
+      expect send(name, "{name}\nquit").contains("You are sworn in") == (i < 300)
+      close(name)
+    }
+
+    for i in 0..=20 {
+      expect send("again-{i}", pass).contains("Welcome back") == (i < 20)
+    }
+  })
+}
+
 // The real server, on a new palace whose roll has Ann with this ambition, and Bo.
 fn serve_with_secret(ambition: Ambition) -> u8 {
   enrol("Ann", ambition) catch _ { return 1 }
