@@ -96,6 +96,8 @@ fn check_seal(origin: auth_throttle.Source, state: State, name: Name, seal: Str)
 fn swear_in(edit connection: listener.Connection, name: Name) {
   claim if succeeds { State.swear_in(name: name) returned _ }
 
+  // A name that can't be had costs the address nothing.
+  database.state().check_can_swear_in(name)
   if not rate.spend(oaths, "{connection.source()}", 1) {
     fail Refusal("Too many oaths have been sworn from your address. Try again later.")
   }

@@ -88,12 +88,16 @@ pub fn State.swear_in(edit self, name: Name, imprint: Imprint) {
     (old @deputies).row(name) is none and @deputies.differs_only_at(old @deputies, name)
   }
 
+  @check_can_swear_in(name)
+  @deputies.insert(name, Deputy(imprint, @palace))
+}
+
+pub fn State.check_can_swear_in(self, name: Name) {
   if @deputies.has(name) {
     fail Refusal("There's already a Deputy {name}. Add your seal after the name, or pick another.")
   }
 
   if @deputies.size() >= max_deputies { fail Refusal("The roll of deputies is full.") }
-  @deputies.insert(name, Deputy(imprint, @palace))
 }
 
 pub fn State.deputy(self, name: Name) -> Deputy {
