@@ -8,9 +8,6 @@
   throne.
 - **Does "the palace stays as people leave it" cover a restart?** Taken as yes, so it's saved on
   disk. It's also taken to mean that no courtier or thing moves unless a deputy causes it.
-- **May the Usher leave a room without a thunderous sneeze?** `customs` says that only such a sneeze
-  gets a courtier to go where you want, but he also runs to the throne room when flowers are
-  arranged. That's the one exception, since nobody chooses the room and no ambition needs it.
 
 ## Rules that must always hold
 1. Every sneeze is announced exactly once, oldest first, and anyone may read the queue.

@@ -35,7 +35,9 @@ pub const customs = """
   Flowers in the King's vase add three sneezes to the back of the queue, and
   set the tone for later ones. Daisies (garden) bring on small ones, lilies
   (moat) doubles, and orchids (hothouse) thunderous ones. The Usher turns back
-  flowers at the door that he stands by, so long as his eyes are open.
+  flowers at the door that he stands by, so long as his eyes are open. Once
+  flowers are in the vase he runs back from wherever he is, unless a bow stops
+  him.
 
   If the oldest sneeze is no use to you, waste it somewhere harmless, or find
   out who wants it. Your ambition counts, whoever brings it off.

@@ -50,3 +50,14 @@ test "naming one thing never puts another in the vase" {
   expect game.play("Ann", each("arrange orchids", "arrange the flowers", "put flowers in the vase"))
     .starts_with("You slip the orchids")
 }
+
+test "flowers bring the Usher back from another room, as the customs warn" {
+  var game = Game(["Ann", "Bo"])
+  for _ in 0..2 { _ = game.state.backlog.announce() }
+  expect game.play("Bo", "gallery;throne;proclaim thunderous;where usher")
+    .starts_with("The Usher is in the gallery.")
+  _ = game.play("Ann", "{fetch_orchids};go throne;arrange")
+  expect game.heard("Bo").contains("The Usher turns pale, and runs for the throne room.")
+  expect game.play("Bo", "where usher").starts_with("The Usher is in the throne room.")
+  expect game.play("Bo", "customs").contains("he runs back from wherever he is")
+}
