@@ -1,8 +1,11 @@
 // Checks that a deputy with no help can achieve any ambition, however others left the palace. The
 // deputy here plays by typing commands, as a person would.
+import random
 import ./ambitions { Ambition }
 import ./backlog { Kind }
 import ./cast { Courtier }
+import ./drawn { company }
+import ./duty
 import ./game { Game }
 import ./names { Name }
 import ./rooms { has_door, Room }
@@ -154,6 +157,29 @@ test "a lone deputy can achieve any ambition after any mischief" (
 ) {
   var game = Game([solo])
   for mischief in history { make_mischief(edit game, mischief) }
+  game.state.edit_deputy(solo, deputy => { deputy.honours = 0 })
+  achieve(edit game, ambition)
+}
+
+// This reaches palaces that the mischief above doesn't, such as where courtiers hold flowers.
+test "a lone deputy can achieve any ambition once a company has played and gone" (
+  seed: u64,
+  ambition: Ambition,
+) {
+  var game = Game(company + [solo]), rng = random.new(seed)
+  duty.go_off(edit game.state, solo)
+  for _ in 0..300 {
+    match drawn.next_step(edit rng, game.state.palace) {
+      :act(name, action) => _ = game.play(name, drawn.line(action))
+      :come_on(name) => duty.come_on(edit game.state, name, 2)
+      :go_off(name) => duty.go_off(edit game.state, name)
+      :wait(time) => game.wait(time)
+    }
+  }
+
+  for name in game.state.palace.deputies() { duty.go_off(edit game.state, name) }
+  game.wait(15s)
+  duty.come_on(edit game.state, solo, 2)
   game.state.edit_deputy(solo, deputy => { deputy.honours = 0 })
   achieve(edit game, ambition)
 }
