@@ -27,6 +27,9 @@ claim never uses Deputy.secret_ambition except [views.answer, honours.remind]
 claim never uses Deputy.has_succeeded except [honours.award, honours.remind]
 claim never uses Deputy.take_honour except [honours.award]
 
+// Code could find an ambition by setting each in turn on a copy of a Deputy, and comparing the two.
+claim never uses Deputy.set_ambition
+
 // An answer may hold the asker's ambition, so it can't be used in the news.
 claim never uses views.answer except [talk.answer]
 
