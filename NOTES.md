@@ -8,6 +8,17 @@
   throne.
 - **Does "the palace stays as people leave it" cover a restart?** Taken as yes, so it's saved on
   disk. It's also taken to mean that no courtier or thing moves unless a deputy causes it.
+- **Should a deputy keep what they hold while they're away?** Taken as no, even across a restart, so
+  that nobody can carry the crown out of the game. Their flowers wilt. The alternative is to keep
+  those for them, since flowers never run out.
+- **Who has to hear a sneeze for it to be "announced"?** Taken as those connected when it's saved.
+  If the server dies just then, it's spent and obeyed but nobody hears it, and only the Gazette's
+  latest five show it. The alternative is to tell a returning deputy of those that they missed.
+- **Should flowers order anything when 60 sneezes are waiting?** Today they're used up and change
+  the vase, but add no sneeze, then or later. The alternative is to refuse them.
+- **May a few people fill the palace?** One address on the Internet can hold 150 of the 200
+  connections, and a local one all of them, even without giving a name. A lower limit would also
+  turn away a school or an office.
 
 ## Rules that must always hold
 1. Every sneeze is announced exactly once, oldest first, and anyone may read the queue.
@@ -55,19 +66,20 @@
 - Showing a seal on a second connection ends the first.
 - A deputy who disconnects, or is connected when the server stops, leaves what they held on the
   floor. They come back to the same room, by its main door, with the same ambition and honours. One
-  who is back before they're missed, which takes a fifth of a second, keeps their place and their
-  hold, as does one who takes over from another connection.
+  who is back before they're missed, which takes up to a fifth of a second, keeps their place and
+  their hold, as does one who takes over from another connection.
 - An ambition is drawn at random from those that aren't yet true. It's achieved whoever brings it
   about, and is then made public and replaced. For a deputy who's away, it has to be true still when
   they come back.
 
 **Limits**
 - 200 connections, lines of 512 bytes, and 30 minutes of silence. At the gate: ten lines of 128
-  bytes, and five minutes of silence.
+  bytes, and five minutes of silence. A longer line there ends the connection without a word.
 - Output is wrapped at 78 columns, even inside a word, and what runs over is indented. So on a
   terminal at least that wide, nobody's speech can begin a line and pass for an event.
 - After a burst of eight, commands are slowed to two a second.
 - 300 new names an hour from one address, a million in all, and 20 returns a minute for one name.
+  Wrong seals never keep out the right one.
 - A deputy who falls 2,000 notices behind, whoever those were for, is told that they may have missed
   some. They still get every sneeze, unless they're 2,000 sneezes behind.
 - If a change can't be saved, that player is told so and disconnected.
