@@ -1,33 +1,21 @@
 # Notes
 
 ## Open questions about the spec
-- **Does the proclaimer bow too?** The spec says "the whole room", so yes, and for as long as
-  anyone else. So that a small sneeze is still of use to a lone deputy, a bow stops eyes and feet
-  but not hands: it's the one time that a thing can be taken out of someone's hands.
-- **Is the King bound by etiquette?** He's neither a player nor a courtier, so no. He stays on his
-  throne.
-- **Does "the palace stays as people leave it" cover a restart?** Taken as yes, so it's saved on
-  disk. It's also taken to mean that no courtier or thing moves unless a deputy causes it.
-- **Should a deputy keep what they hold while they're away?** Taken as no, even across a restart, so
-  that nobody can carry the crown out of the game. Their flowers wilt. The alternative is to keep
-  those for them, since flowers never run out.
-- **Who has to hear a sneeze for it to be "announced"?** Taken as those connected when it's saved.
-  If the server dies just then, it's spent and obeyed but nobody hears it, and only the Gazette's
-  latest five show it. The alternative is to tell a returning deputy of those that they missed.
-- **Should flowers order anything when 60 sneezes are waiting?** Today they're used up and change
-  the vase, but add no sneeze, then or later. The alternative is to refuse them.
-- **May a few people fill the palace?** One address on the Internet can hold 150 of the 200
-  connections, and a local one all of them, even without giving a name. A lower limit would also
-  turn away a school or an office.
+- **May reservations in a row hold up the sneezes behind them for more than 30 seconds?** Taken as
+  yes: the limit is on each sneeze's own reservation, from when it's the oldest. So three deputies
+  who reserve Nos. 1 to 3 can keep No. 4 waiting for 90 seconds, at a favour each.
 
 ## Rules that must always hold
-1. Every sneeze is announced exactly once, oldest first, and anyone may read the queue.
+1. Every sneeze is announced exactly once, oldest first, and anyone may read the queue. Reserving
+   never holds one up for more than 30 seconds.
 2. Etiquette binds everyone in the room, deputy or courtier, and nobody outside it.
 3. No treasure is ever lost, copied or carried out of the game.
 4. A lone deputy can always get something done: there's always a sneeze to proclaim, and every
-   ambition can be achieved without help, however the palace was left.
+   ambition can be achieved without help or favours, however the palace was left.
 5. The palace stays as people leave it. What I was told has happened survives a crash.
 6. Nobody else learns my ambition before I achieve it, and nobody else can act as me.
+7. No favour is lost, copied or paid twice, even in a crash. Those to spend, those on offer and
+   those spent on reservations always come to two for each honour in the palace.
 
 ## Other rules that a player would notice
 **The queue**
@@ -36,12 +24,16 @@
 - The King never sneezes just because time passes. He does when the queue would fall below five:
   four in five of those are of the vase's kind, and the fifth goes through the kinds in turn.
 - Arranging flowers adds three sneezes at once, or as many as fit in a queue of 60. Anyone may
-  proclaim them.
+  proclaim them. If none fit, the flowers are still used up, and still change the vase.
+- A sneeze is heard by those who are connected when it's saved. A deputy who comes back isn't told
+  of those that they missed.
 - `proclaim KIND` spends nothing unless the oldest sneeze is of that kind.
 - A deputy can proclaim once in three seconds. A room hears no sneeze during a bow, or for three
   seconds after it.
 
 **Etiquette**
+- It binds the proclaimer too, but not the King, who stays on his throne. No courtier or thing moves
+  unless a deputy causes it.
 - A bow lasts ten seconds, or two if the proclaimer is alone. Anyone who comes in joins it, even by
   reconnecting. Bowing deputies can talk, take, drop, give and arrange, and aren't told who else did
   what with their hands.
@@ -60,14 +52,47 @@
 - When flowers are arranged, he runs from wherever he is to the door where the smuggler stands,
   unless either of them is bowing. Flowers arranged in a bow don't show who ordered the sneezes.
 
+**Favours**
+- Each honour brings two, including those won before there were favours, and there's no other
+  source. No etiquette or thief moves them, and a deputy keeps them while away. Spending them costs
+  no honour or rank.
+- `who` shows how many each deputy has to spend. `favours` shows your own, with your offers and your
+  reservation. A deputy on duty is told when favours come to them, and one who's away isn't.
+- `pay` hands some to another deputy on duty, in any room, and only those two are told.
+- `favours`, `pay`, `offer`, `reserve` and `release` work during a bow. An amount is a whole number
+  from 1 up to what you have to spend. A refusal says why, and changes nothing.
+
+**Offers**
+- `offer` sets favours aside for a waiting sneeze in one room. Whoever proclaims it there, even the
+  offerer, is paid them in that moment, wherever the sneeze then sends them. If it's proclaimed
+  elsewhere they go back, even to someone who's away.
+- An offer can't be withdrawn, and stands while its maker is away and across a restart.
+- A sneeze, reserved or not, may have any number. One deputy's offers for the same sneeze and room
+  are shown as one.
+- Everyone on duty is told of each offer, and of what a proclaimer earned, if anything. `queue`, at
+  the gate too, shows the total for each room.
+
+**Reservations**
+- `reserve` spends one favour, for good, on a waiting sneeze. A deputy has one reservation at a
+  time, and a sneeze can be reserved only once, ever.
+- Nobody else may proclaim it for 30 seconds, from when it becomes the oldest, or from the
+  reservation if it already is. Setting the machine's clock makes no difference to them.
+- Whoever tries is told whose it is and the seconds left, rounded up, even if they couldn't have
+  proclaimed anyway. They lose no breath. Its holder keeps every other rule of proclaiming.
+- It ends when the sneeze is proclaimed, the time runs out, its holder types `release` or goes off
+  duty, or the server stops. `quit` ends it at once. A holder who hangs up and is back before
+  they're missed, or who takes over from another connection, keeps it.
+- Everyone on duty is told of each reservation, and of one that ends with its sneeze still waiting.
+  `queue`, at the gate too, shows who has a sneeze reserved, or that it can't be reserved again.
+
 **Deputies**
 - A name is 2 to 16 letters, A to Z, in either case, and can't be that of a room, a thing or a
   courtier, or one of a few common words. A lost seal can't be replaced.
 - Showing a seal on a second connection ends the first.
 - A deputy who disconnects, or is connected when the server stops, leaves what they held on the
-  floor. They come back to the same room, by its main door, with the same ambition and honours. One
-  who is back before they're missed, which takes up to a fifth of a second, keeps their place and
-  their hold, as does one who takes over from another connection.
+  floor, and their flowers wilt. They come back to the same room, by its main door, with the same
+  ambition and honours. One who is back before they're missed, which takes up to a fifth of a
+  second, keeps their place and their hold, as does one who takes over from another connection.
 - An ambition is drawn at random from those that aren't yet true. It's achieved whoever brings it
   about, and is then made public and replaced. For a deputy who's away, it has to be true still when
   they come back.
@@ -75,6 +100,8 @@
 **Limits**
 - 200 connections, lines of 512 bytes, and 30 minutes of silence. At the gate: ten lines of 128
   bytes, and five minutes of silence. A longer line there ends the connection without a word.
+- One address on the Internet can hold 150 of the connections, and a local one all of them, even
+  without giving a name.
 - Output is wrapped at 78 columns, even inside a word, and what runs over is indented. So on a
   terminal at least that wide, nobody's speech can begin a line and pass for an event.
 - After a burst of eight, commands are slowed to two a second.
