@@ -11,6 +11,7 @@ pub type Query =
   | map
   | who
   | ambition
+  | favours
   | help
   | customs
   | gazette
@@ -115,6 +116,7 @@ fn parse_words(words: [Str]) -> Command {
     [] | ["look" | "l" | "inventory" | "i"] | ["look", "vase"] => :query(:look)
     ["map"] => :query(:map)
     ["ambition" | "goal" | "score"] => :query(:ambition)
+    ["favours" | "favors"] => :query(:favours)
     ["customs" | "rules"] => :query(:customs)
     ["gazette"] => :query(:gazette)
     ["who"] => :query(:who)

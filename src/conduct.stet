@@ -91,3 +91,10 @@ pub fn adds_sneezes_for_cause(before: State, after: State) -> Bool {
   kept = was.waiting.size - (now.announced - was.announced)
   (now.waiting.size == max(kept, 5) and now.vase == was.vase) or may_have_arranged(before, after)
 }
+
+// The favours in the palace go up by two for each new honour, and otherwise only change places.
+pub fn keeps_favours(before: State, after: State) -> Bool {
+  honours = after.deputies.total_change(before.deputies, deputy => deputy.honours)
+  to_spend = after.deputies.total_change(before.deputies, deputy => deputy.favours)
+  to_spend == 2 * honours
+}

@@ -19,6 +19,7 @@ pub const help = """
   arrange          put your flowers in the King's vase
   say WORDS        to the room; also shout WORDS, and tell DEPUTY WORDS
   where NAME       ask a page about a person, a treasure or a flower
+  favours          how many you have: each ambition that you achieve brings two
   look, map, who, ambition, gazette, customs, quit
   """
 
@@ -41,4 +42,8 @@ pub const customs = """
 
   If the oldest sneeze is no use to you, waste it somewhere harmless, or find
   out who wants it. Your ambition counts, whoever brings it off.
+
+  FAVOURS are for bargaining with. To get your first, achieve your ambition
+  (type ambition): that wins an honour, and each honour brings two favours.
+  No sneeze or thief can take them, and you keep them while you're away.
   """

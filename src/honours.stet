@@ -29,6 +29,7 @@ fn reward(edit state: State, name: Name) {
   state.tell_others(name, "*** {name} has achieved a secret ambition: to {achieved.wish}.")
   state.tell(name, "*** You have achieved your ambition: to {achieved.wish}.")
   state.tell_everyone("    The Gazette explains: {achieved.excuse()}")
+  state.tell(name, "The honour brings you 2 favours. You have {deputy.favours} to spend.")
   remind(edit state, name, "")
 }
 

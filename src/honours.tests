@@ -21,6 +21,17 @@ test "a lone deputy crowns the goose, and is given an honour and a new ambition"
   expect page.contains("There was no plot by Ann to get the crown on to the goose.")
 }
 
+test "an honour brings two favours, which a deputy keeps while away" {
+  var game = Game(["Ann"])
+  game.set_ambition("Ann", :crowned_goose)
+  prepare_coronation(edit game)
+  expect game.play("Ann", "favours") == "You have 0 favours to spend."
+  expect game.play("Ann", "proclaim").contains("brings you 2 favours. You have 2 to spend.")
+  _ = game.play("Ann", "quit")
+  duty.come_on(edit game.state, "Ann", 2)
+  expect game.play("Ann", "favours") == "You have 2 favours to spend."
+}
+
 test "a friend's sneeze counts, even for a deputy who was off duty at the time" {
   var game = Game(["Ann", "Bo", "Cy"])
   for name in [Name("Bo"), Name("Cy")] { game.set_ambition(name, :crowned_goose) }
@@ -30,7 +41,7 @@ test "a friend's sneeze counts, even for a deputy who was off duty at the time" 
   expect game.state.deputy("Cy").honours == 0
   duty.come_on(edit game.state, "Cy", 2)
   expect game.play("Ann", "who")
-    .ends_with("Bo, Senior Deputy (1 honour)\n  Cy, Senior Deputy (1 honour)")
+    .ends_with("Bo, Senior Deputy (1 honour), 2 favours\n  Cy, Senior Deputy (1 honour), 2 favours")
 }
 
 test "nothing that a rival is shown depends on my ambition until it's achieved" {

@@ -101,17 +101,18 @@ test "a new deputy finds themselves in the hall, and can't take a courtier's nam
 test "a deputy goes off duty by quitting, by hanging up or when the server dies" {
   with_server(() => {
     for name in ["Ann", "Bo", "Cy"] { _ = swear_in(name) }
-    expect send("Cy", "who") == "On duty:\n  Ann, Deputy\n  Bo, Deputy\n  Cy, Deputy"
+    expect send("Cy", "who")
+      == "On duty:\n  Ann, Deputy, 0 favours\n  Bo, Deputy, 0 favours\n  Cy, Deputy, 0 favours"
     expect write_bytes("Bo", "quit\n", 1s).is_closed()
     close("Cy")
     wait(1s)
-    expect send("Ann", "who").ends_with("On duty:\n  Ann, Deputy")
+    expect send("Ann", "who").ends_with("On duty:\n  Ann, Deputy, 0 favours")
 
     power_loss()
     start([])
     _ = swear_in("Di")
     wait(1s)
-    expect send("Di", "who").ends_with("On duty:\n  Di, Deputy")
+    expect send("Di", "who").ends_with("On duty:\n  Di, Deputy, 0 favours")
   })
 }
 
@@ -121,7 +122,7 @@ test "a deputy's new connection takes over from their old one" {
     _ = send("again", pass)
     expect receive("Ann") == "Your seal has been shown on another connection, which takes over."
     wait(1s)
-    expect send("again", "who") == "On duty:\n  Ann, Deputy"
+    expect send("again", "who") == "On duty:\n  Ann, Deputy, 0 favours"
   })
 }
 

@@ -36,6 +36,11 @@ pub fn occasion(sneeze: Sneeze) -> Text {
 expect title(Sneeze { number: 9, kind: :double }) == "No. 9, Tuesday's double"
 expect title(Sneeze { number: 43, kind: :small }) == "No. 43, Monday's small sneeze"
 
+// There are no commas in the number, so it can be typed as it's shown.
+pub fn favours(count: Int) -> Text {
+  if count == 1 { "1 favour" } else { "{count} favours" }
+}
+
 pub fn capitalized(text: Str) -> Text {
   first = text.first_bytes(1)
   first.upper_ascii() + text[first.size..]

@@ -10,6 +10,7 @@ const rivals: List<Name> = ["Bo", "Cy", "Di"]
 
 const queries = [
   "look", "map", "who", "ambition", "gazette", "queue", "where ann", "where goose", "where crown",
+  "favours",
 ]
 
 fn game_where_ann_wants(ambition: Ambition) -> Game {

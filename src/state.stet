@@ -75,6 +75,8 @@ pub State is saved_state.Stored {
       conduct.adds_sneezes_for_cause(before, after),
     )
     proved require kept_cause
+
+    tx.guard_rule("there are two favours for each honour", conduct.keeps_favours(before, after))
   }
 }
 

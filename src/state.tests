@@ -118,3 +118,17 @@ test "a change can't move a courtier, tidy a floor or add a sneeze for no reason
     draft.palace.walk(ann, :bridge)
   })
 }
+
+test "a change can't make or lose a favour, or give an honour without its two" {
+  var before = two_on_duty()
+  before.swear_in("Ann", Imprint("seal"))
+  before.edit_deputy("Ann", deputy => { deputy.favours = 1 })
+  (honours, favours) = (each(0..3), each(-1..5))
+  var after = copy before
+  after.edit_deputy("Ann", deputy => {
+    deputy.honours += honours
+    deputy.favours += favours
+  })
+
+  expect is_allowed(before, after) == ((honours, favours) is (0, 0) | (1, 2) | (2, 4))
+}

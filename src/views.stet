@@ -21,8 +21,9 @@ pub fn answer(state: State, name: Name, query: Query) -> Text {
     :find_thing(_) | :find_person(_) if are_eyes_shut => eyes_shut
     :look => look(state, name)
     :map => "{rooms.plan}\n\nYou are {state.person(name).room.place}."
-    :who => on_duty(state.palace.deputies().map(each => (each, state.deputy(each).honours)))
+    :who => on_duty(state.palace.deputies().map(each => standing(state, each)))
     :ambition => ambition(state.deputy(name))
+    :favours => favours(state, name)
     :find_thing(thing) => thing_whereabouts(state.palace, thing)
     :find_person(who) => person_whereabouts(state.palace, who)
     :help => handbook.help
@@ -101,10 +102,15 @@ fn person_whereabouts(palace: Palace, who: Who) -> Text {
   "{text}\n{courtier.description()}\nComes if beckoned with {courtier.fancy.title()}."
 }
 
-fn on_duty(honours: [(Name, Size)]) -> Text {
-  var text = "On duty:"
-  for (name, count) in honours { text.add("\n  {name}, {rank(count)}") }
-  text
+fn on_duty(standings: [Text]) -> Text { "On duty:\n  {standings.join("\n  ")}" }
+
+fn standing(state: State, name: Name) -> Text {
+  deputy = state.deputy(name)
+  "{name}, {rank(deputy.honours)}, {prose.favours(deputy.favours)}"
+}
+
+fn favours(state: State, name: Name) -> Text {
+  "You have {prose.favours(state.deputy(name).favours)} to spend."
 }
 
 table rank_title(honours: Size) -> Str {
