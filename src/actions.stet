@@ -2,6 +2,7 @@
 // which is discarded if the action is refused.
 import ./commands { Action }
 import ./etiquette
+import ./favours
 import ./hands
 import ./honours
 import ./names { Name }
@@ -51,6 +52,7 @@ pub fn run(edit state: State, name: Name, action: Action, now: Moment) {
     :drop(named) => hands.drop(edit state, name, named)
     :give(named, receiver) => hands.give(edit state, name, named, receiver)
     :arrange(named) => smuggling.arrange(edit state, name, named)
+    :pay(payee, amount) => favours.pay(edit state, name, payee, amount)
     :say(words) => {
       state.tell(name, "You say: {words}")
       state.tell_room(state.person(name).room, name, "{name} says: {words}")

@@ -19,6 +19,9 @@ pub type Query =
   | find_person(Who)
   | queue(is_whole: Bool)
 
+// A number of favours to part with.
+pub type Amount = Int where it >= 1
+
 pub type Action =
   | proclaim(expected: Kind?)
   | go(Room)
@@ -29,6 +32,7 @@ pub type Action =
   | drop(named: Thing?)
   | give(named: Thing?, receiver: Who)
   | arrange(named: Thing?)
+  | pay(Who, Amount)
   | say(Text)
   | shout(Text)
   | tell(Name, Text)
@@ -106,6 +110,11 @@ fn parse_who(word: Str) -> Who {
   cast.parse_who(word) else fail Refusal("There's nobody of that name in the palace.")
 }
 
+fn parse_amount(word: Str) -> Amount {
+  if word.to_int() is some(number) and number >= 1 { return number }
+  fail Refusal("An amount is a whole number, from 1 up to the favours that you have to spend.")
+}
+
 // Returns none for a place, as in "take daisies from the garden".
 fn parse_holder(word: Str) -> Who? {
   if word == "floor" or Room.from_name(word) is not none { none } else { parse_who(word) }
@@ -141,6 +150,7 @@ fn parse_words(words: [Str]) -> Command {
     ["give", thing, who] => :action(:give(parse_thing(thing), parse_who(who)))
     ["arrange" | "smuggle", ..] | ["put", _, "vase"] =>
       :action(:arrange(words.filter_map(word => Thing.from_name(word)).first()))
+    ["pay", who, amount] => :action(:pay(parse_who(who), parse_amount(amount)))
     ["where" | "look", word] if Thing.from_name(word) is some(thing) => :query(:find_thing(thing))
     ["where" | "look", who] => :query(:find_person(parse_who(who)))
     ["quit"] => :quit
@@ -156,6 +166,7 @@ table example(verb: Str) -> Str? {
   "beckon" => "beckon goose"
   "take"   => "take trumpet"
   "give"   => "give Ann"
+  "pay"    => "pay Bo 2"
   "where"  => "where crown"
   else     => none
 }

@@ -82,6 +82,7 @@ pub fn line(action: Action) -> Text {
     :drop(thing) => "drop {thing?.name else ""}"
     :give(thing, who) => "give {thing?.name else ""} {who.title()}"
     :arrange(thing) => "arrange {thing?.name else ""}"
+    :pay(who, amount) => "pay {who.title()} {amount}"
     :say(words) => "say {words}"
     :shout(words) => "shout {words}"
     :tell(name, words) => "tell {name} {words}"

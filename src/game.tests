@@ -36,6 +36,28 @@ pub fn Game.set_ambition(edit self, name: Name, ambition: Ambition) {
   @state.edit_deputy(name, deputy => deputy.set_ambition(ambition))
 }
 
+pub fn give_honours(edit state: State, name: Name, count: Size) {
+  state.edit_deputy(name, deputy => {
+    deputy.honours += count
+    deputy.favours += 2 * count
+  })
+}
+
+// Ann has four favours and Bo two, in the hall. Cy has none, and is in the garden.
+pub fn bargainers() -> Game {
+  var game = Game(["Ann", "Bo", "Cy"])
+  give_honours(edit game.state, "Ann", 2)
+  give_honours(edit game.state, "Bo", 1)
+  _ = game.play("Cy", "pantry;garden")
+  for name in game.state.palace.deputies() { _ = game.heard(name) }
+  game
+}
+
+// What each deputy on duty has to spend, in the order of their names.
+pub fn Game.favours(self) -> List<Int> {
+  @state.palace.deputies().sorted().map(name => Int(@state.deputy(name).favours))
+}
+
 // What a deputy has been told since this was last called.
 pub fn Game.heard(edit self, name: Name) -> Text {
   texts = @state.news.since(@seen.get(name) else 0, name)

@@ -20,6 +20,7 @@ pub const help = """
   say WORDS        to the room; also shout WORDS, and tell DEPUTY WORDS
   where NAME       ask a page about a person, a treasure or a flower
   favours          how many you have: each ambition that you achieve brings two
+  pay DEPUTY 2     hand two favours to a deputy on duty, in any room
   look, map, who, ambition, gazette, customs, quit
   """
 
@@ -46,4 +47,5 @@ pub const customs = """
   FAVOURS are for bargaining with. To get your first, achieve your ambition
   (type ambition): that wins an honour, and each honour brings two favours.
   No sneeze or thief can take them, and you keep them while you're away.
+  You can pay them to any deputy on duty, and nobody else is told.
   """
