@@ -6,6 +6,7 @@ import ./favours
 import ./hands
 import ./honours
 import ./names { Name }
+import ./offers
 import ./palace { Person }
 import ./refusal { Refusal }
 import ./rooms { has_door, Room }
@@ -53,6 +54,7 @@ pub fn run(edit state: State, name: Name, action: Action, now: Moment) {
     :give(named, receiver) => hands.give(edit state, name, named, receiver)
     :arrange(named) => smuggling.arrange(edit state, name, named)
     :pay(payee, amount) => favours.pay(edit state, name, payee, amount)
+    :offer(amount, number, room) => offers.offer(edit state, name, amount, number, room)
     :say(words) => {
       state.tell(name, "You say: {words}")
       state.tell_room(state.person(name).room, name, "{name} says: {words}")

@@ -50,6 +50,10 @@ pub fn Backlog.new() -> Backlog {
   Backlog { announced: 0, waiting }
 }
 
+pub fn Backlog.find(self, number: Int) -> Sneeze? {
+  @waiting.first_where(sneeze => sneeze.number == number)
+}
+
 // Removes the oldest sneeze, and returns it.
 pub fn Backlog.announce(edit self) -> Sneeze {
   claim result == (old @waiting)[0] and result.number == @announced

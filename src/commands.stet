@@ -33,6 +33,7 @@ pub type Action =
   | give(named: Thing?, receiver: Who)
   | arrange(named: Thing?)
   | pay(Who, Amount)
+  | offer(amount: Amount, number: Int, room: Room)
   | say(Text)
   | shout(Text)
   | tell(Name, Text)
@@ -115,6 +116,10 @@ fn parse_amount(word: Str) -> Amount {
   fail Refusal("An amount is a whole number, from 1 up to the favours that you have to spend.")
 }
 
+fn parse_number(word: Str) -> Int {
+  word.to_int() else fail Refusal("No such sneeze is waiting. Type queue for their numbers.")
+}
+
 // Returns none for a place, as in "take daisies from the garden".
 fn parse_holder(word: Str) -> Who? {
   if word == "floor" or Room.from_name(word) is not none { none } else { parse_who(word) }
@@ -151,6 +156,8 @@ fn parse_words(words: [Str]) -> Command {
     ["arrange" | "smuggle", ..] | ["put", _, "vase"] =>
       :action(:arrange(words.filter_map(word => Thing.from_name(word)).first()))
     ["pay", who, amount] => :action(:pay(parse_who(who), parse_amount(amount)))
+    ["offer", amount, "for", number, room] | ["offer", amount, "for", number, "on", room] =>
+      :action(:offer(parse_amount(amount), parse_number(number), parse_room(room)))
     ["where" | "look", word] if Thing.from_name(word) is some(thing) => :query(:find_thing(thing))
     ["where" | "look", who] => :query(:find_person(parse_who(who)))
     ["quit"] => :quit
@@ -167,6 +174,7 @@ table example(verb: Str) -> Str? {
   "take"   => "take trumpet"
   "give"   => "give Ann"
   "pay"    => "pay Bo 2"
+  "offer"  => "offer 2 for 17 in garden"
   "where"  => "where crown"
   else     => none
 }

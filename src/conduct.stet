@@ -96,5 +96,16 @@ pub fn adds_sneezes_for_cause(before: State, after: State) -> Bool {
 pub fn keeps_favours(before: State, after: State) -> Bool {
   honours = after.deputies.total_change(before.deputies, deputy => deputy.honours)
   to_spend = after.deputies.total_change(before.deputies, deputy => deputy.favours)
-  to_spend == 2 * honours
+  on_offer = after.offers.total_change(before.offers, amount => amount)
+  to_spend + on_offer == 2 * honours
+}
+
+// While a sneeze waits, its offers can only grow. None is left once it has gone, or its favours
+// would never be paid.
+pub fn keeps_offers(before: State, after: State) -> Bool {
+  announced = after.backlog.announced
+  (announced == before.backlog.announced or after.offers.count_under(announced) == 0)
+    and after.offers.all_changes(before.offers, (key, was, now) => {
+      if after.backlog.find(key.0) is none { now is none } else { (now else 0) >= (was else 0) }
+    })
 }

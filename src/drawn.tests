@@ -83,6 +83,7 @@ pub fn line(action: Action) -> Text {
     :give(thing, who) => "give {thing?.name else ""} {who.title()}"
     :arrange(thing) => "arrange {thing?.name else ""}"
     :pay(who, amount) => "pay {who.title()} {amount}"
+    :offer(amount, number, room) => "offer {amount} for {number} {room.place}"
     :say(words) => "say {words}"
     :shout(words) => "shout {words}"
     :tell(name, words) => "tell {name} {words}"

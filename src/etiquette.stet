@@ -3,6 +3,7 @@ import ./backlog { Kind, Sneeze }
 import ./cast { Courtier, Who }
 import ./names { Name }
 import ./news { Notice, Proclamation }
+import ./offers
 import ./palace { Person }
 import ./prose
 import ./refusal { Refusal }
@@ -68,6 +69,8 @@ pub fn proclaim(edit state: State, name: Name, expected: Kind?, now: Moment) {
     :double => pass_left(edit state, room)
     :thunderous => send_out(edit state, room)
   }
+
+  offers.settle(edit state, sneeze.number, name, room)
 }
 
 // The courtiers in a room take turns to have something to say.

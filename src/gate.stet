@@ -41,8 +41,8 @@ pub fn admit(edit connection: listener.Connection) -> Name? {
     line = connection.read_line(max_line_size).utf8_lossy().lower_ascii()
     reply = match line.words().list() {
       ["quit"] => return none
-      ["queue"] => views.queue(database.state().backlog, false)
-      ["queue", "all"] => views.queue(database.state().backlog, true)
+      ["queue"] => views.queue(database.state(), false)
+      ["queue", "all"] => views.queue(database.state(), true)
       [] | ["help"] => "Type a name to be sworn in, or queue to read the backlog."
       [word, ..] => {
         {

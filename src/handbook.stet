@@ -21,6 +21,8 @@ pub const help = """
   where NAME       ask a page about a person, a treasure or a flower
   favours          how many you have: each ambition that you achieve brings two
   pay DEPUTY 2     hand two favours to a deputy on duty, in any room
+  offer 2 for 17 in ROOM
+                   set two aside for whoever proclaims No. 17 in that room
   look, map, who, ambition, gazette, customs, quit
   """
 
@@ -48,4 +50,9 @@ pub const customs = """
   (type ambition): that wins an honour, and each honour brings two favours.
   No sneeze or thief can take them, and you keep them while you're away.
   You can pay them to any deputy on duty, and nobody else is told.
+
+  OFFER       Sets favours aside for whoever proclaims a sneeze in the room
+              that you name, even you. If it's proclaimed elsewhere, you get
+              them back. You can't withdraw it, and it stands while you're
+              away. The queue shows what's on offer, and anyone can earn it.
   """

@@ -1,13 +1,15 @@
 // All that's saved, and the rules that every change to it has to follow.
 import server/saved_state
 import server/store
-import ./backlog { Backlog }
+import ./backlog { Backlog, Sneeze }
 import ./cast { Who }
+import ./commands { Amount }
 import ./conduct
 import ./deputies { Deputy, SessionId }
 import ./gazette { Gazette }
 import ./names { Name }
 import ./news { News, Proclamation }
+import ./offers { OfferIndexes, OfferKey }
 import ./palace { Palace, Person }
 import ./refusal { Refusal }
 import ./rooms { Room }
@@ -23,6 +25,7 @@ pub type State {
   pub latest_bows: Map<Room, Spell> = Map(),
   pub readonly news: News = News.new(),
   pub readonly deputies: store.Table<Name, Deputy> = store.Table(max_rows: max_deputies),
+  pub offers: store.Table<OfferKey, Amount, store.InMemory, OfferIndexes> = store.Table(),
 }
 
 pub State is store.Tables
@@ -77,7 +80,16 @@ pub State is saved_state.Stored {
     proved require kept_cause
 
     tx.guard_rule("there are two favours for each honour", conduct.keeps_favours(before, after))
+    tx.guard_rule(
+      "an offer stands for as long as its sneeze waits, and no longer",
+      conduct.keeps_offers(before, after),
+    )
   }
+}
+
+pub fn State.waiting_sneeze(self, number: Int) -> Sneeze {
+  @backlog.find(number)
+    else fail Refusal("No. {number} isn't waiting. Type queue for those that are.")
 }
 
 // ## Deputies

@@ -1,7 +1,7 @@
 // These break the rules in `State.rules` on purpose, which no command does.
 import ./backlog { Kind }
 import ./cast { Courtier }
-import ./game { broken_rule }
+import ./game { broken_rule, give_honours }
 
 const out_of_order = "sneezes leave the queue one by one, oldest first"
 const untold = "everyone on duty is told of the sneeze that leaves the queue, and of no other"
@@ -131,4 +131,25 @@ test "a change can't make or lose a favour, or give an honour without its two" {
   })
 
   expect is_allowed(before, after) == ((honours, favours) is (0, 0) | (1, 2) | (2, 4))
+}
+
+// Ann has three favours to spend, and one on offer for No. 1.
+fn with_offer() -> State {
+  var state = two_on_duty()
+  state.swear_in("Ann", Imprint("seal"))
+  give_honours(edit state, "Ann", 2)
+  offers.offer(edit state, "Ann", 1, 1, :moat)
+  state
+}
+
+test "a change can't withdraw an offer, strand one, or make one for a sneeze that isn't waiting" {
+  rule = "an offer stands"
+  expect_refused(with_offer(), rule, draft => offers.settle(edit draft, 1, "Ann", :hall))
+  expect_refused(with_offer(), rule, draft => draft.tell_of_sneeze(take_sneeze(edit draft)))
+  expect_refused(with_offer(), rule, draft => {
+    draft.edit_deputy("Ann", deputy => { deputy.favours -= 1 })
+    draft.offers.put((41, "Ann", "moat"), 1)
+  })
+
+  expect_refused(with_offer(), "there are two", draft => draft.offers.put((1, "Ann", "moat"), 2))
 }

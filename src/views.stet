@@ -5,6 +5,7 @@ import ./commands { Query }
 import ./deputies { Deputy }
 import ./handbook
 import ./names { Name }
+import ./offers
 import ./palace { Palace, Person }
 import ./prose
 import ./rooms { Room }
@@ -29,7 +30,7 @@ pub fn answer(state: State, name: Name, query: Query) -> Text {
     :help => handbook.help
     :customs => handbook.customs
     :gazette => state.gazette.page()
-    :queue(is_whole) => queue(state.backlog, is_whole)
+    :queue(is_whole) => queue(state, is_whole)
   }
 }
 
@@ -110,7 +111,24 @@ fn standing(state: State, name: Name) -> Text {
 }
 
 fn favours(state: State, name: Name) -> Text {
-  "You have {prose.favours(state.deputy(name).favours)} to spend."
+  var text = "You have {prose.favours(state.deputy(name).favours)} to spend."
+  for sneeze in state.backlog.waiting {
+    if by_room(room => offers.made_by(state, name, sneeze.number, room)) is some(amounts) {
+      text.add("\nYou offer for No. {sneeze.number}: {amounts}.")
+    }
+  }
+
+  text
+}
+
+// Such as "3 in the garden and 1 in the moat". Returns none if every room's amount is 0.
+fn by_room(amount_for: fn(Room) -> Int) -> Text? {
+  amounts = Room.all.filter_map(room => {
+    amount = amount_for(room)
+    if amount > 0 { "{amount} {room.place}" } else { none }
+  })
+
+  if amounts.is_empty() { none } else { prose.list(amounts) }
 }
 
 table rank_title(honours: Size) -> Str {
@@ -135,12 +153,15 @@ pub fn ambition(deputy: Deputy) -> Text {
 }
 
 // Lists the oldest few sneezes, or all of them if `is_whole` is set.
-pub fn queue(backlog: Backlog, is_whole: Bool) -> Text {
-  waiting = backlog.waiting
+pub fn queue(state: State, is_whole: Bool) -> Text {
+  waiting = state.backlog.waiting
   shown = if is_whole { waiting[..] } else { waiting.first_items(short_queue_size) }
   var text = "The announcer is {waiting.size} sneezes behind. Oldest first:"
   for sneeze in shown {
     text.add("\n  {prose.title(sneeze)}, {prose.occasion(sneeze)}")
+    if by_room(room => offers.total_for(state, sneeze.number, room)) is some(amounts) {
+      text.add("\n    Favours on offer: {amounts}.")
+    }
   }
 
   if shown.size < waiting.size {
