@@ -9,13 +9,16 @@ import ./names { Name }
 import ./offers
 import ./palace { Person }
 import ./refusal { Refusal }
+import ./reserving
 import ./rooms { has_door, Room }
 import ./smuggling
 import ./standing
 import ./state { State }
 import ./views
 
-pub fn run(edit state: State, name: Name, action: Action, now: Moment) {
+// `now` and `steady` are the same instant. The first times what's saved, and the second
+// reservations.
+pub fn run(edit state: State, name: Name, action: Action, now: Moment, steady: MonotonicTime) {
   spec before = old state.palace
   spec room = (old state).person(name).room
 
@@ -43,8 +46,10 @@ pub fn run(edit state: State, name: Name, action: Action, now: Moment) {
     }
   }
 
+  // The rounds may not have got to it yet.
+  reserving.end_if_overdue(edit state, steady)
   match action {
-    :proclaim(expected) => etiquette.proclaim(edit state, name, expected, now)
+    :proclaim(expected) => etiquette.proclaim(edit state, name, expected, now, steady)
     :go(room) => go(edit state, name, room)
     :stand_by_door(door) => standing.stand_by_door(edit state, name, door)
     :stand_beside(other) => standing.stand_beside(edit state, name, other)
@@ -55,6 +60,7 @@ pub fn run(edit state: State, name: Name, action: Action, now: Moment) {
     :arrange(named) => smuggling.arrange(edit state, name, named)
     :pay(payee, amount) => favours.pay(edit state, name, payee, amount)
     :offer(amount, number, room) => offers.offer(edit state, name, amount, number, room)
+    :reserve(number) => reserving.reserve(edit state, name, number, steady)
     :say(words) => {
       state.tell(name, "You say: {words}")
       state.tell_room(state.person(name).room, name, "{name} says: {words}")

@@ -34,6 +34,7 @@ pub type Action =
   | arrange(named: Thing?)
   | pay(Who, Amount)
   | offer(amount: Amount, number: Int, room: Room)
+  | reserve(number: Int)
   | say(Text)
   | shout(Text)
   | tell(Name, Text)
@@ -158,6 +159,7 @@ fn parse_words(words: [Str]) -> Command {
     ["pay", who, amount] => :action(:pay(parse_who(who), parse_amount(amount)))
     ["offer", amount, "for", number, room] | ["offer", amount, "for", number, "on", room] =>
       :action(:offer(parse_amount(amount), parse_number(number), parse_room(room)))
+    ["reserve", number] => :action(:reserve(parse_number(number)))
     ["where" | "look", word] if Thing.from_name(word) is some(thing) => :query(:find_thing(thing))
     ["where" | "look", who] => :query(:find_person(parse_who(who)))
     ["quit"] => :quit
@@ -168,15 +170,16 @@ fn parse_words(words: [Str]) -> Command {
 }
 
 table example(verb: Str) -> Str? {
-  "go"     => "go pantry"
-  "stand"  => "stand pantry (a door), or stand goose (a person)"
-  "beckon" => "beckon goose"
-  "take"   => "take trumpet"
-  "give"   => "give Ann"
-  "pay"    => "pay Bo 2"
-  "offer"  => "offer 2 for 17 in garden"
-  "where"  => "where crown"
-  else     => none
+  "go"      => "go pantry"
+  "stand"   => "stand pantry (a door), or stand goose (a person)"
+  "beckon"  => "beckon goose"
+  "take"    => "take trumpet"
+  "give"    => "give Ann"
+  "pay"     => "pay Bo 2"
+  "offer"   => "offer 2 for 17 in garden"
+  "reserve" => "reserve 17"
+  "where"   => "where crown"
+  else      => none
 }
 
 expect parse("stand") fails Refusal {

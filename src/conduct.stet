@@ -97,7 +97,8 @@ pub fn keeps_favours(before: State, after: State) -> Bool {
   honours = after.deputies.total_change(before.deputies, deputy => deputy.honours)
   to_spend = after.deputies.total_change(before.deputies, deputy => deputy.favours)
   on_offer = after.offers.total_change(before.offers, amount => amount)
-  to_spend + on_offer == 2 * honours
+  spent = after.reservations.favours_spent - before.reservations.favours_spent
+  to_spend + on_offer + spent == 2 * honours
 }
 
 // While a sneeze waits, its offers can only grow. None is left once it has gone, or its favours
@@ -107,5 +108,16 @@ pub fn keeps_offers(before: State, after: State) -> Bool {
   (announced == before.backlog.announced or after.offers.count_under(announced) == 0)
     and after.offers.all_changes(before.offers, (key, was, now) => {
       if after.backlog.find(key.0) is none { now is none } else { (now else 0) >= (was else 0) }
+    })
+}
+
+// Either a second reservation or a fresh start to the first could hold a sneeze up for too long.
+pub fn reserves_once(before: State, after: State) -> Bool {
+  (earlier, later) = (before.reservations, after.reservations)
+  earlier.used.all(number => later.used.has(number) or number <= after.backlog.announced)
+    and later.held.all_changes(earlier.held, (number, was, now) => {
+      is_first = later.used.has(number) and not earlier.used.has(number)
+      is_starting = was is some(it) and it.began is none and now?.holder == it.holder
+      now is none or is_first or is_starting
     })
 }

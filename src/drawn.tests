@@ -84,6 +84,7 @@ pub fn line(action: Action) -> Text {
     :arrange(thing) => "arrange {thing?.name else ""}"
     :pay(who, amount) => "pay {who.title()} {amount}"
     :offer(amount, number, room) => "offer {amount} for {number} {room.place}"
+    :reserve(number) => "reserve {number}"
     :say(words) => "say {words}"
     :shout(words) => "shout {words}"
     :tell(name, words) => "tell {name} {words}"

@@ -7,6 +7,7 @@ import ./offers
 import ./palace { Person }
 import ./prose
 import ./refusal { Refusal }
+import ./reserving
 import ./rooms { Room }
 import ./spell { Spell }
 import ./state { State }
@@ -22,15 +23,28 @@ const breath = 3s
 const recovery = 3s
 
 // A deputy who names the kind that they expect doesn't spend another if a rival got in first.
-pub fn proclaim(edit state: State, name: Name, expected: Kind?, now: Moment) {
+pub fn proclaim(
+  edit state: State,
+  name: Name,
+  expected: Kind?,
+  now: Moment,
+  steady: MonotonicTime,
+) {
   spec before = old state.palace
   spec room = (old state).person(name).room
   spec oldest = (old state.backlog.waiting)[0]
   spec is_too_soon = ((old state.latest_bows).get(room) is some(bow)
       and bow.extended(3s).covers(now))
     or ((old state).deputy(name).breathless is some(spell) and spell.covers(now))
+  spec is_kept_for_another = (old state.reservations.held).row(oldest.number) is some(reservation)
+    and reservation.holder != name
+    and reservation.began is some(began)
+    and steady - began < 30s
   claim fails
-    == (before.is_bowing(room) or is_too_soon or (expected is some(kind) and kind != oldest.kind))
+    == (before.is_bowing(room)
+      or is_too_soon
+      or is_kept_for_another
+      or (expected is some(kind) and kind != oldest.kind))
   claim if fails { identical(state, old state) }
 
   // The oldest sneeze is the one that's taken, and the one that everyone on duty is told of.
@@ -57,10 +71,12 @@ pub fn proclaim(edit state: State, name: Name, expected: Kind?, now: Moment) {
   }
 
   room = state.person(name).room
+  reserving.check_not_kept(state, name, steady)
   check_can_proclaim(state, name, expected, now)
   state.edit_deputy(name, deputy => { deputy.breathless = Spell { began: now, length: breath } })
 
   sneeze = state.backlog.announce()
+  state.reservations.move_on(sneeze.number, steady)
   state.gazette.record_sneeze(sneeze, name, room)
   state.tell_of_sneeze(Proclamation { sneeze, by: name, room, next: state.backlog.waiting[0].kind })
   if remark(state, room, sneeze) is some(text) { state.tell_all_in(room, text) }

@@ -7,6 +7,7 @@ import ./duty
 import ./etiquette
 import ./names { Name }
 import ./refusal { Refusal }
+import ./reserving
 import ./seals { Imprint }
 import ./state { State }
 import ./views
@@ -65,10 +66,15 @@ pub fn Game.heard(edit self, name: Name) -> Text {
   texts.join("\n")
 }
 
+fn Game.steady(self) -> MonotonicTime { MonotonicTime.distant_past() + (@now - Moment.epoch()) }
+
 pub fn Game.wait(edit self, time: Duration) {
-  @now += time
+  @wait_without_rounds(time)
+  reserving.end_if_overdue(edit @state, @steady())
   etiquette.end_finished_bows(edit @state, @now)
 }
+
+pub fn Game.wait_without_rounds(edit self, time: Duration) { @now += time }
 
 // Runs commands that are separated by semicolons, and returns what the last one showed.
 pub fn Game.play(edit self, name: Name, lines: Str) -> Text {
@@ -86,7 +92,7 @@ fn Game.run(edit self, name: Name, line: Str) -> Text fails Refusal {
     :query(query) => return views.answer(@state, name, query)
     :action(action) => {
       var draft = copy @state
-      actions.run(edit draft, name, action, @now)
+      actions.run(edit draft, name, action, @now, @steady())
       @state = draft
     }
     :quit => duty.go_off(edit @state, name)

@@ -23,6 +23,7 @@ pub const help = """
   pay DEPUTY 2     hand two favours to a deputy on duty, in any room
   offer 2 for 17 in ROOM
                    set two aside for whoever proclaims No. 17 in that room
+  reserve 17       spend one to keep No. 17 to yourself for 30 seconds
   look, map, who, ambition, gazette, customs, quit
   """
 
@@ -55,4 +56,8 @@ pub const customs = """
               that you name, even you. If it's proclaimed elsewhere, you get
               them back. You can't withdraw it, and it stands while you're
               away. The queue shows what's on offer, and anyone can earn it.
+  RESERVE     Spends one favour, for good. Nobody else may proclaim that
+              sneeze for 30 seconds from when it's the oldest, or from now if
+              it already is. You may have one reservation at a time, and a
+              sneeze can be reserved only once, ever.
   """

@@ -39,7 +39,7 @@ spec fn is_admitted(name: Name) -> Bool {
 }
 
 claim before duty.come_on(_, name, _) inside talk.handle_connection { is_admitted(name) }
-claim before actions.run(_, name, _, _) inside talk.handle_connection { is_admitted(name) }
+claim before actions.run(_, name, _, _, _) inside talk.handle_connection { is_admitted(name) }
 claim before views.answer(_, name, _) inside talk.handle_connection { is_admitted(name) }
 claim before News.since(_, _, name) inside talk.handle_connection { is_admitted(name) }
 

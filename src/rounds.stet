@@ -4,6 +4,7 @@ import server/rules
 import ./duty
 import ./etiquette
 import ./presence { Presence }
+import ./reserving
 import ./state { database }
 
 const interval = 200ms
@@ -20,6 +21,7 @@ pub fn run() {
 
 fn make_round() {
   dismiss_absent_deputies()
+  end_overdue_reservation()
   if etiquette.finished_bows(database.state(), Clock.now()).is_empty() { return }
   database.change(rules.no_caller(), (state, tx) => etiquette.end_finished_bows(edit state, tx.now))
 }
@@ -28,4 +30,10 @@ fn dismiss_absent_deputies() {
   absent = database.state().sessions().filter(((_, id)) => not Presence.is_open(id))
   if absent.is_empty() { return }
   database.change(rules.no_caller(), (state, _) => duty.dismiss(edit state, absent))
+}
+
+fn end_overdue_reservation() {
+  now = Clock.monotonic()
+  if reserving.overdue_holder(database.state(), now) is none { return }
+  database.change(rules.no_caller(), (state, _) => reserving.end_if_overdue(edit state, now))
 }

@@ -12,6 +12,7 @@ import ./news { News, Proclamation }
 import ./offers { OfferIndexes, OfferKey }
 import ./palace { Palace, Person }
 import ./refusal { Refusal }
+import ./reservations { Reservations }
 import ./rooms { Room }
 import ./seals { Imprint }
 import ./spell { Spell }
@@ -26,6 +27,7 @@ pub type State {
   pub readonly news: News = News.new(),
   pub readonly deputies: store.Table<Name, Deputy> = store.Table(max_rows: max_deputies),
   pub offers: store.Table<OfferKey, Amount, store.InMemory, OfferIndexes> = store.Table(),
+  pub reservations: Reservations = Reservations.new(),
 }
 
 pub State is store.Tables
@@ -83,6 +85,10 @@ pub State is saved_state.Stored {
     tx.guard_rule(
       "an offer stands for as long as its sneeze waits, and no longer",
       conduct.keeps_offers(before, after),
+    )
+    tx.guard_rule(
+      "a sneeze is reserved only once, and its time starts only once",
+      conduct.reserves_once(before, after),
     )
   }
 }

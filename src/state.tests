@@ -2,6 +2,8 @@
 import ./backlog { Kind }
 import ./cast { Courtier }
 import ./game { broken_rule, give_honours }
+import ./reservations { Reservation }
+import ./reserving
 
 const out_of_order = "sneezes leave the queue one by one, oldest first"
 const untold = "everyone on duty is told of the sneeze that leaves the queue, and of no other"
@@ -152,4 +154,18 @@ test "a change can't withdraw an offer, strand one, or make one for a sneeze tha
   })
 
   expect_refused(with_offer(), "there are two", draft => draft.offers.put((1, "Ann", "moat"), 2))
+}
+
+test "a change can't reserve a sneeze for nothing, or start its time again" {
+  var state = with_offer()
+  start = MonotonicTime.distant_past()
+  first = Reservation { holder: "Ann", began: start }
+  expect_refused(state, "there are two", draft => draft.reservations.add(1, first))
+
+  reserving.reserve(edit state, "Ann", 1, start)
+  expect_refused(state, "a sneeze is reserved", draft => draft.reservations.move_on(1, start))
+  expect_refused(state, "a sneeze is reserved", draft => {
+    draft.reservations.move_on(1, start)
+    reserving.reserve(edit draft, "Ann", 1, start + 1s)
+  })
 }

@@ -127,7 +127,9 @@ fn respond(name: Name, id: SessionId, line: [u8]) -> Reply {
     :query(query) => answer(name, id, query)
     :action(action) => {
       database.change(rules.no_caller(), (state, tx) => {
-        if state.acts_for(id, name) { actions.run(edit state, name, action, tx.now) }
+        if state.acts_for(id, name) {
+          actions.run(edit state, name, action, tx.now, Clock.monotonic())
+        }
       })
 
       :in_the_news

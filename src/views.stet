@@ -112,6 +112,10 @@ fn standing(state: State, name: Name) -> Text {
 
 fn favours(state: State, name: Name) -> Text {
   var text = "You have {prose.favours(state.deputy(name).favours)} to spend."
+  if state.reservations.held_by(name) is some(number) {
+    text.add("\nYou have No. {number} reserved.")
+  }
+
   for sneeze in state.backlog.waiting {
     if by_room(room => offers.made_by(state, name, sneeze.number, room)) is some(amounts) {
       text.add("\nYou offer for No. {sneeze.number}: {amounts}.")
@@ -159,6 +163,12 @@ pub fn queue(state: State, is_whole: Bool) -> Text {
   var text = "The announcer is {waiting.size} sneezes behind. Oldest first:"
   for sneeze in shown {
     text.add("\n  {prose.title(sneeze)}, {prose.occasion(sneeze)}")
+    if state.reservations.held.get(sneeze.number) is some(reservation) {
+      text.add("\n    Reserved by {reservation.holder}.")
+    } else if state.reservations.used.has(sneeze.number) {
+      text.add("\n    It can't be reserved again.")
+    }
+
     if by_room(room => offers.total_for(state, sneeze.number, room)) is some(amounts) {
       text.add("\n    Favours on offer: {amounts}.")
     }

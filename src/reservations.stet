@@ -1,0 +1,54 @@
+// Which sneezes are reserved, and which have been. Each is known by its number.
+import server/store
+import ./names { Name }
+
+pub const length = 30s
+
+// `began` is none until its sneeze is the oldest. It's by the steady clock, so that setting the
+// machine's clock can't make a reservation last any longer.
+pub data Reservation { holder: Name, began: MonotonicTime? }
+
+pub type Reservations {
+  // These end when the server stops.
+  pub readonly held: store.Table<Int, Reservation, store.Unsaved> = store.Table(),
+  // The waiting sneezes that have ever been reserved.
+  pub readonly used: Set<Int> = Set(),
+  // One for each reservation that has ever been made.
+  pub readonly favours_spent: Size = 0,
+}
+
+pub Reservations is store.Tables
+
+pub fn Reservations.new() -> Reservations { Reservations {} }
+
+// Returns none if it hasn't begun, and 0s or less if it has run out.
+pub fn Reservation.time_left(self, now: MonotonicTime) -> Duration? {
+  @began.map(began => length - (now - began))
+}
+
+pub fn Reservations.held_by(self, name: Name) -> Int? {
+  for row in @held.all() {
+    if row.value().holder == name { return row.key() }
+  }
+
+  none
+}
+
+pub fn Reservations.add(edit self, number: Int, reservation: Reservation) {
+  require not @used.has(number)
+
+  @held.put(number, reservation)
+  @used.add(number)
+  @favours_spent += 1
+}
+
+pub fn Reservations.end(edit self, number: Int) { @held.remove(number) }
+
+// Forgets a sneeze that has been proclaimed, and starts the time of the one that's now the oldest.
+pub fn Reservations.move_on(edit self, proclaimed: Int, now: MonotonicTime) {
+  @held.remove(proclaimed)
+  @used.swap_remove(proclaimed)
+  if @held.get(proclaimed + 1) is some(Reservation { holder, began: none }) {
+    @held.put(proclaimed + 1, Reservation { holder, began: now })
+  }
+}

@@ -1,0 +1,57 @@
+// Keeping a sneeze for one deputy to proclaim.
+import ./favours
+import ./names { Name }
+import ./prose
+import ./refusal { Refusal }
+import ./reservations { Reservation }
+import ./state { State }
+
+pub fn reserve(edit state: State, name: Name, number: Int, now: MonotonicTime) {
+  sneeze = state.waiting_sneeze(number)
+  if state.reservations.held_by(name) is some(held) {
+    fail Refusal("You have No. {held} reserved, and may have only one reservation at a time.")
+  }
+
+  if state.reservations.held.get(number) is some(Reservation { holder, .. }) {
+    fail Refusal("No. {number} is already reserved by {holder}.")
+  }
+
+  if state.reservations.used.has(number) {
+    fail Refusal("No. {number} has been reserved once, and can't be reserved again.")
+  }
+
+  favours.debit(edit state, name, 1)
+  is_oldest = number == state.backlog.waiting[0].number
+  state.reservations.add(number, Reservation {
+    holder: name,
+    began: if is_oldest { now } else { none },
+  })
+
+  start = if is_oldest { "now" } else { "when it's the oldest" }
+  terms = "{prose.title(sneeze)}, for {reservations.length.seconds()} seconds from {start}"
+  state.tell(name, "You spend a favour to reserve {terms}.")
+  state.tell_others(name, "{name} reserves {terms}.")
+}
+
+// Refuses a deputy who wants the oldest sneeze while it's being kept for another.
+pub fn check_not_kept(state: State, name: Name, now: MonotonicTime) {
+  oldest = state.backlog.waiting[0]
+  reservation = state.reservations.held.get(oldest.number) else return
+  if reservation.holder != name and reservation.time_left(now) is some(left) and left > 0s {
+    seconds = left.round_up(1s).seconds().with_noun("second")
+    fail Refusal("No. {oldest.number} is reserved by {reservation.holder} for another {seconds}.")
+  }
+}
+
+// The deputy whose reservation is out of time, if there is one. It can only be of the oldest.
+pub fn overdue_holder(state: State, now: MonotonicTime) -> Name? {
+  reservation = try state.reservations.held.get(state.backlog.waiting[0].number)
+  if (try reservation.time_left(now)) <= 0s { reservation.holder } else { none }
+}
+
+pub fn end_if_overdue(edit state: State, now: MonotonicTime) {
+  holder = overdue_holder(state, now) else return
+  number = state.backlog.waiting[0].number
+  state.reservations.end(number)
+  state.tell_everyone("{holder}'s reservation of No. {number} has run out.")
+}
