@@ -61,6 +61,7 @@ pub fn run(edit state: State, name: Name, action: Action, now: Moment, steady: M
     :pay(payee, amount) => favours.pay(edit state, name, payee, amount)
     :offer(amount, number, room) => offers.offer(edit state, name, amount, number, room)
     :reserve(number) => reserving.reserve(edit state, name, number, steady)
+    :release => reserving.release(edit state, name)
     :say(words) => {
       state.tell(name, "You say: {words}")
       state.tell_room(state.person(name).room, name, "{name} says: {words}")

@@ -35,6 +35,7 @@ pub type Action =
   | pay(Who, Amount)
   | offer(amount: Amount, number: Int, room: Room)
   | reserve(number: Int)
+  | release
   | say(Text)
   | shout(Text)
   | tell(Name, Text)
@@ -160,6 +161,7 @@ fn parse_words(words: [Str]) -> Command {
     ["offer", amount, "for", number, room] | ["offer", amount, "for", number, "on", room] =>
       :action(:offer(parse_amount(amount), parse_number(number), parse_room(room)))
     ["reserve", number] => :action(:reserve(parse_number(number)))
+    ["release"] => :action(:release)
     ["where" | "look", word] if Thing.from_name(word) is some(thing) => :query(:find_thing(thing))
     ["where" | "look", who] => :query(:find_person(parse_who(who)))
     ["quit"] => :quit
@@ -178,6 +180,7 @@ table example(verb: Str) -> Str? {
   "pay"     => "pay Bo 2"
   "offer"   => "offer 2 for 17 in garden"
   "reserve" => "reserve 17"
+  "release" => "release"
   "where"   => "where crown"
   else      => none
 }

@@ -85,6 +85,7 @@ pub fn line(action: Action) -> Text {
     :pay(who, amount) => "pay {who.title()} {amount}"
     :offer(amount, number, room) => "offer {amount} for {number} {room.place}"
     :reserve(number) => "reserve {number}"
+    :release => "release"
     :say(words) => "say {words}"
     :shout(words) => "shout {words}"
     :tell(name, words) => "tell {name} {words}"

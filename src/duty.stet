@@ -5,6 +5,7 @@ import ./handbook
 import ./honours
 import ./names { Name }
 import ./palace { Person }
+import ./reserving
 import ./rooms { main_door }
 import ./state { State }
 import ./views
@@ -51,6 +52,7 @@ pub fn go_off(edit state: State, name: Name) {
     and deputy.honours == was.honours
     and deputy.secret_ambition() == was.secret_ambition()
 
+  reserving.forfeit(edit state, name)
   Person { room, holding, .. } = state.person(name)
   state.palace.leave(state.position(name))
   state.edit_deputy(name, deputy => {

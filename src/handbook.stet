@@ -24,6 +24,7 @@ pub const help = """
   offer 2 for 17 in ROOM
                    set two aside for whoever proclaims No. 17 in that room
   reserve 17       spend one to keep No. 17 to yourself for 30 seconds
+  release          give up your reservation (the favour stays spent)
   look, map, who, ambition, gazette, customs, quit
   """
 
@@ -59,5 +60,6 @@ pub const customs = """
   RESERVE     Spends one favour, for good. Nobody else may proclaim that
               sneeze for 30 seconds from when it's the oldest, or from now if
               it already is. You may have one reservation at a time, and a
-              sneeze can be reserved only once, ever.
+              sneeze can be reserved only once, ever. It ends early if you
+              type release or go off duty, or if the server stops.
   """

@@ -6,6 +6,7 @@ import server/scenarios {
 }
 
 import ./ambitions { Ambition }
+import ./game { give_honours }
 import ./seals { Imprint }
 
 with scenarios
@@ -483,5 +484,53 @@ test "two bows overlap, and each outlasts a power failure and ends in its own ti
     expect send("again-1", "go hall").ends_with("Nobody walks out on a bow.")
     wait(5s)
     expect receive("again-1") == "The bow is over, and you open your eyes."
+  })
+}
+
+// The real server, on a new palace in which Ann has four favours, Bo two and Cy none.
+fn with_bargainers(scenario: fn()) {
+  scenarios.run(serve_bargainers, settings: ["--listen", "127.0.0.1:8090"], () => {
+    for name in ["Ann", "Bo", "Cy"] { _ = come_back(name, name) }
+    _ = send("Cy", "pantry\ngarden")
+    for name in ["Ann", "Bo"] { _ = receive(name) }
+    scenario()
+  })
+}
+
+fn serve_bargainers() -> u8 {
+  enrol_bargainers() catch _ { return 1 }
+  main()
+}
+
+// This runs at each start, but only changes a new palace.
+fn enrol_bargainers() {
+  with saved_state.Store = database.open_in("data", saved_state.Options {}) {
+    if database.state().deputies.has("Ann") { return }
+    database.change(rules.no_caller(), (state, _) => {
+      for i, name in [Name("Ann"), Name("Bo"), Name("Cy")] {
+        state.swear_in(name, Imprint(name.lower_ascii()))
+        state.edit_deputy(name, deputy => deputy.set_ambition(:goose_in_treasury))
+        give_honours(edit state, name, 2 - i)
+      }
+    })
+  }
+}
+
+fn come_back(connection: Str, name: Str) -> Text { send(connection, "{name} {name}") }
+
+test "a reservation ends with a quit or a hang-up, but not with a takeover" {
+  with_bargainers(() => {
+    _ = send("Ann", "reserve 1")
+    _ = come_back("second", "Ann")
+    expect send("second", "favours").ends_with("You have No. 1 reserved.")
+
+    _ = send("second", "quit")
+    _ = come_back("third", "Ann")
+    expect send("third", "favours") == "You have 3 favours to spend."
+
+    _ = send("third", "reserve 2")
+    close("third")
+    wait(1s)
+    expect receive("Cy").count("Ann is leaving, which ends their reservation") == 2
   })
 }

@@ -33,6 +33,20 @@ pub fn reserve(edit state: State, name: Name, number: Int, now: MonotonicTime) {
   state.tell_others(name, "{name} reserves {terms}.")
 }
 
+pub fn release(edit state: State, name: Name) {
+  number = state.reservations.held_by(name) else fail Refusal("You have no reservation.")
+  state.reservations.end(number)
+  state.tell(name, "You release your reservation of No. {number}.")
+  state.tell_others(name, "{name} releases their reservation of No. {number}.")
+}
+
+// Ends any reservation of a deputy who is going off duty.
+pub fn forfeit(edit state: State, name: Name) {
+  number = state.reservations.held_by(name) else return
+  state.reservations.end(number)
+  state.tell_others(name, "{name} is leaving, which ends their reservation of No. {number}.")
+}
+
 // Refuses a deputy who wants the oldest sneeze while it's being kept for another.
 pub fn check_not_kept(state: State, name: Name, now: MonotonicTime) {
   oldest = state.backlog.waiting[0]

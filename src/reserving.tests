@@ -1,3 +1,4 @@
+import ./duty
 import ./game { bargainers }
 
 test "a reserved sneeze is its holder's alone, and whoever else tries loses no breath" {
@@ -66,6 +67,25 @@ test "a holder still has to wait for a bow to end, and can pay out of what they'
   expect game.play("Ann", "reserve 2;proclaim") == "Nobody can proclaim while bowing."
 }
 
+test "a reservation ends if it's released or its holder goes off duty, and the favour stays spent" {
+  var game = bargainers()
+  expect game.play("Ann", "reserve 1;reserve 3").starts_with("You have No. 1 reserved,")
+  expect game.play("Ann", "release") == "You release your reservation of No. 1."
+  expect game.heard("Cy").ends_with("Ann releases their reservation of No. 1.")
+  expect game.play("Ann", "reserve 3").starts_with("You spend a favour")
+  _ = game.play("Ann", "quit")
+  expect game.heard("Cy").contains("Ann is leaving, which ends their reservation of No. 3.")
+
+  duty.come_on(edit game.state, "Ann", 2)
+  expect game.play("Ann", "favours") == "You have 2 favours to spend."
+  queue = game.play("Ann", "queue")
+  for next in [2, 4] {
+    expect queue.contains("can't be reserved again.\n  No. {next},")
+  }
+
+  expect game.play("Cy", "proclaim").starts_with("You proclaim No. 1,")
+}
+
 test "a reservation that's refused says why, and changes nothing" {
   var game = bargainers()
   _ = game.play("Bo", "reserve 2")
@@ -76,6 +96,7 @@ test "a reservation that's refused says why, and changes nothing" {
     (Name("Ann"), "reserve 0", "No. 0 isn't waiting."),
     (Name("Ann"), "reserve 2", "No. 2 is already reserved by Bo."),
     (Name("Ann"), "reserve", "The correct form is"),
+    (Name("Ann"), "release", "You have no reservation."),
     (Name("Bo"), "reserve 3", "You have No. 2 reserved,"),
   )
 

@@ -13,6 +13,7 @@ import ./gate
 import ./names { Name }
 import ./presence
 import ./refusal { Refusal }
+import ./reserving
 import ./screen
 import ./state { database }
 import ./views
@@ -134,8 +135,19 @@ fn respond(name: Name, id: SessionId, line: [u8]) -> Reply {
 
       :in_the_news
     }
-    :quit => :farewell
+    :quit => {
+      forfeit_reservation(name, id)
+      :farewell
+    }
   }
+}
+
+// The rounds would miss a deputy who quits and comes straight back.
+fn forfeit_reservation(name: Name, id: SessionId) {
+  if database.state().reservations.held_by(name) is none { return }
+  database.change(rules.no_caller(), (state, _) => {
+    if state.acts_for(id, name) { reserving.forfeit(edit state, name) }
+  })
 }
 
 fn answer(name: Name, id: SessionId, query: Query) -> Reply {
