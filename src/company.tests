@@ -9,6 +9,7 @@ import ./duty
 import ./game { broken_rule, Game }
 import ./model { Model, world_of }
 import ./names { Name }
+import ./offers
 import ./state { State }
 
 // What's worth a test, for checking that the drawn play gets there.
@@ -24,22 +25,34 @@ type Event =
   | arranged
   | arranged_in_bow
   | honoured
+  | paid
+  | earned
+  | refunded
+  | kept_for_another
+  | released
+  | ran_out
+  | forfeited
 
 type Contest { game: Game, model: Model, events: Set<Event> = Set() }
 
 fn play(seed: u64, steps: Int) -> Set<Event> {
   var game = Game(company), rng = random.new(seed)
   for name in company { game.set_ambition(name, drawn.pick(edit rng, Ambition.all)) }
-  var contest = Contest { game, model: Model(world_of(game.state)) }
-  for _ in 0..steps {
-    contest.step(drawn.next_step(edit rng, contest.game.state.palace))
+  drawn.endow(edit game.state)
+  var model = Model(world_of(game.state))
+  for name in company {
+    model.favours.receive(name, 2 * game.state.deputy(name).honours)
   }
+
+  var contest = Contest { game, model }
+  for _ in 0..steps { contest.step(drawn.next_step(edit rng, contest.game.state)) }
 
   contest.events
 }
 
 fn Contest.step(edit self, step: Step) {
   before = copy @game.state
+  booked = @model.favours.live_bookings().size
   match step {
     :act(name, action) => @act(name, action)
     :come_on(name) => {
@@ -62,12 +75,38 @@ fn Contest.step(edit self, step: Step) {
   expect world_of(@game.state) == @model.world
   expect broken_rule(before, @game.state) is none
   @note(:overlapping_bows, @model.world.bowing.size > 1)
+  has_lapsed = step is not :act(_, _) and @model.favours.live_bookings().size < booked
+  @note(if step is :wait(_) { :ran_out } else { :forfeited }, has_lapsed)
   for name in company {
     @check_honours(name, before)
     heard = @game.heard(name)
     expect proclamations_in(heard) == 0  // `act` has taken all that there should be.
     if not @model.is_on_duty(name) { expect heard == "" }
+    expect heard.count("reservation of No.")
+      == if has_lapsed and @model.is_on_duty(name) { 1 } else { 0 }
   }
+
+  @check_favours()
+}
+
+fn Contest.check_favours(self) {
+  (state, model) = (@game.state, @model.favours)
+  expect Map.of(company, name => (name, Int(state.deputy(name).favours))) == model.to_spend
+  expect state.offers.all().values().sum() == model.offers.sum(offer => offer.amount)
+  for offer in model.offers {
+    alike = model.offers.filter(it => it.number == offer.number and it.room == offer.room)
+    expect offers.total_for(state, offer.number, offer.room) == alike.sum(it => it.amount)
+    expect offers.made_by(state, offer.by, offer.number, offer.room)
+      == alike.filter(it => it.by == offer.by).sum(it => it.amount)
+  }
+
+  expect Map.of(state.reservations.held.all().to_list(), ((number, it)) => (number, it.holder))
+    == Map.of(model.live_bookings(), it => (it.number, it.holder))
+  expect state.reservations.used == Set.of(
+    model.bookings.map(it => it.number).filter(number => number > state.backlog.announced)
+  )
+  expect model.to_spend.values().sum() + model.offers.sum(it => it.amount) + model.bookings.size
+    == 2 * company.sum(name => state.deputy(name).honours)
 }
 
 fn Contest.note(edit self, event: Event, has_happened: Bool) {
@@ -96,6 +135,7 @@ fn Contest.act(edit self, name: Name, action: Action) {
     }
   }
 
+  @note(:kept_for_another, action is :proclaim(_) and reply.contains("is reserved by"))
   if not is_allowed { return }
   match action {
     :stand_beside(who) | :beckon(who) => {
@@ -109,6 +149,10 @@ fn Contest.act(edit self, name: Name, action: Action) {
   @note(:thrown_into_bow, reply.contains("Everyone leaves") and @is_bowing(name))
   @note(:pilfered, reply.contains("Going by feel"))
   @note(:pilfered_by_name, action is :pick_up(_, some(_)))
+  @note(:paid, action is :pay(_, _))
+  @note(:earned, reply.contains("You earn"))
+  @note(:refunded, reply.contains("You get back"))
+  @note(:released, action is :release)
   @note(:gave, action is :give(_, _))
   @note(:beckoned, action is :beckon(_))
   @note(if was_bowing { :arranged_in_bow } else { :arranged }, action is :arrange(_))
@@ -116,6 +160,12 @@ fn Contest.act(edit self, name: Name, action: Action) {
 
 fn proclamations_in(heard: Str) -> Int {
   heard.count("You proclaim No.") + heard.count("proclaims No.")
+}
+
+// Returns 0 if those words weren't heard.
+fn number_after(words: Str, heard: Str) -> Int {
+  rest = heard.cut_text(words).1 else return 0
+  rest.cut(' ').0.to_int() else panic("a number follows")
 }
 
 // Checks what a deputy on duty was told of an action that was allowed.
@@ -140,6 +190,17 @@ fn check_heard(before: Model, actor: Name, action: Action, hearer: Name, heard: 
       == (is_present and sneeze.kind == :small)
     expect heard.contains("Everyone passes") == (is_present and sneeze.kind == :double)
     expect heard.contains("Everyone leaves") == (is_present and sneeze.kind == :thunderous)
+
+    due = before.favours.offers.filter(offer => offer.number == sneeze.number)
+    earned = due.filter(offer => offer.room == room).sum(offer => offer.amount)
+    back = due.filter(offer => offer.room != room and offer.by == hearer).sum(offer => offer.amount)
+    earner = if hearer == actor { "You earn " } else { "{actor} earns " }
+    expect number_after(earner, heard) == earned and number_after("You get back ", heard) == back
+  }
+
+  if action is :offer(_, _, _) | :reserve(_) | :release { expect heard != "" }
+  if action is :pay(who, _) {
+    expect (heard != "") == (hearer == actor or who == :deputy(hearer))
   }
 
   // Hands aren't seen from another room, or with eyes shut.
@@ -153,6 +214,7 @@ fn Contest.check_honours(edit self, name: Name, before: State) {
   (earlier, deputy) = (before.deputy(name), @game.state.deputy(name))
   if @model.is_on_duty(name) and @model.is_true(earlier.secret_ambition()) {
     expect deputy.honours == earlier.honours + 1 and not @model.is_true(deputy.secret_ambition())
+    @model.favours.receive(name, 2)
     @events.add(:honoured)
   } else {
     expect deputy.honours == earlier.honours
@@ -160,10 +222,10 @@ fn Contest.check_honours(edit self, name: Name, before: State) {
   }
 }
 
-test "the play of several deputies agrees with a plain model" (seed: u64) { _ = play(seed, 300) }
+test "the play of several deputies agrees with a plain model" (seed: u64) { _ = play(seed, 360) }
 
 test "a long game agrees with the model, and has all that's worth testing in it" {
   set_time_limit(120s)
-  events = play(1, 6_000)
+  events = play(1, 7_200)
   expect Event.all.filter(event => not events.has(event)) == []
 }

@@ -4,9 +4,11 @@ import random { Rng }
 import ./backlog { Kind }
 import ./cast { Courtier, Who }
 import ./commands { Action }
+import ./game { give_honours }
 import ./names { Name }
 import ./palace { Palace, Person }
 import ./rooms { Room }
+import ./state { State }
 import ./things { Thing }
 
 pub const company: List<Name> = ["Ann", "Bo", "Cy", "Di"]
@@ -15,14 +17,35 @@ pub type Step = act(Name, Action) | come_on(Name) | go_off(Name) | wait(Duration
 
 pub fn pick<T: Copy>(edit rng: Rng, choices: [T]) -> T { choices[rng.below(choices.size)] }
 
-pub fn next_step(edit rng: Rng, palace: Palace) -> Step {
+// Gives the company something to bargain with. Ann has to earn hers.
+pub fn endow(edit state: State) {
+  for i, honours in [0, 1, 5, 40] { give_honours(edit state, company[i], honours) }
+}
+
+pub fn next_step(edit rng: Rng, state: State) -> Step {
+  palace = state.palace
   name = pick(edit rng, company)
   at = palace.find(:deputy(name)) else return :come_on(name)
-  match rng.below(40) {
+  match rng.below(48) {
     0 => :go_off(name)
     1 => :come_on(name)  // A second connection takes over.
     2..=6 => :wait(pick(edit rng, [999ms, 1s, 1s, 2s, 3s, 7s]))
+    7 if rng.below(2) == 0 => :wait(29s)  // Nearly all of a reservation.
+    7..=14 => :act(name, next_bargain(edit rng, state))
     else => :act(name, next_action(edit rng, palace, palace.people[at]))
+  }
+}
+
+fn next_bargain(edit rng: Rng, state: State) -> Action {
+  number = state.backlog.announced + pick(edit rng, [0, 1, 1, 1, 2, 2, 3, 6, 61])
+  amount = pick(edit rng, [1, 1, 1, 2, 3, 20])
+  someone = pick(edit rng, state.palace.people)
+  match rng.below(10) {
+    0 => :pay(someone.who, amount)
+    1..=2 => :pay(:deputy(pick(edit rng, company)), amount)
+    3..=6 => :offer(amount, number, someone.room)
+    7..=8 => :reserve(number)
+    else => :release
   }
 }
 

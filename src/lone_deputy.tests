@@ -15,6 +15,14 @@ const solo: Name = "Solo"
 
 fn is_done(game: Game) -> Bool { game.state.deputy(solo).honours > 0 }
 
+// Takes back any honours that were won by accident, and their favours.
+fn strip(edit game: Game) {
+  game.state.edit_deputy(solo, deputy => {
+    deputy.honours = 0
+    deputy.favours = 0
+  })
+}
+
 fn here(game: Game) -> Room { game.state.person(solo).room }
 
 // The first door on a shortest way between two different rooms.
@@ -157,7 +165,7 @@ test "a lone deputy can achieve any ambition after any mischief" (
 ) {
   var game = Game([solo])
   for mischief in history { make_mischief(edit game, mischief) }
-  game.state.edit_deputy(solo, deputy => { deputy.honours = 0 })
+  strip(edit game)
   achieve(edit game, ambition)
 }
 
@@ -168,8 +176,9 @@ test "a lone deputy can achieve any ambition once a company has played and gone"
 ) {
   var game = Game(company + [solo]), rng = random.new(seed)
   duty.go_off(edit game.state, solo)
-  for _ in 0..300 {
-    match drawn.next_step(edit rng, game.state.palace) {
+  drawn.endow(edit game.state)
+  for _ in 0..360 {
+    match drawn.next_step(edit rng, game.state) {
       :act(name, action) => _ = game.play(name, drawn.line(action))
       :come_on(name) => duty.come_on(edit game.state, name, 2)
       :go_off(name) => duty.go_off(edit game.state, name)
@@ -180,6 +189,6 @@ test "a lone deputy can achieve any ambition once a company has played and gone"
   for name in game.state.palace.deputies() { duty.go_off(edit game.state, name) }
   game.wait(15s)
   duty.come_on(edit game.state, solo, 2)
-  game.state.edit_deputy(solo, deputy => { deputy.honours = 0 })
+  strip(edit game)
   achieve(edit game, ambition)
 }

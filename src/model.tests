@@ -4,6 +4,7 @@ import ./ambitions { Ambition }
 import ./backlog { Kind, Sneeze }
 import ./cast { Courtier, Who }
 import ./commands { Action }
+import ./favour_model { FavourModel, Offer }
 import ./names { Name }
 import ./rooms { has_door, main_door, Room }
 import ./state { State }
@@ -34,6 +35,7 @@ pub fn world_of(state: State) -> World {
 
 pub type Model {
   pub readonly world: World,
+  pub favours: FavourModel = FavourModel.new(),
   now: Duration = 0s,
   bow_ends: Map<Room, Duration> = Map(),
   breath_returns: Map<Name, Duration> = Map(),
@@ -63,7 +65,10 @@ pub fn Model.is_true(self, ambition: Ambition) -> Bool {
 pub fn Model.wait(edit self, time: Duration) {
   @now += time
   @update_bows()
+  @favours.keep_time(@world.queue[0].number, @now)
 }
+
+fn Model.is_waiting(self, number: Int) -> Bool { @world.queue.any(it => it.number == number) }
 
 fn Model.update_bows(edit self) {
   @world.bowing = Room.all.filter(room => @now < (@bow_ends.get(room) else 0s))
@@ -77,6 +82,7 @@ pub fn Model.come_on(edit self, name: Name) {
 }
 
 pub fn Model.go_off(edit self, name: Name) {
+  _ = @favours.release(name)
   @left_from[name] = @spot(:deputy(name)).room
   @put_down(:deputy(name))
   _ = @world.spots.swap_remove(:deputy(name))
@@ -146,6 +152,14 @@ pub fn Model.act(edit self, name: Name, action: Action, circle: [Who]) -> Bool {
       usher = Who.courtier(:usher)
       if can_move and not @is_bowing(@spot(usher).room) { @move(usher, :throne, door) }
     }
+    :pay(:deputy(other), amount) if @is_on_duty(other) => return @favours.pay(name, other, amount)
+    :offer(amount, number, wanted) if @is_waiting(number) =>
+      return @favours.offer(Offer { by: name, amount, number, room: wanted })
+    :reserve(number) if @is_waiting(number) => {
+      if not @favours.reserve(name, number) { return false }
+      @favours.keep_time(@world.queue[0].number, @now)
+    }
+    :release => return @favours.release(name)
     :say(_) | :shout(_) => {}
     :tell(other, _) => return @is_on_duty(other)
     else => return false
@@ -192,9 +206,11 @@ fn Model.proclaim(edit self, name: Name, expected: Kind?, circle: [Who]) -> Bool
   if expected is not none and expected != kind { return false }
   if @now < (@breath_returns.get(name) else 0s) { return false }
   if @bow_ends.get(room) is some(end) and @now < end + 3s { return false }
+  if @favours.is_kept_from(name, @world.queue[0].number) { return false }
 
   @breath_returns[name] = @now + 3s
-  _ = @world.queue.remove(0)
+  @favours.settle(name, @world.queue.remove(0).number, room)
+  @favours.keep_time(@world.queue[0].number, @now)
   if @world.queue.size < 5 {
     number = @world.queue[0].number + 4
     @sneeze(if number % 5 == 0 { Kind.all[number % 3] } else { @world.vase }, none)

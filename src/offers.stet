@@ -33,7 +33,7 @@ pub fn offer(edit state: State, name: Name, amount: Amount, number: Int, room: R
   favours.debit(edit state, name, amount)
   state.offers.put((number, name, room.name), made_by(state, name, number, room) + amount)
 
-  terms = "{prose.favours(amount)} to whoever proclaims {prose.title(sneeze)}, {room.place}"
+  terms = "{prose.favours(amount)} for {prose.title(sneeze)}, if proclaimed {room.place}"
   state.tell(name, "You offer {terms}.")
   state.tell_others(name, "{name} offers {terms}.")
 }

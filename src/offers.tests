@@ -3,7 +3,7 @@ import ./game { bargainers }
 
 test "offers for the room that a sneeze is proclaimed in are paid, and the others go back" {
   var game = bargainers()
-  terms = "2 favours to whoever proclaims No. 3, Monday's thunderous sneeze, in the garden."
+  terms = "2 favours for No. 3, Monday's thunderous sneeze, if proclaimed in the garden."
   expect game.play("Ann", "offer 2 for 3 in garden") == "You offer {terms}"
   expect game.heard("Cy") == "Ann offers {terms}"
   expect game.play("Bo", "offer 1 for 3 in garden;offer 1 for 3 in moat;favours")

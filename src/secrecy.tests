@@ -15,6 +15,7 @@ const queries = [
 
 fn game_where_ann_wants(ambition: Ambition) -> Game {
   var game = Game(company)
+  drawn.endow(edit game.state)
   game.set_ambition("Ann", ambition)
   game
 }
@@ -42,7 +43,7 @@ fn transcript(seed: u64, steps: Int, ambition: Ambition) -> List<Text> {
   with Random = FakeRandom { seed } {
     var game = game_where_ann_wants(ambition), rng = random.new(seed), texts = List<Text>()
     for _ in 0..steps {
-      var text = shown(edit game, drawn.next_step(edit rng, game.state.palace))
+      var text = shown(edit game, drawn.next_step(edit rng, game.state))
       if game.state.deputy("Ann").honours > 0 { break }
       (asker, query) = (drawn.pick(edit rng, rivals), drawn.pick(edit rng, queries))
       if game.state.palace.deputies().has(asker) { text.add(game.play(asker, query)) }
@@ -58,7 +59,7 @@ test "in drawn play, rivals are shown the same whatever Ann wants" (
   one: Ambition,
   other: Ambition,
 ) {
-  (first, second) = (transcript(seed, 200, one), transcript(seed, 200, other))
+  (first, second) = (transcript(seed, 240, one), transcript(seed, 240, other))
   for at in 0..min(first.size, second.size) { expect first[at] == second[at] }
 }
 
