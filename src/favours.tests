@@ -11,6 +11,15 @@ test "a payment reaches another room during a bow, and only its two parties are 
   expect game.play("Ann", "who").contains("Ann, Senior Deputy (2 honours), 0 favours")
 }
 
+test "the help has each command for favours, and the customs say how to get the first" {
+  var game = bargainers()
+  for verb in ["favours", "pay", "offer", "reserve", "release"] {
+    expect game.play("Cy", "help").contains("\n{verb} ")
+  }
+
+  expect game.play("Cy", "customs").contains("To get your first, achieve your ambition")
+}
+
 test "a payment that's refused says why, and changes nothing" {
   var game = bargainers()
   _ = game.play("Cy", "quit")
