@@ -95,8 +95,8 @@ fn Contest.check_favours(self) {
   expect state.offers.all().values().sum() == model.offers.sum(offer => offer.amount)
   for offer in model.offers {
     alike = model.offers.filter(it => it.number == offer.number and it.room == offer.room)
-    expect offers.total_for(state, offer.number, offer.room) == alike.sum(it => it.amount)
-    expect offers.made_by(state, offer.by, offer.number, offer.room)
+    expect offers.total_for(state.offers, offer.number, offer.room) == alike.sum(it => it.amount)
+    expect offers.made_by(state.offers, offer.by, offer.number, offer.room)
       == alike.filter(it => it.by == offer.by).sum(it => it.amount)
   }
 

@@ -20,18 +20,20 @@ pub OfferIndexes is store.Indexes<OfferKey, Amount> {
   }
 }
 
-pub fn total_for(state: State, number: Int, room: Room) -> Size {
-  state.offers.sum_by(it => it.sneeze_and_room, (number, room.name))
+pub type Offers = store.Table<OfferKey, Amount, store.InMemory, OfferIndexes>
+
+pub fn total_for(offers: Offers, number: Int, room: Room) -> Size {
+  offers.sum_by(it => it.sneeze_and_room, (number, room.name))
 }
 
-pub fn made_by(state: State, name: Name, number: Int, room: Room) -> Int {
-  state.offers.get((number, name, room.name)) else 0
+pub fn made_by(offers: Offers, name: Name, number: Int, room: Room) -> Int {
+  offers.get((number, name, room.name)) else 0
 }
 
 pub fn offer(edit state: State, name: Name, amount: Amount, number: Int, room: Room) {
   sneeze = state.waiting_sneeze(number)
   favours.debit(edit state, name, amount)
-  state.offers.put((number, name, room.name), made_by(state, name, number, room) + amount)
+  state.offers.put((number, name, room.name), made_by(state.offers, name, number, room) + amount)
 
   terms = "{prose.favours(amount)} for {prose.title(sneeze)}, if proclaimed {room.place}"
   state.tell(name, "You offer {terms}.")

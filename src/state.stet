@@ -3,13 +3,12 @@ import server/saved_state
 import server/store
 import ./backlog { Backlog, Sneeze }
 import ./cast { Who }
-import ./commands { Amount }
 import ./conduct
 import ./deputies { Deputy, SessionId }
 import ./gazette { Gazette }
 import ./names { Name }
 import ./news { News, Proclamation }
-import ./offers { OfferIndexes, OfferKey }
+import ./offers { Offers }
 import ./palace { Palace, Person }
 import ./refusal { Refusal }
 import ./reservations { Reservations }
@@ -26,7 +25,7 @@ pub type State {
   pub latest_bows: Map<Room, Spell> = Map(),
   pub readonly news: News = News.new(),
   pub readonly deputies: store.Table<Name, Deputy> = store.Table(max_rows: max_deputies),
-  pub offers: store.Table<OfferKey, Amount, store.InMemory, OfferIndexes> = store.Table(),
+  pub offers: Offers = store.Table(),
   pub reservations: Reservations = Reservations.new(),
 }
 

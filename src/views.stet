@@ -5,9 +5,10 @@ import ./commands { Query }
 import ./deputies { Deputy }
 import ./handbook
 import ./names { Name }
-import ./offers
+import ./offers { Offers }
 import ./palace { Palace, Person }
 import ./prose
+import ./reservations { Reservations }
 import ./rooms { Room }
 import ./state { State }
 import ./things { Flower, Thing }
@@ -116,8 +117,13 @@ fn favours(state: State, name: Name) -> Text {
     text.add("\nYou have No. {number} reserved.")
   }
 
-  for sneeze in state.backlog.waiting {
-    if by_room(room => offers.made_by(state, name, sneeze.number, room)) is some(amounts) {
+  text + own_offers(state.backlog, state.offers, name)
+}
+
+fn own_offers(backlog: Backlog, offered: Offers, name: Name) -> Text {
+  var text = ""
+  for sneeze in backlog.waiting {
+    if by_room(room => offers.made_by(offered, name, sneeze.number, room)) is some(amounts) {
       text.add("\nYou offer for No. {sneeze.number}: {amounts}.")
     }
   }
@@ -158,18 +164,23 @@ pub fn ambition(deputy: Deputy) -> Text {
 
 // Lists the oldest few sneezes, or all of them if `is_whole` is set.
 pub fn queue(state: State, is_whole: Bool) -> Text {
-  waiting = state.backlog.waiting
+  list_sneezes(state.backlog, state.reservations, state.offers, is_whole)
+}
+
+// This is given no deputies, which is how secrecy.stet knows that it shows no ambition.
+fn list_sneezes(backlog: Backlog, reserved: Reservations, offered: Offers, is_whole: Bool) -> Text {
+  waiting = backlog.waiting
   shown = if is_whole { waiting[..] } else { waiting.first_items(short_queue_size) }
   var text = "The announcer is {waiting.size} sneezes behind. Oldest first:"
   for sneeze in shown {
     text.add("\n  {prose.title(sneeze)}, {prose.occasion(sneeze)}")
-    if state.reservations.held.get(sneeze.number) is some(reservation) {
+    if reserved.held.get(sneeze.number) is some(reservation) {
       text.add("\n    Reserved by {reservation.holder}.")
-    } else if state.reservations.used.has(sneeze.number) {
+    } else if reserved.used.has(sneeze.number) {
       text.add("\n    It can't be reserved again.")
     }
 
-    if by_room(room => offers.total_for(state, sneeze.number, room)) is some(amounts) {
+    if by_room(room => offers.total_for(offered, sneeze.number, room)) is some(amounts) {
       text.add("\n    Favours on offer: {amounts}.")
     }
   }
