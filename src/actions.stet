@@ -1,6 +1,7 @@
 // Carries out a deputy's action, and posts the news of it. An action edits a draft of the State,
 // which is discarded if the action is refused.
 import ./commands { Action }
+import ./conduct
 import ./etiquette
 import ./favours
 import ./hands
@@ -46,6 +47,16 @@ pub fn run(edit state: State, name: Name, action: Action, now: Moment, steady: M
     }
   }
 
+  // Nobody can cost another deputy a favour, and none is made, lost or stranded.
+  claim if succeeds {
+    every other: Name {
+      other == name or state.to_spend(other) >= (old state).to_spend(other)
+    }
+  }
+
+  claim if succeeds { conduct.surplus(old state, state) == 0 }
+  claim if succeeds { conduct.keeps_offers(old state, state) }
+
   // The rounds may not have got to it yet.
   reserving.end_if_overdue(edit state, steady)
   match action {
@@ -77,6 +88,7 @@ pub fn run(edit state: State, name: Name, action: Action, now: Moment, steady: M
     }
   }
 
+  prove conduct.surplus(old state, state) == 0
   honours.award(edit state)
 }
 

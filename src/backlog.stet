@@ -50,7 +50,14 @@ pub fn Backlog.new() -> Backlog {
   Backlog { announced: 0, waiting }
 }
 
+pub spec fn Backlog.is_waiting(self, number: Int) -> Bool {
+  @announced < number <= @announced + @waiting.size
+}
+
 pub fn Backlog.find(self, number: Int) -> Sneeze? {
+  claim result?.number == if @is_waiting(number) { some(number) } else { none }
+
+  prove if @is_waiting(number) { @waiting[number - @announced - 1].number == number }
   @waiting.first_where(sneeze => sneeze.number == number)
 }
 

@@ -94,11 +94,27 @@ pub fn adds_sneezes_for_cause(before: State, after: State) -> Bool {
 
 // The favours in the palace go up by two for each new honour, and otherwise only change places.
 pub fn keeps_favours(before: State, after: State) -> Bool {
-  honours = after.deputies.total_change(before.deputies, deputy => deputy.honours)
-  to_spend = after.deputies.total_change(before.deputies, deputy => deputy.favours)
-  on_offer = after.offers.total_change(before.offers, amount => amount)
+  claim result == (surplus(before, after) == 0)
+
+  (honours, to_spend, on_offer) = growth(before, after)
   spent = after.reservations.favours_spent - before.reservations.favours_spent
   to_spend + on_offer + spent == 2 * honours
+}
+
+// How many favours have been made from nothing. It's negative if some have been lost.
+pub spec fn surplus(before: State, after: State) -> Int {
+  (honours, to_spend, on_offer) = growth(before, after)
+  spent = after.reservations.favours_spent - before.reservations.favours_spent
+  Int(to_spend) + Int(on_offer) + spent - 2 * Int(honours)
+}
+
+// How far the totals of honours, of favours to spend and of favours on offer have gone up.
+fn growth(before: State, after: State) -> (i128, i128, i128) {
+  (
+    after.deputies.total_change(before.deputies, deputy => deputy.honours),
+    after.deputies.total_change(before.deputies, deputy => deputy.favours),
+    after.offers.total_change(before.offers, amount => amount),
+  )
 }
 
 // While a sneeze waits, its offers can only grow. None is left once it has gone, or its favours

@@ -1,12 +1,14 @@
 // Proclaiming a sneeze, and what the room then has to do.
 import ./backlog { Kind, Sneeze }
 import ./cast { Courtier, Who }
+import ./conduct
 import ./names { Name }
 import ./news { Notice, Proclamation }
 import ./offers
 import ./palace { Person }
 import ./prose
 import ./refusal { Refusal }
+import ./reservations { Reservation }
 import ./reserving
 import ./rooms { Room }
 import ./spell { Spell }
@@ -68,6 +70,24 @@ pub fn proclaim(
   claim if succeeds { state.palace.has_obeyed(before, oldest.kind, room) }
   claim every who: Who {
     before.entry(who)?.room == room or state.palace.entry(who) == before.entry(who)
+  }
+
+  // Its offers are settled, and the time starts on any reservation of the next sneeze.
+  claim if succeeds {
+    conduct.surplus(old state, state) == 0 and conduct.keeps_offers(old state, state)
+  }
+
+  claim if succeeds {
+    spec offered = old state.offers
+    every each: Name {
+      state.to_spend(each) - (old state).to_spend(each)
+        == offers.due_to(each, offered, offered.keys_in(:under(oldest.number)), name, room)
+    }
+  }
+
+  claim if succeeds and (old state.reservations.held).row(oldest.number + 1) is some(next) {
+    state.reservations.held.row(oldest.number + 1)
+      == Reservation { holder: next.holder, began: next.began else steady }
   }
 
   room = state.person(name).room

@@ -1,4 +1,5 @@
 // Rewards the ambitions that have come true, whoever brought that about.
+import ./conduct
 import ./names { Name }
 import ./news { News }
 import ./state { State }
@@ -13,12 +14,20 @@ pub fn award(edit state: State) {
     identical(state, old state)
   }
 
+  claim conduct.surplus(old state, state) == 0
+  claim every each: Name { state.to_spend(each) >= (old state).to_spend(each) }
+
   for name in state.palace.deputies() {
+    invariant conduct.surplus(old state, state) == 0
+    invariant every each: Name { state.to_spend(each) >= (old state).to_spend(each) }
+
     if state.deputy(name).has_succeeded(state.palace) { reward(edit state, name) }
   }
 }
 
 fn reward(edit state: State, name: Name) {
+  claim state.has_only_credited(old state, name, 2) and conduct.surplus(old state, state) == 0
+
   var deputy = state.deputy(name)
 
   // allow(slow-guard): it looks through the people in the palace twice at most.

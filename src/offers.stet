@@ -1,6 +1,7 @@
 // Favours that are set aside for whoever proclaims a sneeze in a certain room.
 import server/store
 import ./commands { Amount }
+import ./conduct
 import ./favours
 import ./names { Name }
 import ./prose
@@ -31,6 +32,17 @@ pub fn made_by(offers: Offers, name: Name, number: Int, room: Room) -> Int {
 }
 
 pub fn offer(edit state: State, name: Name, amount: Amount, number: Int, room: Room) {
+  spec before = old state
+  spec key = (number, name, Text(room.name))
+  claim succeeds == (before.backlog.is_waiting(number) and amount <= before.to_spend(name))
+  claim if succeeds {
+    state.has_only_credited(before, name, -amount)
+      and state.offers.differs_only_at(before.offers, key)
+      and state.offers.row(key) == (before.offers.row(key) else 0) + amount
+  }
+
+  claim if succeeds { conduct.surplus(before, state) == 0 }
+
   sneeze = state.waiting_sneeze(number)
   favours.debit(edit state, name, amount)
   state.offers.put((number, name, room.name), made_by(state.offers, name, number, room) + amount)
@@ -40,10 +52,50 @@ pub fn offer(edit state: State, name: Name, amount: Amount, number: Int, room: R
   state.tell_others(name, "{name} offers {terms}.")
 }
 
+// What these offers bring `name`. One for this room is the proclaimer's, and any other its maker's.
+pub spec fn due_to(
+  name: Name,
+  offers: Offers,
+  keys: [OfferKey],
+  proclaimer: Name,
+  room: Room,
+) -> Int {
+  claim result >= 0
+
+  keys.sum(key => {
+    payee = if key.2 == room.name { proclaimer } else { key.1 }
+    if payee == name { offers.row(key) else 0 } else { 0 }
+  })
+}
+
 // Pays out or gives back every offer for a sneeze that has just been proclaimed in `room`.
 pub fn settle(edit state: State, number: Int, proclaimer: Name, room: Room) {
+  spec before = old state
+  claim conduct.surplus(before, state) == 0
+  claim every name: Name {
+    state.to_spend(name) - before.to_spend(name)
+      == due_to(name, before.offers, before.offers.keys_in(:under(number)), proclaimer, room)
+  }
+
+  claim state.offers.count_in(:under(number)) == 0
+  claim every key: OfferKey {
+    state.offers.row(key) == if key.0 == number { none } else { before.offers.row(key) }
+  }
+
   var earned = 0, refunds = Map<Name, Int>()
-  for key in state.offers.keys_in(:under(number)) {
+  keys = state.offers.keys_in(:under(number))
+  for done, key in keys {
+    invariant conduct.surplus(before, state) == 0
+    invariant every name: Name {
+      state.to_spend(name) - before.to_spend(name)
+        == due_to(name, before.offers, keys[..done], proclaimer, room)
+    }
+
+    invariant state.offers.count_in(:under(number)) == keys.size - done
+    invariant every each: OfferKey {
+      state.offers.row(each) == if keys[..done].has(each) { none } else { before.offers.row(each) }
+    }
+
     (_, maker, wanted) = key
     amount = state.offers.get(key) else panic("each key comes once")
     state.offers.remove(key)

@@ -27,7 +27,17 @@ pub fn Reservation.time_left(self, now: MonotonicTime) -> Duration? {
 }
 
 pub fn Reservations.held_by(self, name: Name) -> Int? {
+  claim if result is some(number) {
+    @held.row(number)?.holder == name
+  } else {
+    every number: Int { @held.row(number)?.holder != name }
+  }
+
   for row in @held.all() {
+    invariant every number: Int {
+      _rest.rows_left().has(number) or @held.row(number)?.holder != name
+    }
+
     if row.value().holder == name { return row.key() }
   }
 

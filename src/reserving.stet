@@ -1,4 +1,5 @@
 // Keeping a sneeze for one deputy to proclaim.
+import ./conduct
 import ./favours
 import ./names { Name }
 import ./prose
@@ -7,6 +8,27 @@ import ./reservations { Reservation }
 import ./state { State }
 
 pub fn reserve(edit state: State, name: Name, number: Int, now: MonotonicTime) {
+  spec before = old state
+  spec held = before.reservations.held
+  claim succeeds
+    == (before.backlog.is_waiting(number)
+      and before.to_spend(name) >= 1
+      and not before.reservations.used.has(number)
+      and held.row(number) is none
+      and every each: Int { held.row(each)?.holder != name })
+
+  // Its time starts now if it's the oldest, and otherwise hasn't started.
+  claim if succeeds {
+    state.reservations.held.differs_only_at(held, number)
+      and state.reservations.held.row(number) is some(reservation)
+      and reservation.holder == name
+      and reservation.began == if number == before.backlog.announced + 1 { some(now) } else { none }
+  }
+
+  claim if succeeds {
+    state.has_only_credited(before, name, -1) and conduct.surplus(before, state) == 0
+  }
+
   sneeze = state.waiting_sneeze(number)
   if state.reservations.held_by(name) is some(held) {
     fail Refusal("You have No. {held} reserved, and may have only one reservation at a time.")
@@ -34,6 +56,12 @@ pub fn reserve(edit state: State, name: Name, number: Int, now: MonotonicTime) {
 }
 
 pub fn release(edit state: State, name: Name) {
+  spec held = old state.reservations.held
+  claim fails == every each: Int { held.row(each)?.holder != name }
+  claim every each: Int {
+    held.row(each)?.holder == name or state.reservations.held.row(each) == held.row(each)
+  }
+
   number = state.reservations.held_by(name) else fail Refusal("You have no reservation.")
   state.reservations.end(number)
   state.tell(name, "You release your reservation of No. {number}.")
@@ -64,6 +92,14 @@ pub fn overdue_holder(state: State, now: MonotonicTime) -> Name? {
 }
 
 pub fn end_if_overdue(edit state: State, now: MonotonicTime) {
+  // Only the oldest sneeze's reservation ends, and only once it has had its 30 seconds.
+  claim every each: Int {
+    spec was = (old state.reservations.held).row(each)
+    spec is_over =
+      each == state.backlog.announced + 1 and was?.began is some(began) and now - began >= 30s
+    state.reservations.held.row(each) == if is_over { none } else { was }
+  }
+
   holder = overdue_holder(state, now) else return
   number = state.backlog.waiting[0].number
   state.reservations.end(number)

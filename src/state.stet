@@ -80,15 +80,21 @@ pub State is saved_state.Stored {
     )
     proved require kept_cause
 
-    tx.guard_rule("there are two favours for each honour", conduct.keeps_favours(before, after))
-    tx.guard_rule(
+    kept_favours =
+      tx.keeps_rule("there are two favours for each honour", conduct.keeps_favours(before, after))
+    proved require kept_favours
+
+    kept_offers = tx.keeps_rule(
       "an offer stands for as long as its sneeze waits, and no longer",
       conduct.keeps_offers(before, after),
     )
-    tx.guard_rule(
+    proved require kept_offers
+
+    kept_once = tx.keeps_rule(
       "a sneeze is reserved only once, and its time starts only once",
       conduct.reserves_once(before, after),
     )
+    proved require kept_once
   }
 }
 
@@ -150,6 +156,17 @@ pub fn State.find_company(self, name: Name, other: Who) -> Size {
 
 pub fn State.sessions(self) -> List<(Name, SessionId)> {
   @palace.deputies().map(name => (name, @deputy(name).session else panic("they are on duty")))
+}
+
+// ## Favours
+
+pub spec fn State.to_spend(self, name: Name) -> Int { @deputies.row(name)?.favours else 0 }
+
+// Whether `name` has `amount` more to spend than in `earlier`, and everyone else the same.
+pub spec fn State.has_only_credited(self, earlier: State, name: Name, amount: Int) -> Bool {
+  every each: Name {
+    @to_spend(each) == earlier.to_spend(each) + if each == name { amount } else { 0 }
+  }
 }
 
 // ## Telling deputies
