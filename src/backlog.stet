@@ -57,7 +57,6 @@ pub spec fn Backlog.is_waiting(self, number: Int) -> Bool {
 pub fn Backlog.find(self, number: Int) -> Sneeze? {
   claim result?.number == if @is_waiting(number) { some(number) } else { none }
 
-  prove if @is_waiting(number) { @waiting[number - @announced - 1].number == number }
   @waiting.first_where(sneeze => sneeze.number == number)
 }
 

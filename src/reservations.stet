@@ -34,10 +34,6 @@ pub fn Reservations.held_by(self, name: Name) -> Int? {
   }
 
   for row in @held.all() {
-    invariant every number: Int {
-      _rest.rows_left().has(number) or @held.row(number)?.holder != name
-    }
-
     if row.value().holder == name { return row.key() }
   }
 
