@@ -76,7 +76,7 @@
 - `reserve` spends one favour, for good, on a waiting sneeze. A deputy has one reservation at a
   time, and a sneeze can be reserved only once, ever.
 - Nobody else may proclaim it for 30 seconds, from when it becomes the oldest, or from the
-  reservation if it already is. Setting the machine's clock makes no difference to them.
+  reservation if it already is. Setting the machine's clock makes no difference to that.
 - Whoever tries is told whose it is and the seconds left, rounded up, even if they couldn't have
   proclaimed anyway. They lose no breath. Its holder keeps every other rule of proclaiming.
 - It ends when the sneeze is proclaimed, the time runs out, its holder types `release` or goes off
@@ -84,6 +84,7 @@
   they're missed, or who takes over from another connection, keeps it.
 - Everyone on duty is told of each reservation, and of one that ends with its sneeze still waiting.
   `queue`, at the gate too, shows who has a sneeze reserved, or that it can't be reserved again.
+  The notice that time has run out, `queue` and `favours` may be a fifth of a second behind.
 
 **Deputies**
 - A name is 2 to 16 letters, A to Z, in either case, and can't be that of a room, a thing or a
