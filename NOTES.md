@@ -1,9 +1,7 @@
 # Notes
 
 ## Open questions about the spec
-- **May reservations in a row hold up the sneezes behind them for more than 30 seconds?** Taken as
-  yes: the limit is on each sneeze's own reservation, from when it's the oldest. So three deputies
-  who reserve Nos. 1 to 3 can keep No. 4 waiting for 90 seconds, at a favour each.
+None.
 
 ## Rules that must always hold
 1. Every sneeze is announced exactly once, oldest first, and anyone may read the queue. Reserving
@@ -16,6 +14,8 @@
 6. Nobody else learns my ambition before I achieve it, and nobody else can act as me.
 7. No favour is lost, copied or paid twice, even in a crash. Those to spend, those on offer and
    those spent on reservations always come to two for each honour in the palace.
+8. A change of name that I was told of survives a crash. My seal always opens exactly one name.
+9. No two deputies ever have the same name, even if both ask for it at once.
 
 ## Other rules that a player would notice
 **The queue**
@@ -77,6 +77,7 @@
   time, and a sneeze can be reserved only once, ever.
 - Nobody else may proclaim it for 30 seconds, from when it becomes the oldest, or from the
   reservation if it already is. Setting the machine's clock makes no difference to that.
+- The 30 seconds are for each sneeze, so reserving Nos. 1 to 3 can keep No. 4 waiting for 90.
 - Whoever tries is told whose it is and the seconds left, rounded up, even if they couldn't have
   proclaimed anyway. They lose no breath. Its holder keeps every other rule of proclaiming.
 - It ends when the sneeze is proclaimed, the time runs out, its holder types `release` or goes off
@@ -98,6 +99,23 @@
   about, and is then made public and replaced. For a deputy who's away, it has to be true still when
   they come back.
 
+**Changing a name**
+- `rename NAME` works at once, during a bow too. It's free, may be repeated, and works when the
+  roll is full or the address has had its 300 new names.
+- It takes just one word, which the gate would give to a newcomer, so not `queue`, `help` or `quit`.
+  A name that's on the roll is refused, even your own. A refusal says why, and changes nothing.
+- Only the name differs. The seal, ambition, honours, favours, offers, reservation and its time,
+  breath, place in the circle and thing held all stay with the deputy.
+- The deputy is told to come back by the new name with the same seal, and everyone else on duty is
+  told once.
+- `queue` gives the new name for their reservation and for the sneezes that they were seen to order.
+  So does the Gazette's list of the most honoured, in the same position. Its printed stories, and
+  news from before the change, keep the old name.
+- The old name is free at once, and the seal no longer opens it. Whoever takes it gets nothing of
+  its last owner's, not even unread news.
+- If the seal is shown under the old name at the same moment, either that connection takes over and
+  the name stays, or the name changes and the gate refuses it.
+
 **Limits**
 - 200 connections, lines of 512 bytes, and 30 minutes of silence. At the gate: ten lines of 128
   bytes, and five minutes of silence. A longer line there ends the connection without a word.
@@ -106,8 +124,8 @@
 - Output is wrapped at 78 columns, even inside a word, and what runs over is indented. So on a
   terminal at least that wide, nobody's speech can begin a line and pass for an event.
 - After a burst of eight, commands are slowed to two a second.
-- 300 new names an hour from one address, a million in all, and 20 returns a minute for one name.
-  Wrong seals never keep out the right one.
+- 300 new names an hour from one address, a million in all, and 20 returns a minute for one deputy,
+  under whatever names. Wrong seals never keep out the right one.
 - A deputy who falls 2,000 notices behind, whoever those were for, is told that they may have missed
   some. They still get every sneeze, unless they're 2,000 sneezes behind.
 - If a change can't be saved, that player is told so and disconnected.
