@@ -93,6 +93,12 @@ pub fn Backlog.provoke(edit self, kind: Kind, ordered_by: Name?) -> List<Sneeze>
   fit
 }
 
+pub fn Backlog.rename(edit self, name: Name, new_name: Name) {
+  for edit sneeze in @waiting {
+    if sneeze.ordered_by == name { sneeze.ordered_by = new_name }
+  }
+}
+
 // Whether `self` could follow `earlier` with no sneeze lost, altered or put back.
 pub fn Backlog.continues(self, earlier: Backlog) -> Bool {
   spec spent = @announced - earlier.announced

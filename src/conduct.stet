@@ -1,8 +1,10 @@
 // What any one change may do, whoever makes it. `State.rules` holds every change to these.
-import ./backlog { Kind }
+import ./backlog { Kind, Sneeze }
 import ./cast { Courtier }
+import ./names { Name }
 import ./news { Proclamation }
 import ./palace { Person }
+import ./reservations { Reservation }
 import ./rooms { Room }
 import ./state { State }
 
@@ -11,6 +13,32 @@ pub fn proclaimed(before: State, after: State) -> Proclamation? {
   notice = try after.news.last_proclamation()
   if before.news.last_proclamation() == notice { return none }
   if notice.story is :proclamation(proclamation) { proclamation } else { none }
+}
+
+// The name that this change gave to the deputy who was called `name`, if it gave them one. That's
+// so if it's new to the roll, and has taken over their seal and their place in the palace.
+fn new_name_of(before: State, after: State, name: Name) -> Name? {
+  person = try after.palace.people.get(try before.palace.find(:deputy(name)))
+  :deputy(new_name) = person.who else return none
+  if after.deputies.has(name) or before.deputies.has(new_name) { return none }
+  imprint = (try before.deputies.get(name)).imprint
+  if after.deputies.get(new_name)?.imprint == imprint { new_name } else { none }
+}
+
+// A name keeps its seal, and leaves the roll only when its deputy takes another.
+pub fn keeps_seals(before: State, after: State) -> Bool {
+  after.deputies.all_changes(before.deputies, (name, was, now) => {
+    was is none or now?.imprint == was?.imprint or new_name_of(before, after, name) is not none
+  })
+}
+
+// No sneeze is lost, altered or put back, except to give the new name of whoever ordered it.
+pub fn keeps_order(before: State, after: State) -> Bool {
+  after.backlog.continues(before.backlog)
+    or after.backlog.waiting == before.backlog.waiting.map(sneeze => {
+      name = sneeze.ordered_by else return sneeze
+      Sneeze { ..sneeze, ordered_by: new_name_of(before, after, name) else name }
+    })
 }
 
 // A sneeze leaves the queue only if a deputy proclaims it where they stand, to everyone on duty,
@@ -117,13 +145,17 @@ fn growth(before: State, after: State) -> (i128, i128, i128) {
   )
 }
 
-// While a sneeze waits, its offers can only grow. None is left once it has gone, or its favours
-// would never be paid.
+// While a sneeze waits, its offers can only grow, or move to their maker's new name. None is left
+// once it has gone, or its favours would never be paid.
 pub fn keeps_offers(before: State, after: State) -> Bool {
   announced = after.backlog.announced
   (announced == before.backlog.announced or after.offers.count_under(announced) == 0)
     and after.offers.all_changes(before.offers, (key, was, now) => {
-      if after.backlog.find(key.0) is none { now is none } else { (now else 0) >= (was else 0) }
+      (number, maker, room) = key
+      if after.backlog.find(number) is none { return now is none }
+      (now else 0) >= (was else 0)
+        or (new_name_of(before, after, maker) is some(new_name)
+          and after.offers.get((number, new_name, room)) == was)
     })
 }
 
@@ -134,6 +166,9 @@ pub fn reserves_once(before: State, after: State) -> Bool {
     and later.held.all_changes(earlier.held, (number, was, now) => {
       is_first = later.used.has(number) and not earlier.used.has(number)
       is_starting = was is some(it) and it.began is none and now?.holder == it.holder
-      now is none or is_first or is_starting
+      is_renamed = was is some(it)
+        and new_name_of(before, after, it.holder) is some(holder)
+        and now == Reservation { ..it, holder }
+      now is none or is_first or is_starting or is_renamed
     })
 }

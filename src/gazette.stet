@@ -57,6 +57,13 @@ pub fn Gazette.record_honour(edit self, name: Name, honours: Size, ambition: Amb
   @most_honoured.truncate(column_size)
 }
 
+// The stories have been printed, so they stay as they are.
+pub fn Gazette.rename(edit self, name: Name, new_name: Name) {
+  for edit standing in @most_honoured {
+    if standing.name == name { standing.name = new_name }
+  }
+}
+
 fn add_to(edit column: List<Text>, take item: Text) {
   column.push(item)
   if column.size > column_size { _ = column.remove(0) }

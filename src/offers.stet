@@ -1,5 +1,6 @@
 // Favours that are set aside for whoever proclaims a sneeze in a certain room.
 import server/store
+import ./backlog { Backlog }
 import ./commands { Amount }
 import ./conduct
 import ./favours
@@ -50,6 +51,17 @@ pub fn offer(edit state: State, name: Name, amount: Amount, number: Int, room: R
   terms = "{prose.favours(amount)} for {prose.title(sneeze)}, if proclaimed {room.place}"
   state.tell(name, "You offer {terms}.")
   state.tell_others(name, "{name} offers {terms}.")
+}
+
+// Looks up each offer that the deputy could have made, since the others' may be very many.
+pub fn rename(edit offers: Offers, backlog: Backlog, name: Name, new_name: Name) {
+  for sneeze in backlog.waiting {
+    for room in Room.all {
+      amount = offers.get((sneeze.number, name, room.name)) else continue
+      offers.remove((sneeze.number, name, room.name))
+      offers.insert((sneeze.number, new_name, room.name), amount)
+    }
+  }
 }
 
 // What these offers bring `name`. One for this room is the proclaimer's, and any other its maker's.

@@ -165,6 +165,12 @@ pub fn Palace.leave(edit self, at: Size) {
   _ = @people.remove(at)
 }
 
+pub fn Palace.rename(edit self, at: Size, new_name: Name) {
+  require at < @people.size and @people[at].who is :deputy(_) and @find(:deputy(new_name)) is none
+
+  @people[at].who = :deputy(new_name)
+}
+
 pub fn Palace.walk(edit self, at: Size, to: Room) {
   require at < @people.size and has_door(@people[at].room, to)
   require not @is_bowing(@people[at].room)

@@ -48,6 +48,11 @@ pub fn Reservations.add(edit self, number: Int, reservation: Reservation) {
   @favours_spent += 1
 }
 
+pub fn Reservations.rename(edit self, name: Name, new_name: Name) {
+  number = @held_by(name) else return
+  _ = @held.update(number, reservation => { reservation.holder = new_name })
+}
+
 pub fn Reservations.end(edit self, number: Int) { @held.remove(number) }
 
 // Forgets a sneeze that has been proclaimed, and starts the time of the one that's now the oldest.

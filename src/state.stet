@@ -39,7 +39,7 @@ pub State is saved_state.Stored {
   fn rules(before: State, after: State, edit tx: saved_state.Tx) {
     kept_order = tx.keeps_rule(
       "sneezes leave the queue one by one, oldest first",
-      after.backlog.continues(before.backlog),
+      conduct.keeps_order(before, after),
     )
     proved require kept_order
 
@@ -95,6 +95,8 @@ pub State is saved_state.Stored {
       conduct.reserves_once(before, after),
     )
     proved require kept_once
+
+    tx.guard_rule("a seal goes on opening its deputy's name", conduct.keeps_seals(before, after))
   }
 }
 
@@ -108,7 +110,7 @@ pub fn State.waiting_sneeze(self, number: Int) -> Sneeze {
 pub fn State.swear_in(edit self, name: Name, imprint: Imprint) {
   claim @palace == old @palace and @backlog == old @backlog
 
-  // A name that's on the roll is never given out again.
+  // A name that's on the roll is never given to anyone else.
   claim if succeeds {
     (old @deputies).row(name) is none and @deputies.differs_only_at(old @deputies, name)
   }
@@ -125,16 +127,24 @@ pub fn State.check_can_swear_in(self, name: Name) {
   if @deputies.size() >= max_deputies { fail Refusal("The roll of deputies is full.") }
 }
 
+// The old name goes first, since the roll may be full.
+pub fn State.rename_on_roll(edit self, name: Name, new_name: Name) {
+  deputy = @deputy(name)
+  @deputies.remove(name)
+  @deputies.insert(new_name, deputy)
+}
+
 pub fn State.deputy(self, name: Name) -> Deputy {
-  @deputies.get(name) else panic("nobody is struck off the roll")
+  @deputies.get(name) else panic("the name is on the roll")
 }
 
 pub fn State.edit_deputy(edit self, name: Name, make_edit: fn(edit Deputy)) {
-  if not @deputies.update(name, make_edit) { panic("nobody is struck off the roll") }
+  if not @deputies.update(name, make_edit) { panic("the name is on the roll") }
 }
 
+// A connection that has been relieved may still go by a name that its deputy has since given up.
 pub fn State.acts_for(self, session: SessionId, name: Name) -> Bool {
-  @deputy(name).session == session
+  @deputies.get(name)?.session == session
 }
 
 pub fn State.position(self, name: Name) -> Size {

@@ -2,6 +2,7 @@
 import ./backlog { Kind }
 import ./cast { Courtier }
 import ./game { broken_rule, give_honours }
+import ./renaming
 import ./reservations { Reservation }
 import ./reserving
 
@@ -168,4 +169,50 @@ test "a change can't reserve a sneeze for nothing, or start its time again" {
     draft.reservations.move_on(1, start)
     reserving.reserve(edit draft, "Ann", 1, start + 1s)
   })
+}
+
+// Ann has also reserved No. 1, and has ordered Nos. 41 to 43. Bo is on the roll too.
+fn with_much_in_her_name() -> State {
+  var state = with_offer()
+  state.swear_in("Bo", Imprint("another"))
+  reserving.reserve(edit state, "Ann", 1, MonotonicTime.distant_past())
+  _ = state.backlog.provoke(:double, "Ann")
+  state
+}
+
+test "what's in a deputy's name can move to their new name, and to no other" {
+  before = with_much_in_her_name()
+  var renamed = copy before
+  renaming.rename(edit renamed, "Ann", "Anna")
+  expect is_allowed(before, renamed)
+
+  (start, name) = each((copy before, Name("Ann")), (copy renamed, Name("Anna")))
+  other = each(Name("Bo"), Name("Zed"))
+  var sneezes = copy start, offered = copy start, reserved = copy start
+  sneezes.backlog.rename(name, other)
+  offers.rename(edit offered.offers, start.backlog, name, other)
+  reserved.reservations.rename(name, other)
+  expect broken_rule(before, sneezes) == out_of_order
+  expect broken_rule(before, offered) is some(rule) and rule.starts_with("an offer stands")
+  expect broken_rule(before, reserved) is some(rule) and rule.starts_with("a sneeze is reserved")
+}
+
+test "a change can't strike a deputy off the roll, or put another seal to their name" {
+  rule = "a seal goes on opening"
+  before = with_much_in_her_name()
+  stranger = Deputy(Imprint("forged"), before.palace)
+  expect_refused(before, rule, draft => draft.deputies.remove("Bo"))
+  expect_refused(before, rule, draft => draft.deputies.put("Bo", stranger))
+  expect_refused(before, rule, draft => {
+    renaming.rename(edit draft, "Bo", "Bob")
+    draft.deputies.put("Bob", stranger)
+  })
+}
+
+test "a name can be changed when the roll is full" {
+  var state = State { deputies: store.Table(max_rows: 1) }
+  state.swear_in("Ann", Imprint("seal"))
+  state.palace.enter("Ann", :hall)
+  renaming.rename(edit state, "Ann", "Anna")
+  expect state.deputies.all().keys() == ["Anna"]
 }
