@@ -4,6 +4,8 @@ import server/listener
 import server/rate
 import server/rules
 import ./commands
+import ./deputies { SessionId }
+import ./duty
 import ./names { Name }
 import ./refusal { Refusal }
 import ./screen
@@ -18,7 +20,8 @@ const time_to_answer = 5m
 // This keeps one address from filling the roll.
 const oaths = rate.Rate { name: "oaths", n: 300, per: 1h }
 
-// Everyone is told of each return, so a deputy could drown them in it.
+// Everyone is told of each return, so a deputy could drown them in it. They're counted by the
+// seal's imprint, which a change of name leaves alone.
 const returns = rate.Rate { name: "returns", n: 20, per: 1m }
 
 const greeting = """
@@ -28,9 +31,13 @@ const greeting = """
   What is your name? (If you've served before, give your name and your seal.)
   """
 
-// Returns none if the visitor leaves, or never gives a name that will do.
-pub fn admit(edit connection: listener.Connection) -> Name? {
-  claim if succeeds and result is some(name) {
+// A deputy who has just come on duty. Their news starts after the notice numbered `seen`.
+pub data Admission { name: Name, seen: Int }
+
+// Puts the visitor on duty, with this session. Returns none if they leave, or never give a name
+// that will do.
+pub fn admit(edit connection: listener.Connection, session: SessionId) -> Admission? {
+  claim if succeeds and result is some(Admission { name, .. }) {
     check_seal(name: name) returned _ or swear_in(name: name) returned _
   }
 
@@ -46,7 +53,7 @@ pub fn admit(edit connection: listener.Connection) -> Name? {
       [] | ["help"] => "Type a name to be sworn in, or queue to read the backlog."
       [word, ..] => {
         {
-          return identify(edit connection, word, line.words().get(1))
+          return identify(edit connection, session, word, line.words().get(1))
         } catch Refusal(refusal) {
           refusal.message
         }
@@ -60,18 +67,49 @@ pub fn admit(edit connection: listener.Connection) -> Name? {
   none
 }
 
-fn identify(edit connection: listener.Connection, word: Str, seal: Str?) -> Name {
+fn identify(
+  edit connection: listener.Connection,
+  session: SessionId,
+  word: Str,
+  given: Str?,
+) -> Admission {
   name = names.parse(word) else fail Refusal("A name is one word of 2 to 16 letters, A to Z.")
   if commands.is_reserved(word) { fail Refusal("That name would cause confusion at court.") }
-  if seal is some(given) {
-    check_seal(auth_throttle.from_conn(connection.socket), database.state(), name, given)
-    if not rate.spend(returns, name, 1) { fail Refusal("The porter is dizzy. Wait a minute.") }
-    screen.show(edit connection, "Welcome back, Deputy {name}.")
-  } else {
-    swear_in(edit connection, name)
+  seal = given else return let_in(name, swear_in(edit connection, name), session)
+  check_seal(auth_throttle.from_conn(connection.socket), database.state(), name, seal)
+  if not rate.spend(returns, Imprint(seal).hex(), 1) {
+    fail Refusal("The porter is dizzy. Wait a minute.")
   }
 
-  name
+  admission = let_in(name, seal, session)
+  screen.show(edit connection, "Welcome back, Deputy {name}.")
+  admission
+}
+
+fn let_in(name: Name, seal: Str, session: SessionId) -> Admission {
+  seen = database.change(rules.no_caller(), (state, _) => come_on(edit state, name, seal, session))
+  Admission { name, seen }
+}
+
+// Returns the number of the last notice before they came on duty.
+fn come_on(edit state: State, name: Name, seal: Str, session: SessionId) -> Int {
+  claim before duty.come_on(current, admitted, _) {
+    admitted == name and current.deputies.row(name) is some(deputy) and deputy.imprint.matches(seal)
+  }
+
+  // Since the porter looked, the name may have been given up, and taken by someone else.
+  if not opens(state, name, seal) { fail wrong_seal(name) }
+  seen = state.news.latest()
+  duty.come_on(edit state, name, session)
+  seen
+}
+
+fn opens(state: State, name: Name, seal: Str) -> Bool {
+  state.deputies.get(name) is some(deputy) and deputy.imprint.matches(seal)
+}
+
+fn wrong_seal(name: Name) -> Refusal {
+  Refusal("That isn't the seal of a Deputy {name}. A new name is one word.")
 }
 
 fn check_seal(origin: auth_throttle.Source, state: State, name: Name, seal: Str) {
@@ -82,18 +120,18 @@ fn check_seal(origin: auth_throttle.Source, state: State, name: Name, seal: Str)
 
   // A real seal is too long to guess, so it's let through however many forgeries came before it.
   outcome = auth_throttle.attempt(origin.unless_long_token_text(seal), () => {
-    deputy = try state.deputies.get(name)
-    if deputy.imprint.matches(seal) { true } else { none }
+    if opens(state, name, seal) { true } else { none }
   })
 
   match outcome {
     :valid(_) => {}
-    :invalid => fail Refusal("That isn't the seal of a Deputy {name}. A new name is one word.")
+    :invalid => fail wrong_seal(name)
     :try_later => fail Refusal("The porter has seen too many forgeries. Try again shortly.")
   }
 }
 
-fn swear_in(edit connection: listener.Connection, name: Name) {
+// Returns their seal.
+fn swear_in(edit connection: listener.Connection, name: Name) -> Text {
   claim if succeeds { State.swear_in(name: name) returned _ }
 
   // A name that can't be had costs the address nothing.
@@ -110,4 +148,6 @@ fn swear_in(edit connection: listener.Connection, name: Name) {
     "You are sworn in, Deputy {name}. To come back, give this line at the gate:"
       + "\n\n    {name} {seal}",
   )
+
+  seal
 }

@@ -33,12 +33,14 @@ claim never uses Deputy.set_ambition
 // An answer may hold the asker's ambition, so it can't be used in the news.
 claim never uses views.answer except [talk.answer]
 
+// A deputy is put on duty only for a seal that opens their name in that same change.
+claim never uses duty.come_on except [gate.come_on]
+
 // A connection acts, asks and hears only as the deputy whom the gate let in on it.
 spec fn is_admitted(name: Name) -> Bool {
-  any gate.admit(_) returned admitted { admitted == name }
+  any gate.admit(_, _) returned admitted { admitted?.name == name }
 }
 
-claim before duty.come_on(_, name, _) inside talk.handle_connection { is_admitted(name) }
 claim before actions.run(_, name, _, _, _) inside talk.handle_connection { is_admitted(name) }
 claim before views.answer(_, name, _) inside talk.handle_connection { is_admitted(name) }
 claim before News.since(_, _, name) inside talk.handle_connection { is_admitted(name) }

@@ -12,6 +12,8 @@ pub fn new_seal() -> Text { codec.hex(Random.bytes(16)) }
 
 pub fn Imprint.new(seal: Str) -> Imprint { Imprint { hash: sha256.sha256(seal) } }
 
+pub fn Imprint.hex(self) -> Text { codec.hex(@hash) }
+
 pub fn Imprint.matches(self, seal: Str) -> Bool {
   sha256.constant_time_eq(@hash, sha256.sha256(seal))
 }

@@ -8,7 +8,6 @@ import server/saved_state
 import ./actions
 import ./commands { Query }
 import ./deputies { SessionId }
-import ./duty
 import ./gate
 import ./names { Name }
 import ./presence
@@ -39,15 +38,11 @@ pub fn handle_connection(edit connection: listener.Connection) {
 }
 
 fn play(edit connection: listener.Connection) {
-  name = gate.admit(edit connection) else return
   session = presence.new_session()
   id = session.id
-  var seen = database.change(rules.no_caller(), (state, _) => {
-    latest = state.news.latest()
-    duty.come_on(edit state, name, id)
-    latest
-  })
-
+  admission = gate.admit(edit connection, id) else return
+  name = admission.name
+  var seen = admission.seen
   var allowance = Bucket.full(pace, Clock.monotonic()), is_too_long = false
   var held_back: List<u8>? = none
   connection.idle_timeout = options.idle_timeout
