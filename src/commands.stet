@@ -40,7 +40,7 @@ pub type Action =
   | shout(Text)
   | tell(Name, Text)
 
-pub type Command = query(Query) | action(Action) | quit
+pub type Command = query(Query) | action(Action) | rename(Name) | quit
 
 // These are skipped, so that "go up to the throne room" is "go throne".
 const filler: List<Text> = [
@@ -52,13 +52,25 @@ const not_names: List<Text> = [
   "king", "you", "me", "someone", "everyone", "nobody", "look", "map", "who", "yes", "no", "vase",
 ]
 
+// The gate takes these as commands, so it never gives them as names.
+const gate_commands: List<Text> = ["queue", "help", "quit"]
+
+const confusing = "That name would cause confusion at court."
+
 // Whether a deputy with this name, given in lower case, would be mistaken for something else.
-pub fn is_reserved(word: Str) -> Bool {
+fn is_reserved(word: Str) -> Bool {
   filler.has(word)
     or not_names.has(word)
     or Room.from_name(word) is not none
     or Courtier.from_name(word) is not none
     or Thing.from_name(word) is not none
+}
+
+// Reads a name that someone wants to go by, given in lower case.
+pub fn parse_own_name(word: Str) -> Name {
+  name = names.parse(word) else fail Refusal("A name is one word of 2 to 16 letters, A to Z.")
+  if is_reserved(word) { fail Refusal(confusing) }
+  name
 }
 
 pub fn parse(line: [u8]) -> Command {
@@ -77,6 +89,11 @@ pub fn parse(line: [u8]) -> Command {
       (word, words) = first_word(rest)
       name = names.parse(word) else fail Refusal("Tell which deputy? As in: tell Ann hello.")
       :action(:tell(name, speech(words)))
+    }
+    "rename" if not rest.is_empty() => {
+      word = rest.lower_ascii()
+      if gate_commands.has(word) { fail Refusal(confusing) }
+      :rename(parse_own_name(word))
     }
     else => parse_words(text.lower_ascii().words().filter(word => not filler.has(word)))
   }
@@ -181,6 +198,7 @@ table example(verb: Str) -> Str? {
   "offer"   => "offer 2 for 17 in garden"
   "reserve" => "reserve 17"
   "release" => "release"
+  "rename"  => "rename Anna"
   "where"   => "where crown"
   else      => none
 }

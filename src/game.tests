@@ -7,6 +7,7 @@ import ./duty
 import ./etiquette
 import ./names { Name }
 import ./refusal { Refusal }
+import ./renaming
 import ./reserving
 import ./seals { Imprint }
 import ./state { State }
@@ -94,6 +95,14 @@ fn Game.run(edit self, name: Name, line: Str) -> Text fails Refusal {
       var draft = copy @state
       actions.run(edit draft, name, action, @now, @steady())
       @state = draft
+    }
+    :rename(new_name) => {
+      var draft = copy @state
+      renaming.rename(edit draft, name, new_name)
+      expect broken_rule(@state, draft) is none
+      @seen[new_name] = @state.news.latest()
+      @state = draft
+      return @heard(new_name)
     }
     :quit => duty.go_off(edit @state, name)
   }

@@ -73,8 +73,7 @@ fn identify(
   word: Str,
   given: Str?,
 ) -> Admission {
-  name = names.parse(word) else fail Refusal("A name is one word of 2 to 16 letters, A to Z.")
-  if commands.is_reserved(word) { fail Refusal("That name would cause confusion at court.") }
+  name = commands.parse_own_name(word)
   seal = given else return let_in(name, swear_in(edit connection, name), session)
   check_seal(auth_throttle.from_conn(connection.socket), database.state(), name, seal)
   if not rate.spend(returns, Imprint(seal).hex(), 1) {

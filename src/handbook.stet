@@ -25,6 +25,7 @@ pub const help = """
                    set two aside for whoever proclaims No. 17 in that room
   reserve 17       spend one to keep No. 17 to yourself for 30 seconds
   release          give up your reservation (the favour stays spent)
+  rename NAME      change your name (you keep your seal, and all else)
   look, map, who, ambition, gazette, customs, quit
   """
 

@@ -15,6 +15,7 @@ import ./honours
 import ./names { Name }
 import ./news { News }
 import ./presence { Presence }
+import ./renaming
 import ./rounds
 import ./secrecy
 import ./state { database }
@@ -36,12 +37,15 @@ claim never uses views.answer except [talk.answer]
 // A deputy is put on duty only for a seal that opens their name in that same change.
 claim never uses duty.come_on except [gate.come_on]
 
-// A connection acts, asks and hears only as the deputy whom the gate let in on it.
+// A connection acts, asks and hears only as the deputy whom the gate let in on it, by that name or
+// by one that it has since given them.
 spec fn is_admitted(name: Name) -> Bool {
   any gate.admit(_, _) returned admitted { admitted?.name == name }
+    or any talk.rename(_, _, _, _) returned reply { reply is :renamed(it) and it.name == name }
 }
 
 claim before actions.run(_, name, _, _, _) inside talk.handle_connection { is_admitted(name) }
+claim before renaming.rename(_, name, _) inside talk.handle_connection { is_admitted(name) }
 claim before views.answer(_, name, _) inside talk.handle_connection { is_admitted(name) }
 claim before News.since(_, _, name) inside talk.handle_connection { is_admitted(name) }
 

@@ -506,7 +506,7 @@ fn serve_bargainers() -> u8 {
 // This runs at each start, but only changes a new palace.
 fn enrol_bargainers() {
   with saved_state.Store = database.open_in("data", saved_state.Options {}) {
-    if database.state().deputies.has("Ann") { return }
+    if database.state().deputies.size() > 0 { return }
     database.change(rules.no_caller(), (state, _) => {
       for i, name in [Name("Ann"), Name("Bo"), Name("Cy")] {
         state.swear_in(name, Imprint(name.lower_ascii()))
@@ -660,5 +660,31 @@ test "a reservation that couldn't be saved costs nothing, and keeps nobody waiti
     expect send("Cy", "proclaim").contains("You proclaim No. 1,")
     _ = come_back("again", "Ann")
     expect send("again", "favours") == "You have 4 favours to spend."
+  })
+}
+
+test "a change of name outlasts a crash, and the seal then opens only the new one" {
+  with_bargainers(() => {
+    expect send("Ann", "rename Anna").starts_with("You are now Deputy Anna.")
+    expect receive("Cy") == "Deputy Ann is now Deputy Anna."
+    if each(false, true) { kill() } else { power_loss() }
+    start([])
+    expect send("later", "Ann ann").contains("That isn't the seal of a Deputy Ann.")
+    expect send("later", "Anna ann").starts_with("Welcome back, Deputy Anna.")
+    expect send("later", "who").contains("Anna, Senior Deputy (2 honours), 4 favours")
+  })
+}
+
+test "an old name is free at once, for a newcomer or for another deputy" {
+  with_bargainers(() => {
+    _ = send("Ann", "rename Anna")
+    expect send("new", "Ann").contains("You are sworn in, Deputy Ann.")
+    expect send("new", "who").ends_with("\n  Ann, Deputy, 0 favours")
+    expect send("visitor", "Ann ann").contains("That isn't the seal")
+    expect send("Ann", "rename Ann").ends_with("There's already a Deputy Ann. Pick another name.")
+    expect send("new", "rename Flo").starts_with("You are now Deputy Flo.")
+    expect send("Ann", "rename Ann").contains("You are now Deputy Ann.")
+    expect send("Ann", "favours") == "You have 4 favours to spend."
+    expect send("visitor", "Ann ann").starts_with("Welcome back, Deputy Ann.")
   })
 }

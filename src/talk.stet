@@ -12,6 +12,7 @@ import ./gate
 import ./names { Name }
 import ./presence
 import ./refusal { Refusal }
+import ./renaming
 import ./reserving
 import ./screen
 import ./state { database }
@@ -41,8 +42,7 @@ fn play(edit connection: listener.Connection) {
   session = presence.new_session()
   id = session.id
   admission = gate.admit(edit connection, id) else return
-  name = admission.name
-  var seen = admission.seen
+  var name = admission.name, seen = admission.seen
   var allowance = Bucket.full(pace, Clock.monotonic()), is_too_long = false
   var held_back: List<u8>? = none
   connection.idle_timeout = options.idle_timeout
@@ -62,13 +62,18 @@ fn play(edit connection: listener.Connection) {
       continue
     }
 
-    reply = respond(name, session.id, request) catch Refusal(refusal) {
+    reply = respond(name, session.id, seen, request) catch Refusal(refusal) {
       Reply.text(refusal.message)
     }
 
     match reply {
       :text(text) => screen.show(edit connection, text)
       :in_the_news => {}
+      :renamed(renamed) => {
+        name = renamed.name
+        seen = renamed.seen
+        for text in renamed.unread { screen.show(edit connection, text) }
+      }
       :farewell => return screen.show(edit connection, "You go off duty. Bless you.")
     }
   }
@@ -116,9 +121,13 @@ fn read_line(
   none
 }
 
-type Reply = text(Text) | in_the_news | farewell
+type Reply = text(Text) | in_the_news | renamed(Renamed) | farewell
 
-fn respond(name: Name, id: SessionId, line: [u8]) -> Reply {
+// News is addressed by name. So `unread` is the last of it for the old name, up to the notice
+// numbered `seen`, and only what comes after that is read under the new one.
+data Renamed { name: Name, unread: List<Text>, seen: Int }
+
+fn respond(name: Name, id: SessionId, seen: Int, line: [u8]) -> Reply {
   match commands.parse(line) {
     :query(query) => answer(name, id, query)
     :action(action) => {
@@ -130,11 +139,21 @@ fn respond(name: Name, id: SessionId, line: [u8]) -> Reply {
 
       :in_the_news
     }
+    :rename(new_name) => rename(name, id, seen, new_name)
     :quit => {
       forfeit_reservation(name, id)
       :farewell
     }
   }
+}
+
+fn rename(name: Name, id: SessionId, seen: Int, new_name: Name) -> Reply {
+  database.change(rules.no_caller(), (state, _) => {
+    if not state.acts_for(id, name) { return Reply.in_the_news }
+    (unread, latest) = (state.news.since(seen, name), state.news.latest())
+    renaming.rename(edit state, name, new_name)
+    :renamed(Renamed { name: new_name, unread, seen: latest })
+  })
 }
 
 // The rounds would miss a deputy who quits and comes straight back.
