@@ -343,12 +343,16 @@ test "whatever the porter has refused, an address has just 300 new names, and a 
     pass = swear_in("Ann")
     refused = ["ann", "ann {"0".repeat(32)}", "mary jane", "goose", "x", "ann2", "queue", "help"]
     expect not send("pest", refused.join("\n")).contains("== The Great Hall ==")
+
+    // A change of name uses up none of them, and needs none to be left.
+    expect send("Ann", "rename Anna").contains("You are now")
     for i in 1..=300 {
       name = "Dep{Char(u8(97 + i / 26))}{Char(u8(97 + i % 26))}"
       expect send(name, "{name}\nquit").contains("You are sworn in") == (i < 300)
       close(name)
     }
 
+    expect send("Ann", "rename Ann").contains("You are now")
     for i in 0..=20 {
       expect send("again-{i}", pass).contains("Welcome back") == (i < 20)
     }
@@ -686,5 +690,100 @@ test "an old name is free at once, for a newcomer or for another deputy" {
     expect send("Ann", "rename Ann").contains("You are now Deputy Ann.")
     expect send("Ann", "favours") == "You have 4 favours to spend."
     expect send("visitor", "Ann ann").starts_with("Welcome back, Deputy Ann.")
+  })
+}
+
+test "when two deputies, or a newcomer too, ask for a name at once, one gets it" {
+  turns = [("Ann", "rename Zed"), ("Bo", "rename Zed"), ("visitor", "Zed")]
+  count = each(2, 3)
+  with_bargainers(() => {
+    replies =
+      simulate(only: [], () => tasks.map(turns[..count], ((name, line)) => send(name, line)))
+    expect replies.count(reply => reply.contains("There's already a Deputy Zed.")) == count - 1
+    who = send("Cy", "who")
+    expect who.count("\n  Zed, ") == 1
+    for i, name in ["Ann", "Bo"] {
+      expect who.contains("\n  {name}, ") != replies[i].contains("You are now Deputy Zed.")
+    }
+  })
+}
+
+test "a seal that's shown while its name changes hands never lets anyone in as someone else" {
+  rival = each(("Bo", "rename Ann"), ("visitor", "Ann"))
+  with_bargainers(() => {
+    turns = [("Ann", "rename Anna"), rival, ("second", "Ann ann")]
+    replies = simulate(only: [], () => tasks.map(turns, ((name, line)) => send(name, line)))
+    is_renamed = replies[0].contains("You are now Deputy Anna.")
+    expect replies[2].contains("Welcome back") != is_renamed
+    expect replies[2].contains("That isn't the seal") == is_renamed
+    expect replies[0].contains("takes over") != is_renamed
+    expect not (replies[1] + receive(rival.0)).contains("takes over")
+    expect send(if is_renamed { "Ann" } else { "second" }, "favours")
+      .ends_with("You have 4 favours to spend.")
+  })
+}
+
+test "a note that's sent while a name changes hands reaches only whoever had it then" {
+  with_bargainers(() => {
+    turns = [("Cy", "tell Ann psst"), ("Ann", "rename Anna"), ("Bo", "rename Ann")]
+    replies = simulate(only: [], () => tasks.map(turns, ((name, line)) => send(name, line)))
+    heard = turns.map(((name, _)) => receive(name))
+
+    // Cy hears things in the order that they happened.
+    (earlier, later) = (replies[0] + heard[0]).cut_text("You send Ann a note")
+    is_for_ann = later is not none and not earlier.contains("Deputy Ann is now Deputy Anna.")
+    is_for_bo = later is not none and earlier.contains("Deputy Bo is now Deputy Ann.")
+    expect (replies[1] + heard[1]).count("psst") == if is_for_ann { 1 } else { 0 }
+    expect (replies[2] + heard[2]).count("psst") == if is_for_bo { 1 } else { 0 }
+  })
+}
+
+test "a connection that has been relieved can't act under a name that has since changed hands" {
+  with_bargainers(() => {
+    // Her last lines are still waiting their turn when she comes back.
+    _ = write_bytes("Ann", "who\n".repeat(8) + "pay Cy 1\nrename Zed\n", 1ms)
+    expect send("second", "Ann ann\nrename Anna").contains("You are now Deputy Anna.")
+    _ = send("Bo", "rename Ann")
+    wait(2s)
+    expect receive("Ann").ends_with("which takes over.")
+    expect send("Cy", "who").ends_with(
+      "Anna, Senior Deputy (2 honours), 4 favours\n  Ann, Senior Deputy (1 honour), 2 favours"
+        + "\n  Cy, Deputy, 0 favours"
+    )
+  })
+}
+
+test "whatever fails, a seal opens exactly one name, and it's the new one if I was told so" {
+  set_time_limit(120s)
+  with_bargainers(() => {
+    _ = send("Ann", "offer 3 for 1 in moat")
+    reply = simulate(() => send("Ann", "rename Anna"))
+
+    opened = ["Ann", "Anna"].filter(name => send("as {name}", "{name} ann").contains("Welcome"))
+    expect opened == ["Anna"] or (opened == ["Ann"] and not reply.contains("You are now"))
+    expect send("as {opened[0]}", "favours")
+      .ends_with("You have 1 favour to spend.\nYou offer for No. 1: 3 in the moat.")
+  })
+}
+
+test "a deputy who hangs up after changing their name goes off duty under the new one" {
+  with_bargainers(() => {
+    _ = send("Ann", "reserve 1\nrename Anna")
+    if each(false, true) { close("Ann") } else { _ = send("Ann", "quit") }
+    wait(1s)
+    expect receive("Cy").ends_with(
+      "Anna is leaving, which ends their reservation of No. 1.\nDeputy Anna goes off duty."
+    )
+  })
+}
+
+test "a deputy's 20 returns follow them to a new name, and don't pass to the old name's next owner" {
+  with_server(() => {
+    pass = swear_in("Ann")
+    for i in 0..20 { expect send("again-{i}", pass).contains("Welcome back") }
+    expect send("again-19", "rename Anna").starts_with("You are now")
+    expect send("last", pass.replace("Ann", "Anna")).ends_with("Wait a minute.")
+    close("Ann")
+    expect send("newcomer", swear_in("Ann")).contains("Welcome back")
   })
 }
