@@ -1,16 +1,16 @@
-// Four deputies play at once, and come and go. After each step, the palace has to match the model,
-// and each deputy has to have been told the right things.
+// Four deputies play at once, come and go, and change their names. After each step, the palace has
+// to match the model, and each deputy has to have been told the right things.
 import random
 import ./ambitions { Ambition }
 import ./cast { Who }
 import ./commands { Action }
+import ./deputies { Deputy }
 import ./drawn { company, Step }
 import ./duty
 import ./game { broken_rule, Game }
 import ./model { Model, world_of }
 import ./names { Name }
 import ./offers
-import ./state { State }
 
 // What's worth a test, for checking that the drawn play gets there.
 type Event =
@@ -32,6 +32,10 @@ type Event =
   | released
   | ran_out
   | forfeited
+  | renamed_in_bow
+  | renamed_with_offer
+  | renamed_with_reservation
+  | renamed_with_order
 
 type Contest { game: Game, model: Model, events: Set<Event> = Set() }
 
@@ -55,6 +59,7 @@ fn Contest.step(edit self, step: Step) {
   booked = @model.favours.live_bookings().size
   match step {
     :act(name, action) => @act(name, action)
+    :rename(name, new_name) => @rename(name, new_name)
     :come_on(name) => {
       was_away = not @model.is_on_duty(name)
       duty.come_on(edit @game.state, name, 2)
@@ -77,11 +82,17 @@ fn Contest.step(edit self, step: Step) {
   @note(:overlapping_bows, @model.world.bowing.size > 1)
   has_lapsed = step is not :act(_, _) and @model.favours.live_bookings().size < booked
   @note(if step is :wait(_) { :ran_out } else { :forfeited }, has_lapsed)
-  for name in company {
-    @check_honours(name, before)
+  for name in @names() {
+    was_called = if step is :rename(old_name, _) and not before.deputies.has(name) {
+      old_name
+    } else {
+      name
+    }
+
+    @check_honours(name, before.deputy(was_called))
     heard = @game.heard(name)
     expect proclamations_in(heard) == 0  // `act` has taken all that there should be.
-    if not @model.is_on_duty(name) { expect heard == "" }
+    if step is :rename(_, _) or not @model.is_on_duty(name) { expect heard == "" }
     expect heard.count("reservation of No.")
       == if has_lapsed and @model.is_on_duty(name) { 1 } else { 0 }
   }
@@ -91,7 +102,7 @@ fn Contest.step(edit self, step: Step) {
 
 fn Contest.check_favours(self) {
   (state, model) = (@game.state, @model.favours)
-  expect Map.of(company, name => (name, Int(state.deputy(name).favours))) == model.to_spend
+  expect Map.of(@names(), name => (name, Int(state.deputy(name).favours))) == model.to_spend
   expect state.offers.all().values().sum() == model.offers.sum(offer => offer.amount)
   for offer in model.offers {
     alike = model.offers.filter(it => it.number == offer.number and it.room == offer.room)
@@ -106,8 +117,10 @@ fn Contest.check_favours(self) {
     model.bookings.map(it => it.number).filter(number => number > state.backlog.announced)
   )
   expect model.to_spend.values().sum() + model.offers.sum(it => it.amount) + model.bookings.size
-    == 2 * company.sum(name => state.deputy(name).honours)
+    == 2 * @names().sum(name => state.deputy(name).honours)
 }
+
+fn Contest.names(self) -> List<Name> { drawn.names_in(@game.state) }
 
 fn Contest.note(edit self, event: Event, has_happened: Bool) {
   if has_happened { @events.add(event) }
@@ -126,7 +139,7 @@ fn Contest.act(edit self, name: Name, action: Action) {
   was_bowing = @is_bowing(name)
   is_allowed = @model.act(name, action, @circle(name))
   reply = @game.play(name, drawn.line(action))
-  for hearer in company {
+  for hearer in @names() {
     heard = if hearer == name { copy reply } else { @game.heard(hearer) }
     if is_allowed and before.is_on_duty(hearer) {
       check_heard(before, name, action, hearer, heard)
@@ -156,6 +169,22 @@ fn Contest.act(edit self, name: Name, action: Action) {
   @note(:gave, action is :give(_, _))
   @note(:beckoned, action is :beckon(_))
   @note(if was_bowing { :arranged_in_bow } else { :arranged }, action is :arrange(_))
+}
+
+fn Contest.rename(edit self, name: Name, new_name: Name) {
+  circle = @circle(name)
+  is_allowed = @model.rename(name, new_name)
+  expect @game.play(name, "rename {new_name}").starts_with("You are now") == is_allowed
+  if not is_allowed { return }
+  for other in @names().filter(each => each != new_name and @model.is_on_duty(each)) {
+    expect @game.heard(other) == "Deputy {name} is now Deputy {new_name}."
+  }
+
+  expect @circle(new_name).find(:deputy(new_name)) == circle.find(:deputy(name))
+  @note(:renamed_in_bow, @is_bowing(new_name))
+  @note(:renamed_with_offer, @model.favours.offers.any(it => it.by == new_name))
+  @note(:renamed_with_reservation, @model.favours.live_bookings().any(it => it.holder == new_name))
+  @note(:renamed_with_order, @model.world.queue.any(it => it.ordered_by == new_name))
 }
 
 fn proclamations_in(heard: Str) -> Int {
@@ -210,8 +239,8 @@ fn check_heard(before: Model, actor: Name, action: Action, hearer: Name, heard: 
 }
 
 // An ambition is rewarded as soon as it's true and its owner is on duty, and at no other time.
-fn Contest.check_honours(edit self, name: Name, before: State) {
-  (earlier, deputy) = (before.deputy(name), @game.state.deputy(name))
+fn Contest.check_honours(edit self, name: Name, earlier: Deputy) {
+  deputy = @game.state.deputy(name)
   if @model.is_on_duty(name) and @model.is_true(earlier.secret_ambition()) {
     expect deputy.honours == earlier.honours + 1 and not @model.is_true(deputy.secret_ambition())
     @model.favours.receive(name, 2)
@@ -226,6 +255,6 @@ test "the play of several deputies agrees with a plain model" (seed: u64) { _ = 
 
 test "a long game agrees with the model, and has all that's worth testing in it" {
   set_time_limit(120s)
-  events = play(1, 7_200)
+  events = play(2, 7_200)
   expect Event.all.filter(event => not events.has(event)) == []
 }

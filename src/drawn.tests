@@ -13,7 +13,20 @@ import ./things { Thing }
 
 pub const company: List<Name> = ["Ann", "Bo", "Cy", "Di"]
 
-pub type Step = act(Name, Action) | come_on(Name) | go_off(Name) | wait(Duration)
+// There are few to choose from, so a name that's given up is soon taken by someone else.
+const possible_names: List<Name> = ["Ann", "Bo", "Cy", "Di", "Ed", "Flo"]
+
+// What the company are called by now.
+pub fn names_in(state: State) -> List<Name> {
+  possible_names.filter(name => state.deputies.has(name))
+}
+
+pub type Step =
+  | act(Name, Action)
+  | rename(Name, Name)
+  | come_on(Name)
+  | go_off(Name)
+  | wait(Duration)
 
 pub fn pick<T: Copy>(edit rng: Rng, choices: [T]) -> T { choices[rng.below(choices.size)] }
 
@@ -24,14 +37,15 @@ pub fn endow(edit state: State) {
 
 pub fn next_step(edit rng: Rng, state: State) -> Step {
   palace = state.palace
-  name = pick(edit rng, company)
+  name = pick(edit rng, names_in(state))
   at = palace.find(:deputy(name)) else return :come_on(name)
-  match rng.below(48) {
+  match rng.below(50) {
     0 => :go_off(name)
     1 => :come_on(name)  // A second connection takes over.
     2..=6 => :wait(pick(edit rng, [999ms, 1s, 1s, 2s, 3s, 7s]))
     7 if rng.below(2) == 0 => :wait(29s)  // Nearly all of a reservation.
     7..=14 => :act(name, next_bargain(edit rng, state))
+    15..=16 => :rename(name, pick(edit rng, possible_names))
     else => :act(name, next_action(edit rng, palace, palace.people[at]))
   }
 }
@@ -42,7 +56,7 @@ fn next_bargain(edit rng: Rng, state: State) -> Action {
   someone = pick(edit rng, state.palace.people)
   match rng.below(10) {
     0 => :pay(someone.who, amount)
-    1..=2 => :pay(:deputy(pick(edit rng, company)), amount)
+    1..=2 => :pay(:deputy(pick(edit rng, names_in(state))), amount)
     3..=6 => :offer(amount, number, someone.room)
     7..=8 => :reserve(number)
     else => :release
@@ -52,7 +66,8 @@ fn next_bargain(edit rng: Rng, state: State) -> Action {
 fn next_action(edit rng: Rng, palace: Palace, me: Person) -> Action {
   is_apt = rng.below(5) > 0
   circle = palace.circle(me.room)
-  everyone = Courtier.all.map(each => Who.courtier(each)) + company.map(each => Who.deputy(each))
+  everyone =
+    Courtier.all.map(each => Who.courtier(each)) + possible_names.map(each => Who.deputy(each))
   near = palace.things_in(me.room)
     + circle.filter_map(person => person.holding)
     + Thing.all.filter(thing => thing.flower()?.bed == me.room)
@@ -75,7 +90,7 @@ fn next_action(edit rng: Rng, palace: Palace, me: Person) -> Action {
     20 => :arrange(named)
     21 => :say("psst")
     22 => :shout("psst")
-    else => :tell(pick(edit rng, company), "psst")
+    else => :tell(pick(edit rng, possible_names), "psst")
   }
 }
 

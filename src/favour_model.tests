@@ -77,3 +77,10 @@ pub fn FavourModel.keep_time(edit self, oldest: Int, now: Duration) {
     }
   }
 }
+
+pub fn FavourModel.rename(edit self, name: Name, new_name: Name) {
+  @to_spend[new_name] = @to_spend.swap_remove(name) else panic("they're on the roll")
+  @offers = @offers.map(it => if it.by == name { Offer { ..it, by: new_name } } else { it })
+  @bookings =
+    @bookings.map(it => if it.holder == name { Booking { ..it, holder: new_name } } else { it })
+}

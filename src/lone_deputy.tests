@@ -180,6 +180,7 @@ test "a lone deputy can achieve any ambition once a company has played and gone"
   for _ in 0..360 {
     match drawn.next_step(edit rng, game.state) {
       :act(name, action) => _ = game.play(name, drawn.line(action))
+      :rename(name, new_name) => _ = game.play(name, "rename {new_name}")
       :come_on(name) => duty.come_on(edit game.state, name, 2)
       :go_off(name) => duty.go_off(edit game.state, name)
       :wait(time) => game.wait(time)

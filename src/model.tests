@@ -88,6 +88,20 @@ pub fn Model.go_off(edit self, name: Name) {
   _ = @world.spots.swap_remove(:deputy(name))
 }
 
+// Returns whether it's allowed. Everyone on the roll has an entry in `to_spend`.
+pub fn Model.rename(edit self, name: Name, new_name: Name) -> Bool {
+  if @favours.to_spend.has(new_name) { return false }
+  @favours.rename(name, new_name)
+  @world.spots[:deputy(new_name)] = @spot(:deputy(name))
+  _ = @world.spots.swap_remove(:deputy(name))
+  if @breath_returns.swap_remove(name) is some(time) { @breath_returns[new_name] = time }
+  @world.queue = @world.queue.map(it => {
+    if it.ordered_by == name { Sneeze { ..it, ordered_by: new_name } } else { it }
+  })
+
+  true
+}
+
 fn Model.move(edit self, who: Who, room: Room, door: Room) {
   @world.spots[who] = Spot { ..@spot(who), room, door }
 }

@@ -6,8 +6,6 @@ import ./drawn { company, Step }
 import ./duty
 import ./game { Game }
 
-const rivals: List<Name> = ["Bo", "Cy", "Di"]
-
 const queries = [
   "look", "map", "who", "ambition", "gazette", "queue", "where ann", "where goose", "where crown",
   "favours",
@@ -20,20 +18,29 @@ fn game_where_ann_wants(ambition: Ambition) -> Game {
   game
 }
 
-// Takes a step, and returns all that Ann's rivals are told of it.
-fn shown(edit game: Game, step: Step) -> Text {
+fn rivals(game: Game, ann: Name) -> List<Name> {
+  drawn.names_in(game.state).filter(name => name != ann)
+}
+
+// Takes a step, and returns all that Ann's rivals are told of it. `ann` is her name by now.
+fn shown(edit game: Game, edit ann: Name, step: Step) -> Text {
   var text = ""
   match step {
     :act(name, action) => {
       reply = game.play(name, drawn.line(action))
-      if name != "Ann" { text.add(reply) }
+      if name != ann { text.add(reply) }
+    }
+    :rename(name, new_name) => {
+      reply = game.play(name, "rename {new_name}")
+      if name != ann { text.add(reply) }
+      if not game.state.deputies.has(ann) { ann = new_name }
     }
     :come_on(name) => duty.come_on(edit game.state, name, 2)
     :go_off(name) => duty.go_off(edit game.state, name)
     :wait(time) => game.wait(time)
   }
 
-  for name in rivals { text.add("\n{name}: {game.heard(name)}") }
+  for name in rivals(game, ann) { text.add("\n{name}: {game.heard(name)}") }
   text
 }
 
@@ -42,10 +49,11 @@ fn transcript(seed: u64, steps: Int, ambition: Ambition) -> List<Text> {
   // Each game draws the same ambitions for the rivals.
   with Random = FakeRandom { seed } {
     var game = game_where_ann_wants(ambition), rng = random.new(seed), texts = List<Text>()
+    var ann: Name = "Ann"
     for _ in 0..steps {
-      var text = shown(edit game, drawn.next_step(edit rng, game.state))
-      if game.state.deputy("Ann").honours > 0 { break }
-      (asker, query) = (drawn.pick(edit rng, rivals), drawn.pick(edit rng, queries))
+      var text = shown(edit game, edit ann, drawn.next_step(edit rng, game.state))
+      if game.state.deputy(ann).honours > 0 { break }
+      (asker, query) = (drawn.pick(edit rng, rivals(game, ann)), drawn.pick(edit rng, queries))
       if game.state.palace.deputies().has(asker) { text.add(game.play(asker, query)) }
       texts.push(text)
     }
@@ -78,20 +86,20 @@ const script = """
   """
 
 fn scripted_transcript(ambition: Ambition) -> List<Text> {
-  var game = game_where_ann_wants(ambition), texts = List<Text>()
+  var game = game_where_ann_wants(ambition), texts = List<Text>(), ann: Name = "Ann"
   for turn in script.lines() {
     (word, lines) = turn.cut(':')
     player = Name(word)
     for line in (lines else "").split(';') {
       reply = game.play(player, line)
       if player != "Ann" { texts.push(reply) }
-      for name in rivals { texts.push(game.heard(name)) }
+      for name in rivals(game, ann) { texts.push(game.heard(name)) }
     }
 
     game.wait(13s)
   }
 
-  texts.push(shown(edit game, :come_on("Ann")))
+  texts.push(shown(edit game, edit ann, :come_on("Ann")))
   texts
 }
 
