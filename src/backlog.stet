@@ -93,7 +93,20 @@ pub fn Backlog.provoke(edit self, kind: Kind, ordered_by: Name?) -> List<Sneeze>
   fit
 }
 
+// Whether this is `earlier` with another name on the sneezes that `name` ordered.
+pub spec fn Backlog.only_renamed(self, earlier: Backlog, name: Name, new_name: Name) -> Bool {
+  @announced == earlier.announced
+    and @vase == earlier.vase
+    and @waiting.size == earlier.waiting.size
+    and every i, was in earlier.waiting {
+      @waiting[i]
+        == if was.ordered_by == name { Sneeze { ..was, ordered_by: new_name } } else { was }
+    }
+}
+
 pub fn Backlog.rename(edit self, name: Name, new_name: Name) {
+  claim @only_renamed(old self, name, new_name)
+
   for edit sneeze in @waiting {
     if sneeze.ordered_by == name { sneeze.ordered_by = new_name }
   }

@@ -44,11 +44,12 @@ pub fn go_off(edit state: State, name: Name) {
   claim state.palace.entry(me.who) is none and state.palace.differs_only_in(before, me.who)
   claim state.palace.floor == palace.floor_after_drop(before.floor, me)
 
-  // Their room is remembered, and they keep their ambition and honours.
+  // Their room is remembered, and they keep their seal, ambition and honours.
   claim state.deputies.differs_only_at(old state.deputies, name)
   claim state.deputies.row(name) is some(deputy)
     and deputy.session is none
     and deputy.last_room == me.room
+    and deputy.imprint == was.imprint
     and deputy.honours == was.honours
     and deputy.secret_ambition() == was.secret_ambition()
 
@@ -71,6 +72,16 @@ pub fn dismiss(edit state: State, absent: [(Name, SessionId)]) {
   spec before = old state.palace
   claim state.backlog == old state.backlog and state.palace.bowing == before.bowing
   claim every each in before.floor { state.palace.floor.has(each) }
+
+  claim every each: Name {
+    state.deputies.row(each)?.imprint == (old state.deputies).row(each)?.imprint
+  }
+
+  // Reservations can only end.
+  claim every number: Int {
+    spec now = state.reservations.held.row(number)
+    now is none or now == (old state.reservations.held).row(number)
+  }
 
   // Nobody else is touched.
   claim every who: Who {

@@ -41,6 +41,8 @@ pub fn admit(edit connection: listener.Connection, session: SessionId) -> Admiss
     check_seal(name: name) returned _ or swear_in(name: name) returned _
   }
 
+  claim before duty.come_on(_, _, given) { given == session }
+
   connection.idle_timeout = time_to_answer
   screen.show(edit connection, greeting)
   for _ in 0..max_lines {

@@ -18,8 +18,8 @@ import ./presence { Presence }
 import ./renaming
 import ./rounds
 import ./secrecy
-import ./state { database }
-import ./talk
+import ./state { database, State }
+import ./talk { is_admitted }
 import ./views
 
 // Nothing else can learn anything of an ambition that hasn't been achieved. secrecy.stet and the
@@ -39,15 +39,26 @@ claim never uses duty.come_on except [gate.come_on]
 
 // A connection acts, asks and hears only as the deputy whom the gate let in on it, by that name or
 // by one that it has since given them.
-spec fn is_admitted(name: Name) -> Bool {
-  any gate.admit(_, _) returned admitted { admitted?.name == name }
-    or any talk.rename(_, _, _, _) returned reply { reply is :renamed(it) and it.name == name }
-}
-
 claim before actions.run(_, name, _, _, _) inside talk.handle_connection { is_admitted(name) }
 claim before renaming.rename(_, name, _) inside talk.handle_connection { is_admitted(name) }
 claim before views.answer(_, name, _) inside talk.handle_connection { is_admitted(name) }
 claim before News.since(_, _, name) inside talk.handle_connection { is_admitted(name) }
+
+// A name may since have passed to someone else. So at that very moment, the roll has to have it
+// down for the session with which the gate let this connection in.
+spec fn is_theirs(state: State, name: Name) -> Bool {
+  any gate.admit(_, session) returned _ { state.acts_for(session, name) }
+}
+
+claim before actions.run(state, name, _, _, _) inside talk.handle_connection {
+  is_theirs(state, name)
+}
+
+claim before renaming.rename(state, name, _) inside talk.handle_connection {
+  is_theirs(state, name)
+}
+
+claim before views.answer(state, name, _) inside talk.handle_connection { is_theirs(state, name) }
 
 data Options is cli.Cli {
   listen: net.Address,  // where players connect

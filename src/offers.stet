@@ -53,14 +53,58 @@ pub fn offer(edit state: State, name: Name, amount: Amount, number: Int, room: R
   state.tell_others(name, "{name} offers {terms}.")
 }
 
-// Looks up each offer that the deputy could have made, since the others' may be very many.
-pub fn rename(edit offers: Offers, backlog: Backlog, name: Name, new_name: Name) {
-  for sneeze in backlog.waiting {
-    for room in Room.all {
-      amount = offers.get((sneeze.number, name, room.name)) else continue
-      offers.remove((sneeze.number, name, room.name))
-      offers.insert((sneeze.number, new_name, room.name), amount)
+// Each offer that a deputy could have made. Looking these up passes over the others' offers, which
+// may be very many.
+pub fn possible_keys(backlog: Backlog, name: Name) -> List<OfferKey> {
+  claim every key in result { key.1 == name and backlog.is_waiting(key.0) }
+  claim every sneeze in backlog.waiting {
+    every room in Room.all { result.has((sneeze.number, name, Text(room.name))) }
+  }
+
+  backlog.waiting.flat_map(sneeze => Room.all.map(room => (sneeze.number, name, Text(room.name))))
+}
+
+// Whether `offers` is `earlier`, with those of `name` that are among `keys` put in `new_name`.
+pub spec fn are_renamed(
+  offers: Offers,
+  earlier: Offers,
+  keys: [OfferKey],
+  name: Name,
+  new_name: Name,
+) -> Bool {
+  every key: OfferKey {
+    spec source = (key.0, name, key.2)
+    spec is_moved = keys.has(source) and earlier.row(source) is not none
+    if is_moved and key.1 == name {
+      offers.row(key) is none
+    } else if is_moved and key.1 == new_name {
+      offers.row(key) == earlier.row(source) and earlier.row(key) is none
+    } else {
+      offers.row(key) == earlier.row(key)
     }
+  }
+}
+
+pub fn rename(edit state: State, name: Name, new_name: Name) {
+  require new_name != name
+  spec before = old state
+  claim are_renamed(
+    state.offers,
+    before.offers,
+    possible_keys(before.backlog, name),
+    name,
+    new_name,
+  )
+  claim conduct.surplus(before, state) == 0
+
+  keys = possible_keys(state.backlog, name)
+  for done, key in keys {
+    invariant are_renamed(state.offers, before.offers, keys[..done], name, new_name)
+    invariant conduct.surplus(before, state) == 0
+
+    amount = state.offers.get(key) else continue
+    state.offers.remove(key)
+    state.offers.insert((key.0, new_name, key.2), amount)
   }
 }
 

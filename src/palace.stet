@@ -165,8 +165,19 @@ pub fn Palace.leave(edit self, at: Size) {
   _ = @people.remove(at)
 }
 
+// Whether this is `earlier` with another name for the deputy at `at`, and no other change.
+pub spec fn Palace.only_renamed(self, earlier: Palace, at: Size, new_name: Name) -> Bool {
+  @floor == earlier.floor
+    and @bowing == earlier.bowing
+    and @people.size == earlier.people.size
+    and every i, was in earlier.people {
+      @people[i] == if i == at { Person { ..was, who: :deputy(new_name) } } else { was }
+    }
+}
+
 pub fn Palace.rename(edit self, at: Size, new_name: Name) {
   require at < @people.size and @people[at].who is :deputy(_) and @find(:deputy(new_name)) is none
+  claim @only_renamed(old self, at, new_name)
 
   @people[at].who = :deputy(new_name)
 }

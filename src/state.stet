@@ -96,7 +96,9 @@ pub State is saved_state.Stored {
     )
     proved require kept_once
 
-    tx.guard_rule("a seal goes on opening its deputy's name", conduct.keeps_seals(before, after))
+    kept_seals =
+      tx.keeps_rule("a seal goes on opening its deputy's name", conduct.keeps_seals(before, after))
+    proved require kept_seals
   }
 }
 

@@ -190,7 +190,7 @@ test "what's in a deputy's name can move to their new name, and to no other" {
   other = each(Name("Bo"), Name("Zed"))
   var sneezes = copy start, offered = copy start, reserved = copy start
   sneezes.backlog.rename(name, other)
-  offers.rename(edit offered.offers, start.backlog, name, other)
+  offers.rename(edit offered, name, other)
   reserved.reservations.rename(name, other)
   expect broken_rule(before, sneezes) == out_of_order
   expect broken_rule(before, offered) is some(rule) and rule.starts_with("an offer stands")

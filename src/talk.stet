@@ -10,12 +10,13 @@ import ./commands { Query }
 import ./deputies { SessionId }
 import ./gate
 import ./names { Name }
+import ./news { News }
 import ./presence
 import ./refusal { Refusal }
 import ./renaming
 import ./reserving
 import ./screen
-import ./state { database }
+import ./state { database, State }
 import ./views
 
 const max_line_size = 512
@@ -38,6 +39,12 @@ pub fn handle_connection(edit connection: listener.Connection) {
   }
 }
 
+// Whether the gate let this connection in under that name, or the connection has changed to it.
+pub spec fn is_admitted(name: Name) -> Bool {
+  any gate.admit(_, _) returned admitted { admitted?.name == name }
+    or any rename(_, _, _, _) returned reply { reply is :renamed(it) and it.name == name }
+}
+
 fn play(edit connection: listener.Connection) {
   session = presence.new_session()
   id = session.id
@@ -49,6 +56,8 @@ fn play(edit connection: listener.Connection) {
 
   // Each wait for a line, or for its turn, ends as soon as there's news.
   loop {
+    invariant is_admitted(name)
+
     if not catch_up(edit connection, name, id, edit seen) { return }
     watch = database.watch(state => state.news.latest() > seen)
     request =
@@ -86,6 +95,8 @@ fn catch_up(
   id: SessionId,
   edit seen: Int,
 ) -> Bool {
+  claim before News.since(_, _, reader) { State.acts_for(_, id, reader) returned true }
+
   (texts, latest) = {
     state = database.state()
     if not state.acts_for(id, name) {
@@ -127,7 +138,8 @@ type Reply = text(Text) | in_the_news | renamed(Renamed) | farewell
 // numbered `seen`, and only what comes after that is read under the new one.
 data Renamed { name: Name, unread: List<Text>, seen: Int }
 
-fn respond(name: Name, id: SessionId, seen: Int, line: [u8]) -> Reply {
+// This is inline so that the proofs of main.stet's claims can see where `name` came from.
+inline fn respond(name: Name, id: SessionId, seen: Int, line: [u8]) -> Reply {
   match commands.parse(line) {
     :query(query) => answer(name, id, query)
     :action(action) => {
@@ -148,6 +160,10 @@ fn respond(name: Name, id: SessionId, seen: Int, line: [u8]) -> Reply {
 }
 
 fn rename(name: Name, id: SessionId, seen: Int, new_name: Name) -> Reply {
+  claim if succeeds and result is :renamed(it) {
+    it.name == new_name and renaming.rename(name: name, new_name: new_name) returned _
+  }
+
   database.change(rules.no_caller(), (state, _) => {
     if not state.acts_for(id, name) { return Reply.in_the_news }
     (unread, latest) = (state.news.since(seen, name), state.news.latest())
@@ -165,6 +181,8 @@ fn forfeit_reservation(name: Name, id: SessionId) {
 }
 
 fn answer(name: Name, id: SessionId, query: Query) -> Reply {
+  claim result is not :renamed(_)
+
   state = database.state()
   if state.acts_for(id, name) { :text(views.answer(state, name, query)) } else { :in_the_news }
 }
