@@ -50,6 +50,20 @@ async def make_mischief(player, rng):
         ]))
 
 
+async def race_for_names(players, names):
+    """Each pair asks for the same name, of the greatest length. Returns everyone's names after."""
+    wanted = [names[i - i % 2].ljust(16, "z") for i in range(len(players))]
+    replies = await asyncio.gather(*(p.ask(f"rename {name}") for p, name in zip(players, wanted)))
+    after = [wanted[i] if "You are now" in reply else names[i] for i, reply in enumerate(replies)]
+    assert sorted(name for name in after if len(name) == 16) == sorted(set(wanted))
+
+    await asyncio.gather(*(player.ask("look") for player in players))
+    for player in players:
+        told = re.findall(r"now Deputy (\w+)\.", player.transcript)
+        assert sorted(told) == sorted(set(wanted)), told
+    return after
+
+
 async def survey(player):
     """The whole queue, and the room that each treasure is in."""
     await asyncio.sleep(1)
@@ -75,7 +89,7 @@ async def fill_the_palace():
     began = time.monotonic()
     await asyncio.gather(*(player.ask(LONGEST_SHOUT) for player in active))
     await asyncio.gather(*(make_mischief(p, random.Random(i)) for i, p in enumerate(active)))
-    await asyncio.gather(*(player.ask("look") for player in active))
+    new_names = await race_for_names(active, names)
     print(f"{len(active)} deputies played for {time.monotonic() - began:.1f} s")
 
     queue, rooms = await survey(players[0])
@@ -86,7 +100,9 @@ async def fill_the_palace():
         assert list(map(int, heard)) == announced, heard
         assert player.transcript.count("ah !!") + player.transcript.count("  !!") == len(active)
     assert sum(player.transcript.count("You proclaim") for player in active) == len(announced)
-    return re.search(r"Depaa [0-9a-f]{32}", players[0].transcript)[0], (queue, rooms), players
+    winner = 0 if new_names[0] != names[0] else 1
+    seal = re.search(r" ([0-9a-f]{32})", players[winner].transcript)[1]
+    return f"{new_names[winner]} {seal}", (queue, rooms), players
 
 
 async def main():

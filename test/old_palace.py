@@ -25,14 +25,14 @@ class Player:
 
 
 @contextlib.contextmanager
-def di_on_a_new_server():
+def di_on_a_new_server(name="Di"):
     command = [os.environ["PROGRAM"], "--listen", f"127.0.0.1:{PORT}", "--data", "data"]
     with subprocess.Popen(command, stdout=subprocess.PIPE) as server:
         try:
             assert b"listening" in server.stdout.readline()
             with socket.create_connection(("127.0.0.1", PORT), 60) as connection:
                 di = Player(connection)
-                di.expect("di di", "Welcome back")
+                di.expect(f"{name} di", "Welcome back")
                 yield di
         finally:
             server.kill()
@@ -51,3 +51,8 @@ with di_on_a_new_server() as di:
 
 with di_on_a_new_server() as di:
     di.expect("who", "(4 honours), 8 favours")
+    di.expect("rename Dinah", "You are now Deputy Dinah.")
+
+with di_on_a_new_server("Dinah") as di:
+    di.expect("who", "Dinah, Groom of the Handkerchief (4 honours), 8 favours")
+    di.expect("gazette", "Dinah: 4")
