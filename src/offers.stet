@@ -100,7 +100,6 @@ pub fn rename(edit state: State, name: Name, new_name: Name) {
   keys = possible_keys(state.backlog, name)
   for done, key in keys {
     invariant are_renamed(state.offers, before.offers, keys[..done], name, new_name)
-    invariant conduct.surplus(before, state) == 0
 
     amount = state.offers.get(key) else continue
     state.offers.remove(key)

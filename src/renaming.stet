@@ -55,6 +55,8 @@ pub fn rename(edit state: State, name: Name, new_name: Name) {
 
   offers.rename(edit state, name, new_name)
   state.rename_on_roll(name, new_name)
+
+  // allow(slow-guard): it looks once through the people in the palace, who are about 200 at most.
   state.palace.rename(state.position(name), new_name)
   state.backlog.rename(name, new_name)
   state.gazette.rename(name, new_name)

@@ -56,6 +56,7 @@ fn play(edit connection: listener.Connection) {
 
   // Each wait for a line, or for its turn, ends as soon as there's news.
   loop {
+    // Only a change that this connection has saved gives it another name.
     invariant is_admitted(name)
 
     if not catch_up(edit connection, name, id, edit seen) { return }
