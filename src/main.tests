@@ -493,9 +493,17 @@ test "two bows overlap, and each outlasts a power failure and ends in its own ti
 }
 
 // The real server, on a new palace in which Ann has four favours, Bo two and Cy none.
-fn with_bargainers(scenario: fn()) {
+fn with_three_in_hall(scenario: fn()) {
   scenarios.run(serve_bargainers, settings: ["--listen", "127.0.0.1:8090"], () => {
     for name in ["Ann", "Bo", "Cy"] { _ = come_back(name, name) }
+    for name in ["Ann", "Bo"] { _ = receive(name) }
+    scenario()
+  })
+}
+
+// The same, with Cy in the garden.
+fn with_bargainers(scenario: fn()) {
+  with_three_in_hall(() => {
     _ = send("Cy", "pantry\ngarden")
     for name in ["Ann", "Bo"] { _ = receive(name) }
     scenario()
@@ -785,5 +793,24 @@ test "a deputy's 20 returns follow them to a new name, and don't pass to the old
     expect send("last", pass.replace("Ann", "Anna")).ends_with("Wait a minute.")
     close("Ann")
     expect send("newcomer", swear_in("Ann")).contains("Welcome back")
+  })
+}
+
+test "news that comes just as a connection is taken over reaches one of the two" {
+  (line, news) = each(("proclaim", "Bo proclaims No. 1,"), ("tell Ann hello", "from Bo: hello"))
+  with_three_in_hall(() => {
+    _ = receive("second")
+    turns = [("Bo", line), ("second", "Ann ann")]
+    replies = simulate(only: [], () => tasks.map(turns, ((name, typed)) => send(name, typed)))
+    expect (receive("Ann") + replies[1] + receive("second")).count(news) == 1
+  })
+}
+
+test "a deputy who went off duty isn't told what they missed" {
+  with_three_in_hall(() => {
+    _ = send("Ann", "quit")
+    expect receive("Bo") == "Deputy Ann goes off duty."
+    _ = send("Bo", "proclaim")
+    expect not (come_back("second", "Ann") + receive("second")).contains("No. 1,")
   })
 }
