@@ -814,3 +814,54 @@ test "a deputy who went off duty isn't told what they missed" {
     expect not (come_back("second", "Ann") + receive("second")).contains("No. 1,")
   })
 }
+
+// Things that all happen at once, while Bo proclaims and Cy shouts. Ann may swap her name between
+// Ann and Anna, and her seal is shown on new connections under either.
+data Scramble { is_renaming: Bool, shown_as: List<Alias> } where shown_as.size <= 2
+type Alias = ann | anna
+type Scrambles = List<Scramble> where it.size <= 4
+
+fn news_for_everyone(text: Str) -> List<Str> {
+  text.lines().filter(line => line.contains("Bo proclaims") or line.starts_with("Cy shouts"))
+}
+
+// Returns all that Ann's connections were sent, in the order that they took over.
+fn heard_through(scrambles: [Scramble]) -> Text {
+  var current = "Ann", other_name = "Anna", heard = ""
+  for round, scramble in scrambles {
+    var turns: List<(Text, Text)> = [
+      ("Bo", "proclaim"),
+      ("Cy", "shout {round}a\nshout {round}b"),
+      (current, if scramble.is_renaming { "rename {other_name}" } else { "who" }),
+    ]
+
+    for i, alias in scramble.shown_as { turns.push(("seat-{round}-{i}", "{alias.name} ann")) }
+    replies =
+      tasks.map(turns, ((seat, line)) => (copy seat, "{send(seat, line)}\n{receive(seat)}\n"))
+    if replies[2].1.contains("You are now") {
+      other_name = if other_name == "Ann" { "Anna" } else { "Ann" }
+    }
+
+    heard.add(replies[2].1)
+    admitted = replies.filter(((_, text)) => text.contains("Welcome back"))
+    for (seat, text) in admitted.sorted_by(((_, text)) => not text.contains("takes over")) {
+      heard.add(text)
+      current = seat
+    }
+
+    wait(13s)
+  }
+
+  heard + receive(current)
+}
+
+test "however her connections change, a deputy hears just what a bystander does" (
+  scrambles: Scrambles,
+) {
+  with_three_in_hall(() => {
+    _ = swear_in("Di")
+    heard = simulate(only: [], () => heard_through(scrambles))
+    expect news_for_everyone(heard) == news_for_everyone(receive("Di"))
+    expect news_for_everyone(heard).size == 3 * scrambles.size
+  })
+}
