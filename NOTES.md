@@ -16,6 +16,8 @@ None.
    those spent on reservations always come to two for each honour in the palace.
 8. A change of name that I was told of survives a crash. My seal always opens exactly one name.
 9. No two deputies ever have the same name, even if both ask for it at once.
+10. While I'm connected and on duty, I hear every sneeze once and in order, even if I change
+    connections.
 
 ## Other rules that a player would notice
 **The queue**
@@ -25,7 +27,7 @@ None.
   four in five of those are of the vase's kind, and the fifth goes through the kinds in turn.
 - Arranging flowers adds three sneezes at once, or as many as fit in a queue of 60. Anyone may
   proclaim them. If none fit, the flowers are still used up, and still change the vase.
-- A sneeze is heard by those who are connected when it's saved. A deputy who comes back isn't told
+- A sneeze is heard by those who are on duty when it's saved. A deputy who went off duty isn't told
   of those that they missed.
 - `proclaim KIND` spends nothing unless the oldest sneeze is of that kind.
 - A deputy can proclaim once in three seconds. A room hears no sneeze during a bow, or for three
@@ -90,11 +92,13 @@ None.
 **Deputies**
 - A name is 2 to 16 letters, A to Z, in either case, and can't be that of a room, a thing or a
   courtier, or one of a few common words. A lost seal can't be replaced.
-- Showing a seal on a second connection ends the first.
+- Showing a seal on a second connection ends the first. After its welcome, the second gets whatever
+  news hadn't yet been sent to the first.
 - A deputy who disconnects, or is connected when the server stops, leaves what they held on the
   floor, and their flowers wilt. They come back to the same room, by its main door, with the same
   ambition and honours. One who is back before they're missed, which takes up to a fifth of a
-  second, keeps their place and their hold, as does one who takes over from another connection.
+  second, keeps their place, their hold and their unsent news, as does one who takes over from
+  another connection.
 - An ambition is drawn at random from those that aren't yet true. It's achieved whoever brings it
   about, and is then made public and replaced. For a deputy who's away, it has to be true still when
   they come back.

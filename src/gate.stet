@@ -31,13 +31,10 @@ const greeting = """
   What is your name? (If you've served before, give your name and your seal.)
   """
 
-// A deputy who has just come on duty. Their news starts after the notice numbered `seen`.
-pub data Admission { name: Name, seen: Int }
-
 // Puts the visitor on duty, with this session. Returns none if they leave, or never give a name
 // that will do.
-pub fn admit(edit connection: listener.Connection, session: SessionId) -> Admission? {
-  claim if succeeds and result is some(Admission { name, .. }) {
+pub fn admit(edit connection: listener.Connection, session: SessionId) -> Name? {
+  claim if succeeds and result is some(name) {
     check_seal(name: name) returned _ or swear_in(name: name) returned _
   }
 
@@ -74,35 +71,35 @@ fn identify(
   session: SessionId,
   word: Str,
   given: Str?,
-) -> Admission {
+) -> Name {
   name = commands.parse_own_name(word)
-  seal = given else return let_in(name, swear_in(edit connection, name), session)
+  seal = given else {
+    let_in(name, swear_in(edit connection, name), session)
+    return name
+  }
+
   check_seal(auth_throttle.from_conn(connection.socket), database.state(), name, seal)
   if not rate.spend(returns, Imprint(seal).hex(), 1) {
     fail Refusal("The porter is dizzy. Wait a minute.")
   }
 
-  admission = let_in(name, seal, session)
+  let_in(name, seal, session)
   screen.show(edit connection, "Welcome back, Deputy {name}.")
-  admission
+  name
 }
 
-fn let_in(name: Name, seal: Str, session: SessionId) -> Admission {
-  seen = database.change(rules.no_caller(), (state, _) => come_on(edit state, name, seal, session))
-  Admission { name, seen }
+fn let_in(name: Name, seal: Str, session: SessionId) {
+  database.change(rules.no_caller(), (state, _) => come_on(edit state, name, seal, session))
 }
 
-// Returns the number of the last notice before they came on duty.
-fn come_on(edit state: State, name: Name, seal: Str, session: SessionId) -> Int {
+fn come_on(edit state: State, name: Name, seal: Str, session: SessionId) {
   claim before duty.come_on(current, admitted, _) {
     admitted == name and current.deputies.row(name) is some(deputy) and deputy.imprint.matches(seal)
   }
 
   // Since the porter looked, the name may have been given up, and taken by someone else.
   if not opens(state, name, seal) { fail wrong_seal(name) }
-  seen = state.news.latest()
   duty.come_on(edit state, name, session)
-  seen
 }
 
 fn opens(state: State, name: Name, seal: Str) -> Bool {

@@ -17,7 +17,7 @@ test "other people's forgeries don't shut out a deputy who shares their address"
 test "a seal that the porter has accepted doesn't open a name that has since been given up" {
   var state = State.new()
   state.swear_in("Ann", Imprint("hers"))
-  _ = come_on(edit state, "Ann", "hers", 1)
+  come_on(edit state, "Ann", "hers", 1)
   renaming.rename(edit state, "Ann", "Anna")
   if each(false, true) { state.swear_in("Ann", Imprint("a newcomer's")) }
   expect come_on(edit state, "Ann", "hers", 2) fails Refusal { .. }

@@ -8,6 +8,7 @@ import tasks
 import server/listener
 import server/saved_state
 import ./actions
+import ./bookmarks { Bookmarks }
 import ./deputies { Deputy }
 import ./duty
 import ./gate
@@ -85,7 +86,8 @@ fn main() {
   options = cli.read<Options>("sneezes")
   folder: Path = options.data?.path() else "data"
   with saved_state.Store = database.open_in(folder, saved_state.Options {}),
-      Presence = presence.new() {
+      Presence = presence.new(),
+      Bookmarks = bookmarks.new() {
     database.upkeep().run(() => serve(options.listen))
   }
 }

@@ -865,3 +865,19 @@ test "however her connections change, a deputy hears just what a bystander does"
     expect news_for_everyone(heard).size == 3 * scrambles.size
   })
 }
+
+test "old news isn't sent again to a deputy who comes back, or to their name's next owner" {
+  (leaving, connection, line) = each(
+    ("quit", "second", "Ann ann"),
+    ("rename Anna", "visitor", "Ann"),
+    ("rename Anna", "Cy", "rename Ann"),
+  )
+
+  with_three_in_hall(() => {
+    _ = send("Bo", "tell Ann psst")
+    expect send("Ann", leaving).contains("psst")
+    wait(1s)
+    reply = send(connection, line)
+    expect reply.contains("Deputy Ann.") and not reply.contains("psst")
+  })
+}

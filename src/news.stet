@@ -1,6 +1,6 @@
 // What deputies are to be told. It's added in the change that it describes, so nobody hears of
-// anything that wasn't saved, and everyone hears things in the same order. Each connection keeps
-// its own place in it, so a slow one holds up nobody else.
+// anything that wasn't saved, and everyone hears things in the same order. Each deputy has their
+// own bookmark in it, so a slow one holds up nobody else.
 import server/store
 import ./backlog { Kind, Sneeze }
 import ./names { Name }
@@ -25,6 +25,8 @@ pub type News {
   // The latest notice of a proclamation, which `State.rules` compares with the queue. It's a table
   // of one row, since other fields are saved.
   last_proclaimed: store.Table<Int, Notice, store.Unsaved> = store.Table(),
+  // The last notice before each deputy came on duty, or took their present name.
+  starts: store.Table<Name, Int, store.Unsaved> = store.Table(),
 }
 
 pub News is store.Tables
@@ -35,6 +37,14 @@ pub fn News.new() -> News { News {} }
 pub fn News.latest(self) -> Int { @notices.all().reversed().limit(1).keys().first() else 0 }
 
 pub fn News.last_proclamation(self) -> Notice? { @last_proclaimed.get(0) }
+
+// What was addressed to this name up to now isn't for whoever is on duty under it from now on.
+pub fn News.subscribe(edit self, name: Name) { @starts.put(name, @latest()) }
+
+pub fn News.unsubscribe(edit self, name: Name) { @starts.remove(name) }
+
+// A deputy's news starts after this notice. It's 0 for one who was on duty when the server started.
+pub fn News.start_for(self, name: Name) -> Int { @starts.get(name) else 0 }
 
 // Whether each sneeze in `earlier` is still here, if its number is above `after`.
 spec fn News.keeps_sneezes(self, earlier: News, after: Int) -> Bool {

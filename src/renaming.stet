@@ -61,6 +61,8 @@ pub fn rename(edit state: State, name: Name, new_name: Name) {
   state.backlog.rename(name, new_name)
   state.gazette.rename(name, new_name)
   state.reservations.rename(name, new_name)
+  state.unsubscribe(name)
+  state.subscribe(new_name)
 
   state.tell(
     new_name,

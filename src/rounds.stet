@@ -1,6 +1,7 @@
 // The work that no command asks for.
 import tasks
 import server/rules
+import ./bookmarks { Bookmarks }
 import ./duty
 import ./etiquette
 import ./presence { Presence }
@@ -21,6 +22,7 @@ pub fn run() {
 
 fn make_round() {
   dismiss_absent_deputies()
+  Bookmarks.keep_only(Set.of(database.state().palace.deputies()))
   end_overdue_reservation()
   if etiquette.finished_bows(database.state(), Clock.now()).is_empty() { return }
   database.change(rules.no_caller(), (state, tx) => etiquette.end_finished_bows(edit state, tx.now))

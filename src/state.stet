@@ -188,6 +188,10 @@ pub spec fn State.has_only_news_since(self, earlier: State) -> Bool {
   identical(self, State { ..earlier, news: @news })
 }
 
+pub fn State.subscribe(edit self, name: Name) { @news.subscribe(name) }
+
+pub fn State.unsubscribe(edit self, name: Name) { @news.unsubscribe(name) }
+
 pub fn State.tell(edit self, name: Name, text: Str) { @news.post([name], text) }
 
 pub fn State.tell_everyone(edit self, text: Str) { @news.post(@palace.deputies(), text) }

@@ -6,6 +6,7 @@ import server/listener
 import server/rules
 import server/saved_state
 import ./actions
+import ./bookmarks { Bookmarks }
 import ./commands { Query }
 import ./deputies { SessionId }
 import ./gate
@@ -41,15 +42,14 @@ pub fn handle_connection(edit connection: listener.Connection) {
 
 // Whether the gate let this connection in under that name, or the connection has changed to it.
 pub spec fn is_admitted(name: Name) -> Bool {
-  any gate.admit(_, _) returned admitted { admitted?.name == name }
+  any gate.admit(_, _) returned admitted { admitted == name }
     or any rename(_, _, _, _) returned reply { reply is :renamed(it) and it.name == name }
 }
 
 fn play(edit connection: listener.Connection) {
   session = presence.new_session()
   id = session.id
-  admission = gate.admit(edit connection, id) else return
-  var name = admission.name, seen = admission.seen
+  var name = gate.admit(edit connection, id) else return
   var allowance = Bucket.full(pace, Clock.monotonic()), is_too_long = false
   var held_back: List<u8>? = none
   connection.idle_timeout = options.idle_timeout
@@ -59,7 +59,7 @@ fn play(edit connection: listener.Connection) {
     // Only a change that this connection has saved gives it another name.
     invariant is_admitted(name)
 
-    if not catch_up(edit connection, name, id, edit seen) { return }
+    seen = catch_up(edit connection, name, id) else return
     watch = database.watch(state => state.news.latest() > seen)
     request =
       held_back.take() else read_line(edit connection, edit is_too_long, watch) else continue
@@ -81,7 +81,6 @@ fn play(edit connection: listener.Connection) {
       :in_the_news => {}
       :renamed(renamed) => {
         name = renamed.name
-        seen = renamed.seen
         for text in renamed.unread { screen.show(edit connection, text) }
       }
       :farewell => return screen.show(edit connection, "You go off duty. Bless you.")
@@ -89,28 +88,25 @@ fn play(edit connection: listener.Connection) {
   }
 }
 
-// Sends the deputy their news. Returns false if another connection has taken over.
-fn catch_up(
-  edit connection: listener.Connection,
-  name: Name,
-  id: SessionId,
-  edit seen: Int,
-) -> Bool {
+// Sends the deputy their news, and returns the number of the latest notice. Returns none if another
+// connection has taken over.
+fn catch_up(edit connection: listener.Connection, name: Name, id: SessionId) -> Int? {
   claim before News.since(_, _, reader) { State.acts_for(_, id, reader) returned true }
 
   (texts, latest) = {
     state = database.state()
     if not state.acts_for(id, name) {
       screen.show(edit connection, relieved)
-      return false
+      return none
     }
 
+    // There's no wait since that check, so only the connection that's in charge moves the bookmark.
+    seen = max(Bookmarks.advance(name, state.news.latest()), state.news.start_for(name))
     (state.news.since(seen, name), state.news.latest())
   }
 
-  seen = latest
   for text in texts { screen.show(edit connection, text) }
-  true
+  latest
 }
 
 // Returns none if there's news first, or if the line is too long. Such a line is dropped a piece at
@@ -135,9 +131,8 @@ fn read_line(
 
 type Reply = text(Text) | in_the_news | renamed(Renamed) | farewell
 
-// News is addressed by name. So `unread` is the last of it for the old name, up to the notice
-// numbered `seen`, and only what comes after that is read under the new one.
-data Renamed { name: Name, unread: List<Text>, seen: Int }
+// News is addressed by name, and `unread` is the last of it for the old one.
+data Renamed { name: Name, unread: List<Text> }
 
 // This is inline so that the proofs of main.stet's claims can see where `name` came from.
 inline fn respond(name: Name, id: SessionId, seen: Int, line: [u8]) -> Reply {
@@ -167,9 +162,9 @@ fn rename(name: Name, id: SessionId, seen: Int, new_name: Name) -> Reply {
 
   database.change(rules.no_caller(), (state, _) => {
     if not state.acts_for(id, name) { return Reply.in_the_news }
-    (unread, latest) = (state.news.since(seen, name), state.news.latest())
+    unread = state.news.since(seen, name)
     renaming.rename(edit state, name, new_name)
-    :renamed(Renamed { name: new_name, unread, seen: latest })
+    :renamed(Renamed { name: new_name, unread })
   })
 }
 
