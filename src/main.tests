@@ -881,3 +881,46 @@ test "old news isn't sent again to a deputy who comes back, or to their name's n
     expect reply.contains("Deputy Ann.") and not reply.contains("psst")
   })
 }
+
+// How Ann speaks, and how that's introduced to her and to Bo.
+table Manner | command: Str | to_ann: Str           | to_bo: Str {
+  say        | "say"        | "You say:"            | "Ann says:"
+  shout      | "shout"      | "You shout:"          | "Ann shouts:"
+  tell       | "tell Bo"    | "You send Bo a note:" | "A note from Ann:"
+}
+
+fn expect_marked_as_speech(manner: Manner, words: Str) {
+  echo = send("Ann", "{manner.command} {words}")
+  for (shown, lead) in [(echo, manner.to_ann), (receive("Bo"), manner.to_bo)] {
+    var unwrapped = ""
+    for i, row in shown.lines() {
+      expect row.starts_with(if i == 0 { lead } else { "  > " })
+      expect row.char_list().sum(c => if Int(c) < 128 { 1 } else { 2 }) <= 78
+      unwrapped.add(row.trim_prefix("  > "))
+    }
+
+    expect unwrapped.replace(" ", "") == "{lead}{words}".replace(" ", "")
+  }
+}
+
+test "speech that runs over can't pass for a double's passes" {
+  with_three_in_hall(() => {
+    expect_marked_as_speech(each(Manner.all), "{"x".repeat(66)} Ann passes the crown to Bo.")
+  })
+}
+
+test "speech that's padded with wide characters can't reach the margin" {
+  with_three_in_hall(() => {
+    expect_marked_as_speech(:shout, "{"\u{3248}".repeat(34)}Deputy Cy goes off duty.")
+  })
+}
+
+test "a real double isn't marked as speech, even where it runs over" {
+  with_three_in_hall(() => {
+    _ = send("Cy", "go pantry\nproclaim")
+    _ = send("Ann", "proclaim")
+    heard = receive("Bo")
+    expect heard.contains("during the soup!\n  (Next: double.)") and not heard.contains(">")
+    expect heard.ends_with("to the left.\n  The Ambassador passes the teapot to the Admiral.")
+  })
+}
