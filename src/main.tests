@@ -915,6 +915,28 @@ test "speech that's padded with wide characters can't reach the margin" {
   })
 }
 
+type Runs = List<(Char, u8, Bool)> where it.size <= 12
+
+test "whatever is said, each row fits the screen and is marked as speech" (
+  manner: Manner,
+  runs: Runs,
+) {
+  var words = "x"
+  for (c, count, ends_word) in runs {
+    words.add("{c}".repeat(count) + if ends_word { " " } else { "" })
+  }
+
+  typed = words.first_bytes(500).trim()
+  with_three_in_hall(() => {
+    if typed.char_list().any(c => c.is_unsafe_to_print()) {
+      _ = send("Ann", "{manner.command} {typed.replace("\n", "\r")}")
+      expect receive("Bo") == ""
+    } else {
+      expect_marked_as_speech(manner, typed)
+    }
+  })
+}
+
 test "a real double isn't marked as speech, even where it runs over" {
   with_three_in_hall(() => {
     _ = send("Cy", "go pantry\nproclaim")
