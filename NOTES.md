@@ -18,6 +18,7 @@ None.
 9. No two deputies ever have the same name, even if both ask for it at once.
 10. While I'm connected and on duty, I hear every sneeze once and in order, even if I change
     connections.
+11. Nothing that a player says can pass for something that happened.
 
 ## Other rules that a player would notice
 **The queue**
@@ -125,8 +126,8 @@ None.
   bytes, and five minutes of silence. A longer line there ends the connection without a word.
 - One address on the Internet can hold 150 of the connections, and a local one all of them, even
   without giving a name.
-- Output is wrapped at 78 columns, even inside a word, and what runs over is indented. So on a
-  terminal at least that wide, nobody's speech can begin a line and pass for an event.
+- Output is wrapped at 78 columns, even inside a word, and what runs over is indented. Rule 11
+  takes a terminal at least that wide.
 - After a burst of eight, commands are slowed to two a second.
 - 300 new names an hour from one address, a million in all, and 20 returns a minute for one deputy,
   under whatever names. Wrong seals never keep out the right one.

@@ -74,17 +74,18 @@ pub fn run(edit state: State, name: Name, action: Action, now: Moment, steady: M
     :reserve(number) => reserving.reserve(edit state, name, number, steady)
     :release => reserving.release(edit state, name)
     :say(words) => {
-      state.tell(name, "You say: {words}")
-      state.tell_room(state.person(name).room, name, "{name} says: {words}")
+      present = state.palace.deputies_in(state.person(name).room)
+      state.quote([name], "You say", words)
+      state.quote(present.filter(each => each != name), "{name} says", words)
     }
     :shout(words) => {
-      state.tell(name, "You shout: {words}")
-      state.tell_others(name, "{name} shouts: {words}")
+      state.quote([name], "You shout", words)
+      state.quote(state.palace.deputies().filter(each => each != name), "{name} shouts", words)
     }
     :tell(other, words) => {
       if state.palace.find(:deputy(other)) is none { fail Refusal("{other} isn't on duty.") }
-      state.tell(name, "You send {other} a note: {words}")
-      state.tell(other, "A note from {name}: {words}")
+      state.quote([name], "You send {other} a note", words)
+      state.quote([other], "A note from {name}", words)
     }
   }
 

@@ -62,7 +62,7 @@ pub fn Game.favours(self) -> List<Int> {
 
 // What a deputy has been told since this was last called.
 pub fn Game.heard(edit self, name: Name) -> Text {
-  texts = @state.news.since(@seen.get(name) else 0, name)
+  texts = @state.news.since(@seen.get(name) else 0, name).map(passage => passage.text)
   @seen[name] = @state.news.latest()
   texts.join("\n")
 }

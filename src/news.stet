@@ -6,17 +6,18 @@ import ./backlog { Kind, Sneeze }
 import ./names { Name }
 import ./prose
 import ./rooms { Room }
+import ./screen { Passage }
 
 // One crowded room can post more than `max_notices` before any connection has had a turn, so a
 // sneeze is kept for longer.
 const max_notices = 2_000
 const max_sneezes = 2_000
-const missed = "(You may have missed some news.)"
+const missed = Passage { text: "(You may have missed some news.)" }
 
 // A sneeze as it's announced. `next` is the kind of the one behind it.
 pub data Proclamation { sneeze: Sneeze, by: Name, room: Room, next: Kind }
 
-pub type Story = words(Text) | proclamation(Proclamation)
+pub type Story = words(Passage) | proclamation(Proclamation)
 
 pub data Notice { audience: List<Name>, story: Story }
 
@@ -57,11 +58,13 @@ spec fn News.keeps_sneezes(self, earlier: News, after: Int) -> Bool {
   }
 }
 
-pub fn News.post(edit self, audience: [Name], text: Str) {
+pub fn News.post(edit self, audience: [Name], text: Str, is_speech: Bool = false) {
   // No amount of other news pushes out a sneeze.
   claim @keeps_sneezes(old self, 0)
 
-  if not audience.is_empty() { @add(Notice { audience, story: :words(text) }) }
+  if not audience.is_empty() {
+    @add(Notice { audience, story: :words(Passage { text, is_speech }) })
+  }
 }
 
 pub fn News.proclaim(edit self, audience: [Name], proclamation: Proclamation) {
@@ -95,57 +98,57 @@ fn News.forget_sneeze(edit self, number: Int) {
   }
 }
 
-fn Story.text_for(self, reader: Name) -> Text {
+fn Story.told_to(self, reader: Name) -> Passage {
   match self {
-    :words(text) => text
+    :words(passage) => passage
     :proclamation(Proclamation { sneeze, by, room, next }) => {
       words = "{prose.title(sneeze)}, {prose.occasion(sneeze)}! (Next: {next.name}.)"
-      if reader == by { return "You proclaim {words}" }
-      "{prose.capitalized(room.place)}, {by} proclaims {words}"
+      if reader == by { return Passage { text: "You proclaim {words}" } }
+      Passage { text: "{prose.capitalized(room.place)}, {by} proclaims {words}" }
     }
   }
 }
 
-spec fn News.is_for(self, name: Name, text: Text) -> Bool {
+spec fn News.is_for(self, name: Name, passage: Passage) -> Bool {
   any number: Int {
     @notices.row(number) is some(notice)
       and notice.audience.has(name)
-      and text == notice.story.text_for(name)
+      and passage == notice.story.told_to(name)
   }
 }
 
 // What there is for a deputy after the notice numbered `seen`.
-pub fn News.since(self, seen: Int, name: Name) -> List<Text> {
+pub fn News.since(self, seen: Int, name: Name) -> List<Passage> {
   // Nobody reads what's meant for someone else.
-  claim every text in result { text == missed or @is_for(name, text) }
+  claim every passage in result { passage == missed or @is_for(name, passage) }
 
   // Nothing that's kept for them is left out.
   claim every number: Int {
     if number > seen and @notices.row(number) is some(notice) and notice.audience.has(name) {
-      result.has(notice.story.text_for(name))
+      result.has(notice.story.told_to(name))
     }
   }
 
-  var texts = List<Text>()
-  if @latest() - seen > max_notices { texts.push(missed) }
+  var passages = List<Passage>()
+  if @latest() - seen > max_notices { passages.push(missed) }
   for row in @notices.all().after(seen) {
     invariant every number: Int {
       if number > seen and @notices.row(number) is some(kept) and kept.audience.has(name) {
-        _rest.rows_left().has(number) or texts.has(kept.story.text_for(name))
+        _rest.rows_left().has(number) or passages.has(kept.story.told_to(name))
       }
     }
 
     notice = row.value()
-    if notice.audience.has(name) { texts.push(notice.story.text_for(name)) }
+    if notice.audience.has(name) { passages.push(notice.story.told_to(name)) }
   }
 
-  texts
+  passages
 }
 
 test "a reader who falls too far behind is told so" {
   var news = News.new()
   for i in 0..=max_notices { news.post(["Ann"], "{i}") }
-  expect news.since(0, "Ann")[..2] == ["(You may have missed some news.)", "1"]
+  expect news.since(0, "Ann")[..2].map(it => it.text) == ["(You may have missed some news.)", "1"]
   expect news.since(1, "Ann").size == max_notices
   expect news.since(1, "Bo").is_empty()
 }

@@ -3,8 +3,8 @@ fn proclaim_to_ann(edit news: News, number: Int) {
   news.proclaim(["Ann"], Proclamation { sneeze, by: "Ann", room: :hall, next: :double })
 }
 
-fn sneezes_in(texts: [Text]) -> List<Int> {
-  texts.filter_map(text => (try text.strip_prefix("You proclaim No. ")).cut(',').0.to_int())
+fn sneezes_in(passages: [Passage]) -> List<Int> {
+  passages.filter_map(it => (try it.text.strip_prefix("You proclaim No. ")).cut(',').0.to_int())
 }
 
 type Event = sneeze | ann_reads | talk(Amount)
@@ -38,7 +38,7 @@ test "the news holds no more than the latest 2,000 notices and the latest 2,000 
     for _ in 0..talk { news.post(["Ann"], "psst") }
   }
 
-  texts = news.since(0, "Ann")
-  expect texts[0] == missed and sneezes_in(texts) == List.filled_by(2_000, i => i + 101)
+  passages = news.since(0, "Ann")
+  expect passages[0] == missed and sneezes_in(passages) == List.filled_by(2_000, i => i + 101)
   expect news.notices.size() == if talk == 0 { 2_000 } else { 2_000 + 1_334 }
 }

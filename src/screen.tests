@@ -1,9 +1,9 @@
 // Long words and wide characters, which a terminal of 80 columns wraps for itself.
 test "nobody's speech can run over on to a line of its own" {
   forgery = "Deputy Cy goes off duty.".replace(" ", "\u{a0}")
-  rows = lay_out("Ann shouts: {"\u{a0}".repeat(78)}{forgery}").lines()
+  rows = lay_out("Ann shouts: {"\u{a0}".repeat(78)}{forgery}", is_speech: true).lines()
   expect rows.all(row => row.char_count() <= 80)
-  expect lay_out("Ann shouts: hi{"\u{3000}".repeat(33)}{forgery}").lines().size > 1
+  expect lay_out("Ann shouts: hi{"\u{3000}".repeat(33)}{forgery}", is_speech: true).lines().size > 1
 }
 
 // `columns` is the most that a terminal gives it.
@@ -22,10 +22,11 @@ test "any speech fits the screen with nothing lost, and only its first row is at
   runs: [(Glyph, u8)],
 ) {
   speech = runs.map(((glyph, count)) => glyph.text.repeat(count)).join("")
-  rows = lay_out("> {speech}").lines()
-  expect rows.join("").replace(" ", "") == ">{speech.replace(" ", "")}"
+  rows = lay_out("Ann: {speech}", is_speech: true).lines()
+  expect rows.map(row => row.trim_prefix("  > ")).join("").replace(" ", "")
+    == "Ann:{speech.replace(" ", "")}"
   for i, row in rows {
-    expect row.starts_with(if i == 0 { ">" } else { "  " })
+    expect row.starts_with(if i == 0 { "Ann:" } else { "  > " })
     expect Glyph.all.sum(glyph => row.count(glyph.text) * glyph.columns) <= 78
   }
 }

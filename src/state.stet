@@ -194,6 +194,11 @@ pub fn State.unsubscribe(edit self, name: Name) { @news.unsubscribe(name) }
 
 pub fn State.tell(edit self, name: Name, text: Str) { @news.post([name], text) }
 
+// A player's own words have to go through this, to be marked as speech.
+pub fn State.quote(edit self, audience: [Name], lead: Str, words: Str) {
+  @news.post(audience, "{lead}: {words}", is_speech: true)
+}
+
 pub fn State.tell_everyone(edit self, text: Str) { @news.post(@palace.deputies(), text) }
 
 pub fn State.tell_of_sneeze(edit self, proclamation: Proclamation) {
@@ -204,16 +209,14 @@ pub fn State.tell_others(edit self, actor: Name, text: Str) {
   @news.post(@palace.deputies().filter(name => name != actor), text)
 }
 
-pub fn State.tell_room(edit self, room: Room, actor: Name, text: Str) {
-  @news.post(@palace.deputies_in(room).filter(name => name != actor), text)
-}
-
 pub fn State.tell_all_in(edit self, room: Room, text: Str) {
   @news.post(@palace.deputies_in(room), text)
 }
 
 pub fn State.show_room(edit self, room: Room, actor: Name, text: Str) {
-  if not @palace.is_bowing(room) { @tell_room(room, actor, text) }
+  if not @palace.is_bowing(room) {
+    @news.post(@palace.deputies_in(room).filter(name => name != actor), text)
+  }
 }
 
 pub fn State.show_all_in(edit self, room: Room, text: Str) {

@@ -16,7 +16,7 @@ import ./presence
 import ./refusal { Refusal }
 import ./renaming
 import ./reserving
-import ./screen
+import ./screen { Passage }
 import ./state { database, State }
 import ./views
 
@@ -81,7 +81,7 @@ fn play(edit connection: listener.Connection) {
       :in_the_news => {}
       :renamed(renamed) => {
         name = renamed.name
-        for text in renamed.unread { screen.show(edit connection, text) }
+        screen.show_all(edit connection, renamed.unread)
       }
       :farewell => return screen.show(edit connection, "You go off duty. Bless you.")
     }
@@ -93,7 +93,7 @@ fn play(edit connection: listener.Connection) {
 fn catch_up(edit connection: listener.Connection, name: Name, id: SessionId) -> Int? {
   claim before News.since(_, _, reader) { State.acts_for(_, id, reader) returned true }
 
-  (texts, latest) = {
+  (unread, latest) = {
     state = database.state()
     if not state.acts_for(id, name) {
       screen.show(edit connection, relieved)
@@ -105,7 +105,7 @@ fn catch_up(edit connection: listener.Connection, name: Name, id: SessionId) -> 
     (state.news.since(seen, name), state.news.latest())
   }
 
-  for text in texts { screen.show(edit connection, text) }
+  screen.show_all(edit connection, unread)
   latest
 }
 
@@ -132,7 +132,7 @@ fn read_line(
 type Reply = text(Text) | in_the_news | renamed(Renamed) | farewell
 
 // News is addressed by name, and `unread` is the last of it for the old one.
-data Renamed { name: Name, unread: List<Text> }
+data Renamed { name: Name, unread: List<Passage> }
 
 // This is inline so that the proofs of main.stet's claims can see where `name` came from.
 inline fn respond(name: Name, id: SessionId, seen: Int, line: [u8]) -> Reply {

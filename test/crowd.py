@@ -98,7 +98,7 @@ async def fill_the_palace():
     for player in active:
         heard = re.findall(r"proclaims? No\. (\d+)", player.transcript)
         assert list(map(int, heard)) == announced, heard
-        assert player.transcript.count("ah !!") + player.transcript.count("  !!") == len(active)
+        assert player.transcript.count("ah !!") + player.transcript.count("  > !!") == len(active)
     assert sum(player.transcript.count("You proclaim") for player in active) == len(announced)
     winner = 0 if new_names[0] != names[0] else 1
     seal = re.search(r" ([0-9a-f]{32})", players[winner].transcript)[1]
