@@ -22,6 +22,14 @@ test "speech reaches a room, a shout the palace, and a note one deputy" {
   expect game.play("Ann", "tell di hello") == "Di isn't on duty."
 }
 
+test "straight after tell, Deputy is a title, even if someone has it as a name" {
+  var game = Game(["Deputy", "Bo", "Cy"])
+  _ = game.play("Bo", "tell Deputy Cy the plan;tell DEPUTY  deputy hello;tell Cy Deputy knows")
+  expect game.heard("Cy") == "A note from Bo: the plan\nA note from Bo: Deputy knows"
+  expect game.heard("Deputy") == "A note from Bo: hello"
+  expect game.play("Bo", "tell deputy").starts_with("Tell which deputy?")
+}
+
 // Each word is one that the parser knows, so that a good share of the lines are commands.
 type Word =
   | proclaim

@@ -946,3 +946,12 @@ test "a real double isn't marked as speech, even where it runs over" {
     expect heard.ends_with("to the left.\n  The Ambassador passes the teapot to the Admiral.")
   })
 }
+
+test "Deputy and Floor are refused as names, at the gate and by rename" {
+  with_three_in_hall(() => {
+    for word in ["Floor", "floor", "Deputy", "deputy"] {
+      expect send("visitor", word).ends_with("That name would cause confusion at court.")
+      expect send("Ann", "rename {word}") == "That name would cause confusion at court."
+    }
+  })
+}
