@@ -93,6 +93,9 @@ None.
 **Deputies**
 - A name is 2 to 16 letters, A to Z, in either case, and can't be that of a room, a thing or a
   courtier, or one of a few common words. A lost seal can't be replaced.
+- Deputy and Floor are among those words, but anyone who is already on the roll under either can
+  come back, and rename. Straight after `tell`, the word Deputy is a title, and is skipped once. In
+  `take`, floor always means the floor.
 - Showing a seal on a second connection ends the first. After its welcome, the second gets whatever
   news hadn't yet been sent to the first.
 - A deputy who disconnects, or is connected when the server stops, leaves what they held on the

@@ -55,6 +55,9 @@ const not_names: List<Text> = [
 // The gate takes these as commands, so it never gives them as names.
 const gate_commands: List<Text> = ["queue", "help", "quit"]
 
+// These are confusing too, but an older palace may have a deputy who goes by one.
+const withdrawn_names: List<Text> = ["deputy", "floor"]
+
 const confusing = "That name would cause confusion at court."
 
 // Whether a deputy with this name, given in lower case, would be mistaken for something else.
@@ -66,11 +69,17 @@ fn is_reserved(word: Str) -> Bool {
     or Thing.from_name(word) is not none
 }
 
-// Reads a name that someone wants to go by, given in lower case.
+// Reads the name that someone says they go by, given in lower case.
 pub fn parse_own_name(word: Str) -> Name {
   name = names.parse(word) else fail Refusal("A name is one word of 2 to 16 letters, A to Z.")
   if is_reserved(word) { fail Refusal(confusing) }
   name
+}
+
+// Reads a name that someone wants to go by, given in lower case.
+pub fn parse_new_name(word: Str) -> Name {
+  if gate_commands.has(word) or withdrawn_names.has(word) { fail Refusal(confusing) }
+  parse_own_name(word)
 }
 
 pub fn parse(line: [u8]) -> Command {
@@ -86,15 +95,12 @@ pub fn parse(line: [u8]) -> Command {
     "say" => :action(:say(speech(rest)))
     "shout" => :action(:shout(speech(rest)))
     "tell" => {
-      (word, words) = first_word(rest)
+      (title, after_title) = first_word(rest)
+      (word, words) = first_word(if title == "deputy" { after_title } else { rest })
       name = names.parse(word) else fail Refusal("Tell which deputy? As in: tell Ann hello.")
       :action(:tell(name, speech(words)))
     }
-    "rename" if not rest.is_empty() => {
-      word = rest.lower_ascii()
-      if gate_commands.has(word) { fail Refusal(confusing) }
-      :rename(parse_own_name(word))
-    }
+    "rename" if not rest.is_empty() => :rename(parse_new_name(rest.lower_ascii()))
     else => parse_words(text.lower_ascii().words().filter(word => not filler.has(word)))
   }
 }

@@ -72,12 +72,13 @@ fn identify(
   word: Str,
   given: Str?,
 ) -> Name {
-  name = commands.parse_own_name(word)
   seal = given else {
+    name = commands.parse_new_name(word)
     let_in(name, swear_in(edit connection, name), session)
     return name
   }
 
+  name = commands.parse_own_name(word)
   check_seal(auth_throttle.from_conn(connection.socket), database.state(), name, seal)
   if not rate.spend(returns, Imprint(seal).hex(), 1) {
     fail Refusal("The porter is dizzy. Wait a minute.")
