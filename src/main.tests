@@ -955,3 +955,32 @@ test "Deputy and Floor are refused as names, at the gate and by rename" {
     }
   })
 }
+
+const clock_steps = [0s, -50s, -1h, 1h]
+
+test "a bow lasts ten seconds, and its room needs three more, however the clock is set" {
+  with_three_in_hall(() => {
+    _ = send("Ann", "proclaim")
+    move_clock(each(clock_steps))
+    wait(9s)
+    expect send("Ann", "go pantry") == "Nobody walks out on a bow."
+    wait(2s)
+    expect send("Ann", "go pantry").contains("== The Pantry ==")
+    wait(1s)
+    expect send("Bo", "proclaim").ends_with("straightening its wigs. Give it a moment.")
+    wait(1s)
+    expect send("Bo", "proclaim").starts_with("You proclaim No. 2,")
+  })
+}
+
+test "a deputy's breath is back in three seconds, however the clock is set" {
+  with_three_in_hall(() => {
+    _ = send("Cy", "go pantry\nproclaim")
+    _ = send("Ann", "proclaim")
+    move_clock(each(clock_steps))
+    wait(2s)
+    expect send("Ann", "proclaim").starts_with("You haven't got your breath back.")
+    wait(1s)
+    expect send("Ann", "proclaim").starts_with("You proclaim No. 3,")
+  })
+}
