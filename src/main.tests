@@ -984,3 +984,25 @@ test "a deputy's breath is back in three seconds, however the clock is set" {
     expect send("Ann", "proclaim").starts_with("You proclaim No. 3,")
   })
 }
+
+// A deputy proclaims or walks, the clock is set by `shift` seconds, and `pause` seconds pass.
+data Turn { player: Player, exit: Exit?, shift: i16, pause: Pause }
+type Pause = Int where 0 <= it <= 7
+type Turns = List<Turn> where it.size <= 12
+
+fn replies_to(turns: [Turn], sets_clock: Bool) -> List<Text> {
+  var replies = List<Text>()
+  with_three_in_hall(() => {
+    for turn in turns {
+      replies.push(send(["Ann", "Bo", "Cy"][Int(turn.player)], turn.exit?.name else "proclaim"))
+      if sets_clock { move_clock(1s * Int(turn.shift)) }
+      wait(1s * turn.pause)
+    }
+  })
+
+  replies
+}
+
+test "setting the clock makes no difference to anything that a player is told" (turns: Turns) {
+  expect replies_to(turns, sets_clock: true) == replies_to(turns, sets_clock: false)
+}
