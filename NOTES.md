@@ -33,6 +33,8 @@ None.
 - `proclaim KIND` spends nothing unless the oldest sneeze is of that kind.
 - A deputy can proclaim once in three seconds. A room hears no sneeze during a bow, or for three
   seconds after it.
+- Setting the machine's clock makes no difference to a bow, a breath, or those three seconds. A
+  restart ends them all within a fifth of a second.
 
 **Etiquette**
 - It binds the proclaimer too, but not the King, who stays on his throne. No courtier or thing moves

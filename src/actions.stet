@@ -17,9 +17,7 @@ import ./standing
 import ./state { State }
 import ./views
 
-// `now` and `steady` are the same instant. The first times what's saved, and the second
-// reservations.
-pub fn run(edit state: State, name: Name, action: Action, now: Moment, steady: MonotonicTime) {
+pub fn run(edit state: State, name: Name, action: Action, now: MonotonicTime) {
   spec before = old state.palace
   spec room = (old state).person(name).room
 
@@ -58,9 +56,9 @@ pub fn run(edit state: State, name: Name, action: Action, now: Moment, steady: M
   claim if succeeds { conduct.keeps_offers(old state, state) }
 
   // The rounds may not have got to it yet.
-  reserving.end_if_overdue(edit state, steady)
+  reserving.end_if_overdue(edit state, now)
   match action {
-    :proclaim(expected) => etiquette.proclaim(edit state, name, expected, now, steady)
+    :proclaim(expected) => etiquette.proclaim(edit state, name, expected, now)
     :go(room) => go(edit state, name, room)
     :stand_by_door(door) => standing.stand_by_door(edit state, name, door)
     :stand_beside(other) => standing.stand_beside(edit state, name, other)
@@ -71,7 +69,7 @@ pub fn run(edit state: State, name: Name, action: Action, now: Moment, steady: M
     :arrange(named) => smuggling.arrange(edit state, name, named)
     :pay(payee, amount) => favours.pay(edit state, name, payee, amount)
     :offer(amount, number, room) => offers.offer(edit state, name, amount, number, room)
-    :reserve(number) => reserving.reserve(edit state, name, number, steady)
+    :reserve(number) => reserving.reserve(edit state, name, number, now)
     :release => reserving.release(edit state, name)
     :say(words) => {
       present = state.palace.deputies_in(state.person(name).room)

@@ -5,7 +5,6 @@ import ./ambitions { Ambition }
 import ./palace { Palace }
 import ./rooms { Room }
 import ./seals { Imprint }
-import ./spell { Spell }
 
 pub type SessionId = Int
 
@@ -21,17 +20,17 @@ pub type Deputy {
   pub favours: Favours = 0,  // Those that they have to spend.
   // The one connection that may act for them, while they're on duty.
   pub session: SessionId? = none,
-  pub last_room: Room = :hall,    // Where they went off duty.
-  pub breathless: Spell? = none,  // From their latest proclamation.
+  pub last_room: Room = :hall,  // Where they went off duty.
 }
 
 pub Deputy is store.Row {
   version = 2
+  removed = ["breathless"]
 
   fn upgrade(take old: DeputyV1) -> Deputy {
-    DeputyV1 { imprint, ambition, honours, session, last_room, breathless } = take old
+    DeputyV1 { imprint, ambition, honours, session, last_room } = take old
     favours = favours_per_honour * honours
-    Deputy { imprint, ambition, honours, favours, session, last_room, breathless }
+    Deputy { imprint, ambition, honours, favours, session, last_room }
   }
 }
 
@@ -42,10 +41,9 @@ type DeputyV1 {
   honours: Size = 0,
   session: SessionId? = none,
   last_room: Room = :hall,
-  breathless: Spell? = none,
 }
 
-pub DeputyV1 is store.Row
+pub DeputyV1 is store.Row { removed = ["breathless"] }
 
 pub fn Deputy.new(imprint: Imprint, palace: Palace) -> Deputy {
   Deputy { imprint, ambition: ambitions.choose(palace) }

@@ -25,23 +25,16 @@ const breath = 3s
 const recovery = 3s
 
 // A deputy who names the kind that they expect doesn't spend another if a rival got in first.
-pub fn proclaim(
-  edit state: State,
-  name: Name,
-  expected: Kind?,
-  now: Moment,
-  steady: MonotonicTime,
-) {
+pub fn proclaim(edit state: State, name: Name, expected: Kind?, now: MonotonicTime) {
   spec before = old state.palace
   spec room = (old state).person(name).room
   spec oldest = (old state.backlog.waiting)[0]
-  spec is_too_soon = ((old state.latest_bows).get(room) is some(bow)
-      and bow.extended(3s).covers(now))
-    or ((old state).deputy(name).breathless is some(spell) and spell.covers(now))
+  spec is_too_soon = ((old state.bows).row(room.name) is some(bow) and bow.extended(3s).covers(now))
+    or ((old state.breathless).row(name) is some(spell) and spell.covers(now))
   spec is_kept_for_another = (old state.reservations.held).row(oldest.number) is some(reservation)
     and reservation.holder != name
     and reservation.began is some(began)
-    and steady - began < 30s
+    and now - began < 30s
   claim fails
     == (before.is_bowing(room)
       or is_too_soon
@@ -87,16 +80,16 @@ pub fn proclaim(
 
   claim if succeeds and (old state.reservations.held).row(oldest.number + 1) is some(next) {
     state.reservations.held.row(oldest.number + 1)
-      == Reservation { holder: next.holder, began: next.began else steady }
+      == Reservation { holder: next.holder, began: next.began else now }
   }
 
   room = state.person(name).room
-  reserving.check_not_kept(state, name, steady)
+  reserving.check_not_kept(state, name, now)
   check_can_proclaim(state, name, expected, now)
-  state.edit_deputy(name, deputy => { deputy.breathless = Spell { began: now, length: breath } })
+  state.breathless.put(name, Spell { began: now, length: breath })
 
   sneeze = state.backlog.announce()
-  state.reservations.move_on(sneeze.number, steady)
+  state.reservations.move_on(sneeze.number, now)
   state.gazette.record_sneeze(sneeze, name, room)
   state.tell_of_sneeze(Proclamation { sneeze, by: name, room, next: state.backlog.waiting[0].kind })
   if remark(state, room, sneeze) is some(text) { state.tell_all_in(room, text) }
@@ -117,7 +110,7 @@ fn remark(state: State, room: Room, sneeze: Sneeze) -> Text? {
   "{prose.capitalized(speaker.title)}: '{cast.remark(speaker, sneeze.kind)}'"
 }
 
-fn check_can_proclaim(state: State, name: Name, expected: Kind?, now: Moment) {
+fn check_can_proclaim(state: State, name: Name, expected: Kind?, now: MonotonicTime) {
   room = state.person(name).room
   next = state.backlog.waiting[0]
   if state.palace.is_bowing(room) { fail Refusal("Nobody can proclaim while bowing.") }
@@ -125,24 +118,24 @@ fn check_can_proclaim(state: State, name: Name, expected: Kind?, now: Moment) {
     fail Refusal("Oldest first! That's {prose.title(next)}. You hold your tongue.")
   }
 
-  if state.latest_bows.get(room) is some(spell) and spell.extended(recovery).covers(now) {
+  if state.bows.get(room.name) is some(spell) and spell.extended(recovery).covers(now) {
     fail Refusal("The room is still straightening its wigs. Give it a moment.")
   }
 
-  if state.deputy(name).breathless is some(spell) and spell.covers(now) {
+  if state.breathless.get(name) is some(spell) and spell.covers(now) {
     fail Refusal("You haven't got your breath back. Give it a moment.")
   }
 }
 
 // ## Small
 
-fn bow(edit state: State, room: Room, now: Moment) {
+fn bow(edit state: State, room: Room, now: MonotonicTime) {
   is_alone = state.palace.circle(room).size == 1
   state.palace.bow(room)
-  state.latest_bows[room] = Spell {
+  state.bows.put(room.name, Spell {
     began: now,
     length: if is_alone { bow_alone } else { bow_in_company },
-  }
+  })
 
   state.tell_all_in(
     room,
@@ -154,14 +147,15 @@ fn bow(edit state: State, room: Room, now: Moment) {
   )
 }
 
-pub fn finished_bows(state: State, now: Moment) -> List<Room> {
+// A bow that isn't being timed began before the server last stopped.
+pub fn finished_bows(state: State, now: MonotonicTime) -> List<Room> {
   state.palace.bowing.filter(room => {
-    spell = state.latest_bows.get(room) else panic("every bow is timed")
+    spell = state.bows.get(room.name) else return true
     not spell.covers(now)
   })
 }
 
-pub fn end_finished_bows(edit state: State, now: Moment) {
+pub fn end_finished_bows(edit state: State, now: MonotonicTime) {
   spec before = old state.palace
   claim state.backlog == old state.backlog
   claim state.palace.people == before.people and state.palace.floor == before.floor
@@ -170,7 +164,7 @@ pub fn end_finished_bows(edit state: State, now: Moment) {
   claim every room in Room.all {
     state.palace.is_bowing(room)
       == (before.is_bowing(room)
-        and (old state.latest_bows).get(room) is some(spell)
+        and (old state.bows).row(room.name) is some(spell)
         and spell.covers(now))
   }
 

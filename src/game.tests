@@ -13,7 +13,11 @@ import ./seals { Imprint }
 import ./state { State }
 import ./views
 
-pub type Game { pub state: State, now: Moment = Moment.epoch(), seen: Map<Name, Int> = Map() }
+pub type Game {
+  pub state: State,
+  now: MonotonicTime = MonotonicTime.distant_past(),
+  seen: Map<Name, Int> = Map(),
+}
 
 // The first of the rules on saved changes that this change would break.
 pub fn broken_rule(before: State, after: State) -> Text? {
@@ -67,11 +71,9 @@ pub fn Game.heard(edit self, name: Name) -> Text {
   texts.join("\n")
 }
 
-fn Game.steady(self) -> MonotonicTime { MonotonicTime.distant_past() + (@now - Moment.epoch()) }
-
 pub fn Game.wait(edit self, time: Duration) {
   @wait_without_rounds(time)
-  reserving.end_if_overdue(edit @state, @steady())
+  reserving.end_if_overdue(edit @state, @now)
   etiquette.end_finished_bows(edit @state, @now)
 }
 
@@ -93,7 +95,7 @@ fn Game.run(edit self, name: Name, line: Str) -> Text fails Refusal {
     :query(query) => return views.answer(@state, name, query)
     :action(action) => {
       var draft = copy @state
-      actions.run(edit draft, name, action, @now, @steady())
+      actions.run(edit draft, name, action, @now)
       @state = draft
     }
     :rename(new_name) => {

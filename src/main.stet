@@ -40,7 +40,7 @@ claim never uses duty.come_on except [gate.come_on]
 
 // A connection acts, asks and hears only as the deputy whom the gate let in on it, by that name or
 // by one that it has since given them.
-claim before actions.run(_, name, _, _, _) inside talk.handle_connection { is_admitted(name) }
+claim before actions.run(_, name, _, _) inside talk.handle_connection { is_admitted(name) }
 claim before renaming.rename(_, name, _) inside talk.handle_connection { is_admitted(name) }
 claim before views.answer(_, name, _) inside talk.handle_connection { is_admitted(name) }
 claim before News.since(_, _, name) inside talk.handle_connection { is_admitted(name) }
@@ -51,9 +51,7 @@ spec fn is_theirs(state: State, name: Name) -> Bool {
   any gate.admit(_, session) returned _ { state.acts_for(session, name) }
 }
 
-claim before actions.run(state, name, _, _, _) inside talk.handle_connection {
-  is_theirs(state, name)
-}
+claim before actions.run(state, name, _, _) inside talk.handle_connection { is_theirs(state, name) }
 
 claim before renaming.rename(state, name, _) inside talk.handle_connection {
   is_theirs(state, name)

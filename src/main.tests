@@ -256,11 +256,13 @@ test "a bow ends by itself, and reconnecting doesn't get anyone out of it" {
   })
 }
 
-test "a bow ends if the clock is set back" {
+test "a bow ends on time if the clock is set back" {
   with_server(() => {
     _ = swear_in("Ann")
     _ = send("Ann", "proclaim")
     move_clock(-1h)
+    wait(8s)
+    expect receive("Ann") == ""
     wait(1s)
     expect receive("Ann") == "The bow is over, and you open your eyes."
   })
@@ -461,9 +463,9 @@ test "whoever comes and goes, each sneeze is heard once by all who are there" (m
   with_server(() => play_on_server(moves))
 }
 
-test "two bows overlap, and each outlasts a power failure and ends in its own time" {
+test "two bows overlap, and each ends in its own time" {
   with_server(() => {
-    passes = ["Ann", "Bo", "Cy"].map(name => swear_in(name))
+    for name in ["Ann", "Bo", "Cy"] { _ = swear_in(name) }
     _ = send("Ann", "go pantry")
     _ = send("Bo", "go gallery")
     _ = send("Cy", "go bridge")
@@ -478,17 +480,11 @@ test "two bows overlap, and each outlasts a power failure and ends in its own ti
     expect send("Cy", "proclaim double").contains("You proclaim")
     wait(5s)
     expect send("Bo", "proclaim small").contains("The whole room bows")
-    power_loss()
-    start([])
-    for i in 0..2 {
-      expect send("again-{i}", passes[i]).contains("Your eyes are shut.")
-    }
-
     wait(5s)
-    expect send("again-0", "go hall").contains("== The Great Hall ==")
-    expect send("again-1", "go hall").ends_with("Nobody walks out on a bow.")
+    expect send("Ann", "go hall").contains("== The Great Hall ==")
+    expect send("Bo", "go hall").ends_with("Nobody walks out on a bow.")
     wait(5s)
-    expect receive("again-1") == "The bow is over, and you open your eyes."
+    expect receive("Bo") == "The bow is over, and you open your eyes."
   })
 }
 
@@ -1005,4 +1001,26 @@ fn replies_to(turns: [Turn], sets_clock: Bool) -> List<Text> {
 
 test "setting the clock makes no difference to anything that a player is told" (turns: Turns) {
   expect replies_to(turns, sets_clock: true) == replies_to(turns, sets_clock: false)
+}
+
+test "a restart ends bows and breaths, however the clock is set" {
+  with_three_in_hall(() => {
+    _ = send("Ann", "proclaim")
+    if each(false, true) { power_loss() } else { send_sigterm() }
+    move_clock(each(clock_steps))
+    start([])
+    _ = come_back("again", "Ann")
+    wait(200ms)
+    expect send("again", "proclaim").contains("You proclaim No. 2,")
+  })
+}
+
+test "going off duty doesn't bring a deputy's breath back" {
+  with_three_in_hall(() => {
+    _ = send("Cy", "go pantry\nproclaim")
+    _ = send("Ann", "proclaim\nquit")
+    wait(1s)
+    _ = come_back("again", "Ann")
+    expect send("again", "proclaim").starts_with("You haven't got your breath back.")
+  })
 }

@@ -63,6 +63,10 @@ pub fn rename(edit state: State, name: Name, new_name: Name) {
   state.reservations.rename(name, new_name)
   state.unsubscribe(name)
   state.subscribe(new_name)
+  if state.breathless.get(name) is some(spell) {
+    state.breathless.remove(name)
+    state.breathless.put(new_name, spell)
+  }
 
   state.tell(
     new_name,

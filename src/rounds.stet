@@ -24,8 +24,9 @@ fn make_round() {
   dismiss_absent_deputies()
   Bookmarks.keep_only(Set.of(database.state().palace.deputies()))
   end_overdue_reservation()
-  if etiquette.finished_bows(database.state(), Clock.now()).is_empty() { return }
-  database.change(rules.no_caller(), (state, tx) => etiquette.end_finished_bows(edit state, tx.now))
+  now = Clock.monotonic()
+  if etiquette.finished_bows(database.state(), now).is_empty() { return }
+  database.change(rules.no_caller(), (state, _) => etiquette.end_finished_bows(edit state, now))
 }
 
 fn dismiss_absent_deputies() {

@@ -22,14 +22,17 @@ pub type State {
   pub backlog: Backlog = Backlog.new(),
   pub palace: Palace = Palace.new(),
   pub gazette: Gazette = Gazette.new(),
-  pub latest_bows: Map<Room, Spell> = Map(),
   pub readonly news: News = News.new(),
   pub readonly deputies: store.Table<Name, Deputy> = store.Table(max_rows: max_deputies),
   pub offers: Offers = store.Table(),
   pub reservations: Reservations = Reservations.new(),
+  // Each room's latest bow, by the room's name, and each deputy's latest want of breath. These end
+  // when the server stops.
+  pub bows: store.Table<Text, Spell, store.Unsaved> = store.Table(),
+  pub breathless: store.Table<Name, Spell, store.Unsaved> = store.Table(),
 }
 
-pub State is store.Tables
+pub State is store.Tables { removed = ["latest_bows"] }
 
 pub const database = saved_state.Database<State>.new()
 

@@ -139,10 +139,8 @@ inline fn respond(name: Name, id: SessionId, seen: Int, line: [u8]) -> Reply {
   match commands.parse(line) {
     :query(query) => answer(name, id, query)
     :action(action) => {
-      database.change(rules.no_caller(), (state, tx) => {
-        if state.acts_for(id, name) {
-          actions.run(edit state, name, action, tx.now, Clock.monotonic())
-        }
+      database.change(rules.no_caller(), (state, _) => {
+        if state.acts_for(id, name) { actions.run(edit state, name, action, Clock.monotonic()) }
       })
 
       :in_the_news

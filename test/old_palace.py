@@ -68,6 +68,9 @@ with di_on_a_new_server("Dinah") as di:
 with on_a_new_server("confusing_names", f"Deputy {DEPUTYS_SEAL}") as deputy:
     deputy.expect("tell Deputy Deputy hello", "A note from Deputy: hello")
 
+    # The saved bow has to end. These are slowed to two a second, so they last ten seconds.
+    deputy.expect("go pantry\n" * 27, "== The Pantry ==")
+
 with on_a_new_server("confusing_names", f"Floor {FLOORS_SEAL}") as floor:
     floor.expect("rename Flora", "You are now Deputy Flora.")
 
