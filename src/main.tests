@@ -1024,3 +1024,24 @@ test "going off duty doesn't bring a deputy's breath back" {
     expect send("again", "proclaim").starts_with("You haven't got your breath back.")
   })
 }
+
+test "a deputy has 30 minutes to finish a line" {
+  with_three_in_hall(() => {
+    for name in ["Bo", "Cy"] { _ = exchange(name, "say hel") }
+    wait(29m)
+    _ = send("Bo", "lo")
+    expect receive("Ann") == "Bo says: hello"
+    wait(2m)
+    expect receive("Cy").contains("You have dozed off")
+  })
+}
+
+test "a visitor who falls silent partway through a line is shut out after five minutes" {
+  with_server(() => {
+    _ = exchange("visitor", "An")
+    wait(295s)
+    expect not write_bytes("visitor", "", 1s).is_closed()
+    wait(10s)
+    expect write_bytes("visitor", "", 1s).is_closed()
+  })
+}
