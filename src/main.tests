@@ -1045,3 +1045,29 @@ test "a visitor who falls silent partway through a line is shut out after five m
     expect write_bytes("visitor", "", 1s).is_closed()
   })
 }
+
+// None is long enough to count as silence.
+type Minutes = Int where 0 <= it <= 29
+type Gaps = List<Minutes> where it.size <= 3
+
+test "however a line trickles in, a deputy has 30 minutes from its first byte" (
+  silence: Minutes,
+  gaps: Gaps,
+  has_news: Bool,
+) {
+  with_three_in_hall(() => {
+    wait(1m * silence, jumps: 5)
+    var shown = exchange("Bo", "say a")
+    for i, gap in gaps {
+      wait(1m * gap, jumps: 5)
+
+      // Ann comes back each time, since she may have dozed off herself.
+      if has_news { _ = send("Ann-{i}", "Ann ann\nshout hurry") }
+      shown.add(exchange("Bo", "h"))
+    }
+
+    shown.add(send("Bo", ""))
+    expect shown.contains("You say: a{"h".repeat(gaps.size)}") == (gaps.sum() < 30)
+    expect shown.contains("You have dozed off") == (gaps.sum() >= 30)
+  })
+}
