@@ -129,6 +129,7 @@ None.
 **Limits**
 - 200 connections, lines of 512 bytes, and 30 minutes of silence. At the gate: ten lines of 128
   bytes, and five minutes of silence. A longer line there ends the connection without a word.
+- A line has to be finished within 30 minutes of its first byte, or five at the gate.
 - One address on the Internet can hold 150 of the connections, and a local one all of them, even
   without giving a name.
 - Output is wrapped at 78 columns, even inside a word, and what runs over is indented. Rule 11

@@ -1,4 +1,5 @@
 // The start of a connection, where a visitor is sworn in or shows their seal.
+import tasks
 import server/auth_throttle
 import server/listener
 import server/rate
@@ -43,8 +44,7 @@ pub fn admit(edit connection: listener.Connection, session: SessionId) -> Name? 
   connection.idle_timeout = time_to_answer
   screen.show(edit connection, greeting)
   for _ in 0..max_lines {
-    connection.mark_idle()
-    line = connection.read_line(max_line_size).utf8_lossy().lower_ascii()
+    line = read_line(edit connection).utf8_lossy().lower_ascii()
     reply = match line.words().list() {
       ["quit"] => return none
       ["queue"] => views.queue(database.state(), false)
@@ -64,6 +64,13 @@ pub fn admit(edit connection: listener.Connection, session: SessionId) -> Name? 
 
   screen.show(edit connection, "The porter loses patience, and shuts the gate.")
   none
+}
+
+// A visitor has less time to finish a line than the listener would allow.
+fn read_line(edit connection: listener.Connection) -> List<u8> {
+  connection.mark_idle()
+  _ = connection.peek(1)
+  tasks.limit_waits(time_to_answer, () => connection.read_line(max_line_size))
 }
 
 fn identify(

@@ -1036,13 +1036,16 @@ test "a deputy has 30 minutes to finish a line" {
   })
 }
 
-test "a visitor who falls silent partway through a line is shut out after five minutes" {
+test "a visitor has five minutes to finish a line" {
   with_server(() => {
-    _ = exchange("visitor", "An")
+    _ = receive("visitor")
+    wait(each(0s, 4m))
+    _ = exchange("visitor", each("An", "G"))  // The listener waits to see if that's HTTP's GET.
     wait(295s)
-    expect not write_bytes("visitor", "", 1s).is_closed()
+    expect not write_bytes("visitor", each("", "n"), 1s).is_closed()
     wait(10s)
-    expect write_bytes("visitor", "", 1s).is_closed()
+    reply = write_bytes("visitor", "", 1s)
+    expect reply.is_closed() and reply.bytes().contains("You have dozed off")
   })
 }
 

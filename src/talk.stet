@@ -27,7 +27,7 @@ const relieved = "Your seal has been shown on another connection, which takes ov
 pub const options: listener.Options = listener.Options {
   max_connections: 200,
   idle_timeout: 30m,
-  request_read_timeout: 5m,  // Some clients send each key as it's typed.
+  request_read_timeout: 30m,  // Some clients send each key as it's typed.
   shutdown_timeout: 4s,
   files_per_connection: 0,
   memory_per_connection: 1 << 20,  // Enough for a long stretch of unread news.
