@@ -55,3 +55,17 @@ test "a pilferer robs the one whom they name" {
   expect game.play("Cy", "take teapot from the goose") == "You can't find the goose here."
   expect game.play("Cy", "take trumpet from the floor").ends_with("You pick up the trumpet.")
 }
+
+test "naming a place robs nobody" {
+  var game = Game(["Ann", "Bo", "Floor"])
+  expect game.play("Bo", "take trumpet from garden") == "You aren't in the garden."
+  expect game.play("Bo", "take trumpet from the floor") == "You pick up the trumpet."
+  _ = game.play("Ann", "proclaim")
+  for place in ["the floor", "Floor", "hall", "the room"] {
+    expect game.play("Ann", "take trumpet from {place}")
+      == "You can't find the trumpet on the floor."
+  }
+
+  expect game.play("Ann", "take trumpet from garden") == "You aren't in the garden."
+  expect game.play("Ann", "take trumpet from Bo").ends_with("the trumpet away from Bo.")
+}
