@@ -110,6 +110,31 @@ test "however a command is worded, it moves only the thing named, and touches on
   }
 }
 
+test "a place gives just what's lying or growing there, and only to someone who is there" {
+  var start = bow_at_the_vase()
+  is_by_vase = each(true, false)
+  if not is_by_vase {
+    start.wait(10s)
+    for name in [Name("Bo"), Name("Di")] { _ = start.play(name, "chapel;pantry;garden") }
+  }
+
+  (here, free) = if is_by_vase { ("throne", Thing.trumpet) } else { ("garden", Thing.daisies) }
+  for place in Room.all.map(room => Text(room.name)) + ["floor", "room", "door"] {
+    for thing in Thing.all {
+      var game = copy start
+      _ = game.play("Di", "take {thing.title()} from the {place}")
+      is_within_reach = thing == free and (place == here or Room.from_name(place) is none)
+      expect game.state.palace.people == start.state.palace.people.map(it => {
+        if it.who == :deputy("Di") and is_within_reach {
+          Person { ..it, holding: thing }
+        } else {
+          it
+        }
+      })
+    }
+  }
+}
+
 test "no bytes make the parser panic" (line: [u8]) {
   _ = commands.parse(line) catch _ {}
 }
