@@ -45,6 +45,8 @@ None.
 - Everyone holds one thing at most. Taking a second puts down the first.
 - `take THING from PERSON` robs that person or nobody. With no name, if several people hold the same
   flowers, it robs the first of them in the circle.
+- Naming a place robs nobody. The floor, your own room, or just "the room" or "the door", gives only
+  what's lying or growing there. Any other room is refused.
 - `drop`, `give` and `arrange` do nothing if they name a thing that the deputy isn't holding.
 - Courtiers accept no gifts, and come when beckoned only to someone in their room who holds what
   they fancy. `look COURTIER` says what that is.

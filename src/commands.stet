@@ -22,13 +22,16 @@ pub type Query =
 // A number of favours to part with.
 pub type Amount = Int where it >= 1
 
+// Where a thing is to be taken from.
+pub type Source = anywhere | person(Who) | floor | room(Room)
+
 pub type Action =
   | proclaim(expected: Kind?)
   | go(Room)
   | stand_by_door(Room)
   | stand_beside(Who)
   | beckon(Who)
-  | pick_up(thing: Thing, holder: Who?)
+  | pick_up(thing: Thing, source: Source)
   | drop(named: Thing?)
   | give(named: Thing?, receiver: Who)
   | arrange(named: Thing?)
@@ -101,7 +104,7 @@ pub fn parse(line: [u8]) -> Command {
       :action(:tell(name, speech(words)))
     }
     "rename" if not rest.is_empty() => :rename(parse_new_name(rest.lower_ascii()))
-    else => parse_words(text.lower_ascii().words().filter(word => not filler.has(word)))
+    else => parse_words(text.lower_ascii().words().list())
   }
 }
 
@@ -145,12 +148,13 @@ fn parse_number(word: Str) -> Int {
   word.to_int() else fail Refusal("No such sneeze is waiting. Type queue for their numbers.")
 }
 
-// Returns none for a place, as in "take daisies from the garden".
-fn parse_holder(word: Str) -> Who? {
-  if word == "floor" or Room.from_name(word) is not none { none } else { parse_who(word) }
+fn parse_source(word: Str) -> Source {
+  if word == "floor" { return :floor }
+  if Room.from_name(word) is some(room) { :room(room) } else { :person(parse_who(word)) }
 }
 
-fn parse_words(words: [Str]) -> Command {
+fn parse_words(typed: [Str]) -> Command {
+  words = typed.filter(word => not filler.has(word))
   match words {
     [] | ["look" | "l" | "inventory" | "i"] | ["look", "vase"] => :query(:look)
     ["map"] => :query(:map)
@@ -172,8 +176,11 @@ fn parse_words(words: [Str]) -> Command {
     ["stand", word] if Room.from_name(word) is some(door) => :action(:stand_by_door(door))
     ["stand", who] => :action(:stand_beside(parse_who(who)))
     ["beckon", who] => :action(:beckon(parse_who(who)))
-    ["take" | "get" | "pick", thing] => :action(:pick_up(parse_thing(thing), none))
-    ["take", thing, source] => :action(:pick_up(parse_thing(thing), parse_holder(source)))
+    ["take" | "get" | "pick", thing] => {
+      is_from_place = typed.has("room") or typed.has("door")  // These two are filler elsewhere.
+      :action(:pick_up(parse_thing(thing), if is_from_place { :floor } else { :anywhere }))
+    }
+    ["take", thing, source] => :action(:pick_up(parse_thing(thing), parse_source(source)))
     ["drop"] => :action(:drop(none))
     ["drop", thing] => :action(:drop(parse_thing(thing)))
     ["give", who] => :action(:give(none, parse_who(who)))

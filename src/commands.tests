@@ -16,7 +16,7 @@ test "whatever name can be taken, each command that's given it means that deputy
       expect parse("tell {title} {name} Cy knows") == :action(:tell(name, "Cy knows"))
     }
 
-    expect parse("take crown from {name}") == :action(:pick_up(:crown, who))
+    expect parse("take crown from {name}") == :action(:pick_up(:crown, :person(who)))
     expect parse("give crown to {name}") == :action(:give(:crown, who))
     expect parse("stand by {name}") == :action(:stand_beside(who))
     expect parse("pay {name} 1") == :action(:pay(who, 1))

@@ -20,6 +20,7 @@ type Event =
   | left_during_bow
   | pilfered
   | pilfered_by_name
+  | took_from_place
   | gave
   | beckoned
   | arranged
@@ -161,7 +162,8 @@ fn Contest.act(edit self, name: Name, action: Action) {
 
   @note(:thrown_into_bow, reply.contains("Everyone leaves") and @is_bowing(name))
   @note(:pilfered, reply.contains("Going by feel"))
-  @note(:pilfered_by_name, action is :pick_up(_, some(_)))
+  @note(:pilfered_by_name, action is :pick_up(_, :person(_)))
+  @note(:took_from_place, action is :pick_up(_, :floor | :room(_)))
   @note(:paid, action is :pay(_, _))
   @note(:earned, reply.contains("You earn"))
   @note(:refunded, reply.contains("You get back"))
@@ -255,6 +257,6 @@ test "the play of several deputies agrees with a plain model" (seed: u64) { _ = 
 
 test "a long game agrees with the model, and has all that's worth testing in it" {
   set_time_limit(120s)
-  events = play(2, 7_200)
+  events = play(7, 7_200)
   expect Event.all.filter(event => not events.has(event)) == []
 }

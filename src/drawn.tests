@@ -3,7 +3,7 @@
 import random { Rng }
 import ./backlog { Kind }
 import ./cast { Courtier, Who }
-import ./commands { Action }
+import ./commands { Action, Source }
 import ./game { give_honours }
 import ./names { Name }
 import ./palace { Palace, Person }
@@ -83,8 +83,9 @@ fn next_action(edit rng: Rng, palace: Palace, me: Person) -> Action {
     9 => :stand_by_door(room)
     10 => :stand_beside(who)
     11..=12 => :beckon(who)
-    13..=15 => :pick_up(thing, none)
-    16 => :pick_up(thing, who)
+    13..=14 => :pick_up(thing, :anywhere)
+    15 => :pick_up(thing, pick(edit rng, [Source.floor, Source.room(me.room), Source.room(room)]))
+    16 => :pick_up(thing, :person(who))
     17 => :drop(named)
     18..=19 => :give(named, who)
     20 => :arrange(named)
@@ -116,7 +117,10 @@ pub fn line(action: Action) -> Text {
     :stand_by_door(room) => "stand {room.name}"
     :stand_beside(who) => "stand {who.title()}"
     :beckon(who) => "beckon {who.title()}"
-    :pick_up(thing, holder) => "take {thing.name} {holder?.title() else ""}"
+    :pick_up(thing, :anywhere) => "take {thing.name}"
+    :pick_up(thing, :person(who)) => "take {thing.name} {who.title()}"
+    :pick_up(thing, :floor) => "take {thing.name} from the floor"
+    :pick_up(thing, :room(room)) => "take {thing.name} from {room.name}"
     :drop(thing) => "drop {thing?.name else ""}"
     :give(thing, who) => "give {thing?.name else ""} {who.title()}"
     :arrange(thing) => "arrange {thing?.name else ""}"

@@ -1,5 +1,6 @@
 // Taking, dropping and giving. A bow doesn't stop any of it, and nobody sees who did it.
 import ./cast { Who }
+import ./commands { Source }
 import ./names { Name }
 import ./palace { Dropped, Person }
 import ./prose
@@ -7,7 +8,7 @@ import ./refusal { Refusal }
 import ./state { State }
 import ./things { Thing }
 
-pub fn pick_up(edit state: State, name: Name, thing: Thing, holder: Who?) {
+pub fn pick_up(edit state: State, name: Name, thing: Thing, source: Source) {
   spec before = old state.palace
   spec me = (old state).person(name)
   spec is_free = if thing.is_flower() {
@@ -18,12 +19,13 @@ pub fn pick_up(edit state: State, name: Name, thing: Thing, holder: Who?) {
 
   spec is_held_here =
     before.people.any(person => person.room == me.room and person.holding == thing)
-  spec is_within_reach = if holder is some(who) {
-    before.are_together(me.who, who)
+  spec is_within_reach = match source {
+    :anywhere => is_free or (is_held_here and before.is_bowing(me.room))
+    :person(who) => before.are_together(me.who, who)
       and before.entry(who)?.holding == thing
       and before.is_bowing(me.room)
-  } else {
-    is_free or (is_held_here and before.is_bowing(me.room))
+    :floor => is_free
+    :room(room) => room == me.room and is_free
   }
 
   claim succeeds == (me.holding != thing and is_within_reach)
@@ -40,12 +42,12 @@ pub fn pick_up(edit state: State, name: Name, thing: Thing, holder: Who?) {
   }
 
   // Anyone else can only lose that thing, and only during a bow in the same room. If a holder is
-  // named, nobody else loses anything.
+  // named, nobody else loses anything, and if a place is, nobody does.
   claim every who: Who {
     who == me.who
       or state.palace.entry(who) == before.entry(who)
       or (before.is_bowing(me.room)
-        and (holder is none or holder == who)
+        and (source is :anywhere or source == :person(who))
         and before.entry(who) is some(victim)
         and victim.room == me.room
         and victim.holding == thing
@@ -54,7 +56,8 @@ pub fn pick_up(edit state: State, name: Name, thing: Thing, holder: Who?) {
 
   me = state.person(name)
   if me.holding == thing { fail Refusal("You already have {thing.title()}.") }
-  if holder is some(who) {
+  if source is :room(room) and room != me.room { fail Refusal("You aren't {room.place}.") }
+  if source is :person(who) {
     at = state.find_company(name, who)
     if state.palace.people[at].holding != thing {
       fail Refusal("{prose.capitalized(who.title())} doesn't have {missing(thing)}.")
@@ -65,6 +68,10 @@ pub fn pick_up(edit state: State, name: Name, thing: Thing, holder: Who?) {
 
   grows_here = thing.flower()?.bed == me.room
   if not grows_here and state.palace.holder_in(me.room, thing) is some(at) {
+    if source is not :anywhere {
+      fail Refusal("You can't find {missing(thing)} on the floor.")
+    }
+
     return pilfer(edit state, name, thing, at)
   }
 

@@ -132,8 +132,10 @@ pub fn Model.act(edit self, name: Name, action: Action, circle: [Who]) -> Bool {
   others = @people_in(room).filter(who => who != me)
   match action {
     :proclaim(expected) => return @proclaim(name, expected, circle)
-    :pick_up(thing, none) => return @pick_up(me, thing, circle)
-    :pick_up(thing, some(who)) if not can_move and others.has(who) and holding != thing => {
+    :pick_up(thing, :anywhere) => return @pick_up(me, thing, circle)
+    :pick_up(thing, :floor) => return @pick_up(me, thing, [])
+    :pick_up(thing, :room(named)) if named == room => return @pick_up(me, thing, [])
+    :pick_up(thing, :person(who)) if not can_move and others.has(who) and holding != thing => {
       if @spot(who).holding != thing { return false }
       @put_down(me)
       @hold(who, none)
@@ -191,7 +193,7 @@ fn Model.is_barred(self, me: Who, to: Room) -> Bool {
     and (usher.room, usher.door) == (to, @spot(me).room)
 }
 
-fn Model.pick_up(edit self, me: Who, thing: Thing, circle: [Who]) -> Bool {
+fn Model.pick_up(edit self, me: Who, thing: Thing, victims: [Who]) -> Bool {
   room = @spot(me).room
   if @spot(me).holding == thing { return false }
   if (thing, room) is (:daisies, :garden) | (:lilies, :moat) | (:orchids, :hothouse) {
@@ -199,7 +201,7 @@ fn Model.pick_up(edit self, me: Who, thing: Thing, circle: [Who]) -> Bool {
   } else if @world.floor.get(thing) == room {
     _ = @world.floor.swap_remove(thing)
   } else {
-    holder = circle.first_where(who => @spot(who).holding == thing) else return false
+    holder = victims.first_where(who => @spot(who).holding == thing) else return false
     if not @is_bowing(room) { return false }
     @hold(holder, none)
   }
