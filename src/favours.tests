@@ -41,3 +41,9 @@ test "a payment that's refused says why, and changes nothing" {
   expect game.play("Ann", line).starts_with(reason)
   expect game.favours() == [4, 2] and game.heard("Bo") == ""
 }
+
+test "the amount may come before the deputy" {
+  var game = bargainers()
+  expect game.play("Bo", "pay 1 to Cy") == "You pay Cy 1 favour."
+  expect game.favours() == [4, 1, 1]
+}
