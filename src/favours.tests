@@ -47,3 +47,11 @@ test "the amount may come before the deputy" {
   expect game.play("Bo", "pay 1 to Cy") == "You pay Cy 1 favour."
   expect game.favours() == [4, 1, 1]
 }
+
+test "a payment is made or refused just the same, whichever way round it's worded" {
+  who = each("Bo", "ann", "Zed", "the goose", "the King", "B0")
+  amount = each("1", "4", "5", "+2", "0", "-1", "1.5", "99999999999999999999")
+  var one = bargainers(), other = bargainers()
+  expect one.play("Ann", "pay {amount} to {who}") == other.play("Ann", "pay {who} {amount}")
+  expect one.favours() == other.favours() and one.heard("Bo") == other.heard("Bo")
+}
