@@ -66,6 +66,7 @@ None.
 - `who` shows how many each deputy has to spend. `favours` shows your own, with your offers and your
   reservation. A deputy on duty is told when favours come to them, and one who's away isn't.
 - `pay` hands some to another deputy on duty, in any room, and only those two are told.
+  `pay 1 to Bo` does as `pay Bo 1` does.
 - `favours`, `pay`, `offer`, `reserve` and `release` work during a bow. An amount is a whole number
   from 1 up to what you have to spend. A refusal says why, and changes nothing.
 

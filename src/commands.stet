@@ -187,6 +187,8 @@ fn parse_words(typed: [Str]) -> Command {
     ["give", thing, who] => :action(:give(parse_thing(thing), parse_who(who)))
     ["arrange" | "smuggle", ..] | ["put", _, "vase"] =>
       :action(:arrange(words.filter_map(word => Thing.from_name(word)).first()))
+    ["pay", amount, who] if names.parse(amount) is none =>
+      :action(:pay(parse_who(who), parse_amount(amount)))
     ["pay", who, amount] => :action(:pay(parse_who(who), parse_amount(amount)))
     ["offer", amount, "for", number, room] | ["offer", amount, "for", number, "on", room] =>
       :action(:offer(parse_amount(amount), parse_number(number), parse_room(room)))
