@@ -11,6 +11,12 @@ test "a deputy walks through doors, and is seen from both sides" {
   expect game.heard("Ann") == "Bo comes in by the hall door."
 }
 
+test "a room's name isn't taken for a deputy's" {
+  var game = Game(["Ann"])
+  expect game.play("Ann", "look hall").starts_with("== The Great Hall ==")
+  expect game.play("Ann", each("where hall", "look garden")).starts_with("UPSTAIRS")
+}
+
 test "speech reaches a room, a shout the palace, and a note one deputy" {
   var game = Game(["Ann", "Bo", "Cy"])
   _ = game.play("Cy", "go pantry")
