@@ -17,6 +17,18 @@ test "a room's name isn't taken for a deputy's" {
   expect game.play("Ann", each("where hall", "look garden")).starts_with("UPSTAIRS")
 }
 
+test "asking about any room shows the map, unless it's to look at one's own" {
+  var game = Game(["Ann"])
+  here = each(Room.all)
+  game.state.palace.summon(game.state.position("Ann"), here, rooms.main_door(here))
+  if each(false, true) { _ = game.play("Ann", "proclaim small") }
+  (look, map) = (game.play("Ann", "look"), game.play("Ann", "map"))
+  for room in Room.all {
+    expect game.play("Ann", "where is the {room.name}") == map
+    expect game.play("Ann", "look at the {room.name}") == if room == here { look } else { map }
+  }
+}
+
 test "speech reaches a room, a shout the palace, and a note one deputy" {
   var game = Game(["Ann", "Bo", "Cy"])
   _ = game.play("Cy", "go pantry")
