@@ -52,6 +52,10 @@ None.
   they fancy. `look COURTIER` says what that is.
 - Someone who comes through a door stands by it, so a second thunderous sneeze sends them back.
 
+**Commands**
+- `look` with your own room's name answers as `look` does. Otherwise, `look` or `where` with a
+  room's name answers as `map` does.
+
 **Flowers**
 - They never run out where they grow, and are gone once put down.
 - The Usher stops only someone who walks into the throne room with flowers, by his door, while he's

@@ -8,6 +8,7 @@ import ./things { Thing }
 
 pub type Query =
   | look
+  | look_at(Room)
   | map
   | who
   | ambition
@@ -195,6 +196,8 @@ fn parse_words(typed: [Str]) -> Command {
     ["reserve", number] => :action(:reserve(parse_number(number)))
     ["release"] => :action(:release)
     ["where" | "look", word] if Thing.from_name(word) is some(thing) => :query(:find_thing(thing))
+    ["look", word] if Room.from_name(word) is some(room) => :query(:look_at(room))
+    ["where", word] if Room.from_name(word) is not none => :query(:map)
     ["where" | "look", who] => :query(:find_person(parse_who(who)))
     ["quit"] => :quit
     [verb, ..] if example(verb) is some(line) =>

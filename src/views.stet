@@ -22,7 +22,8 @@ pub fn answer(state: State, name: Name, query: Query) -> Text {
   match query {
     :find_thing(_) | :find_person(_) if are_eyes_shut => eyes_shut
     :look => look(state, name)
-    :map => "{rooms.plan}\n\nYou are {state.person(name).room.place}."
+    :look_at(room) if room == state.person(name).room => look(state, name)
+    :map | :look_at(_) => "{rooms.plan}\n\nYou are {state.person(name).room.place}."
     :who => on_duty(state.palace.deputies().map(each => standing(state, each)))
     :ambition => ambition(state.deputy(name))
     :favours => favours(state, name)
