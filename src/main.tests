@@ -49,7 +49,8 @@ test "a shutdown says goodbye, and doesn't wait for an idle player" {
     send_sigterm()
     expect since.exit_codes() == [0]
     expect checkpoint().at - since.at < 1000
-    expect receive("visitor").contains("The palace is closing")
+    expect receive("visitor")
+      == "The palace is closing for a while. Keep your seal, and come back soon."
   })
 }
 
