@@ -185,7 +185,7 @@ pub fn send_goodbye(socket: net.Conn, reason: listener.EndReason) {
   farewell = match reason {
     :full => "The palace is full. Try again shortly."
     :idle => "You have dozed off, and are carried out. Come back when you wake."
-    :draining => "The palace is closing for a while. Everything will be where you left it."
+    :draining => "The palace is closing for a while. Keep your seal, and come back soon."
     :too_long | :stopped(_) | :closed | :aborted => return
   }
 
