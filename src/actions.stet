@@ -55,6 +55,9 @@ pub fn run(edit state: State, name: Name, action: Action, now: MonotonicTime) {
   claim if succeeds { conduct.surplus(old state, state) == 0 }
   claim if succeeds { conduct.keeps_offers(old state, state) }
 
+  // Every name keeps its seal.
+  claim if succeeds { state.has_same_seals(old state) }
+
   // The rounds may not have got to it yet.
   reserving.end_if_overdue(edit state, now)
   match action {
@@ -88,6 +91,14 @@ pub fn run(edit state: State, name: Name, action: Action, now: MonotonicTime) {
   }
 
   prove conduct.surplus(old state, state) == 0
+  prove state.has_same_seals(old state) by { cases action }
+  prove every other: Name {
+    before.entry(:deputy(other))?.room == room
+      or state.palace.entry(:deputy(other)) == before.entry(:deputy(other))
+  } by {
+    cases action
+  }
+
   honours.award(edit state)
 }
 

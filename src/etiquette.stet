@@ -83,6 +83,8 @@ pub fn proclaim(edit state: State, name: Name, expected: Kind?, now: MonotonicTi
       == Reservation { holder: next.holder, began: next.began else now }
   }
 
+  claim if succeeds { state.has_same_seals(old state) }
+
   room = state.person(name).room
   reserving.check_not_kept(state, name, now)
   check_can_proclaim(state, name, expected, now)

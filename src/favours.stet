@@ -38,6 +38,7 @@ pub fn debit(edit state: State, name: Name, amount: Amount) {
   claim if succeeds {
     state.has_only_credited(old state, name, -amount)
       and conduct.surplus(old state, state) == -amount
+      and state.has_same_seals(old state)
   }
 
   held = state.deputy(name).favours
@@ -51,6 +52,7 @@ pub fn debit(edit state: State, name: Name, amount: Amount) {
 pub fn credit(edit state: State, name: Name, amount: Amount) {
   claim state.has_only_credited(old state, name, amount)
   claim conduct.surplus(old state, state) == amount
+  claim state.has_same_seals(old state)
 
   state.edit_deputy(name, deputy => { deputy.favours += amount })
 }

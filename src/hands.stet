@@ -1,6 +1,7 @@
 // Taking, dropping and giving. A bow doesn't stop any of it, and nobody sees who did it.
 import ./cast { Who }
 import ./commands { Source }
+import ./conduct
 import ./names { Name }
 import ./palace { Dropped, Person }
 import ./prose
@@ -40,6 +41,8 @@ pub fn pick_up(edit state: State, name: Name, thing: Thing, source: Source) {
         or state.palace.floor.has(each) == palace.floor_after_drop(before.floor, me).has(each)
     }
   }
+
+  claim if succeeds { conduct.keeps_floor(old state, state) }
 
   // Anyone else can only lose that thing, and only during a bow in the same room. If a holder is
   // named, nobody else loses anything, and if a place is, nobody does.

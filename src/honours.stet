@@ -16,10 +16,12 @@ pub fn award(edit state: State) {
 
   claim conduct.surplus(old state, state) == 0
   claim every each: Name { state.to_spend(each) >= (old state).to_spend(each) }
+  claim state.has_same_seals(old state)
 
   for name in state.palace.deputies() {
     invariant conduct.surplus(old state, state) == 0
     invariant every each: Name { state.to_spend(each) >= (old state).to_spend(each) }
+    invariant state.has_same_seals(old state)
 
     if state.deputy(name).has_succeeded(state.palace) { reward(edit state, name) }
   }
@@ -27,6 +29,7 @@ pub fn award(edit state: State) {
 
 fn reward(edit state: State, name: Name) {
   claim state.has_only_credited(old state, name, 2) and conduct.surplus(old state, state) == 0
+  claim state.has_same_seals(old state)
 
   var deputy = state.deputy(name)
 

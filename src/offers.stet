@@ -132,6 +132,7 @@ pub fn settle(edit state: State, number: Int, proclaimer: Name, room: Room) {
       == due_to(name, before.offers, before.offers.keys_in(:under(number)), proclaimer, room)
   }
 
+  claim state.has_same_seals(before)
   claim state.offers.count_in(:under(number)) == 0
   claim every key: OfferKey {
     state.offers.row(key) == if key.0 == number { none } else { before.offers.row(key) }
@@ -146,6 +147,7 @@ pub fn settle(edit state: State, number: Int, proclaimer: Name, room: Room) {
         == due_to(name, before.offers, keys[..done], proclaimer, room)
     }
 
+    invariant state.has_same_seals(before)
     invariant state.offers.count_in(:under(number)) == keys.size - done
     invariant every each: OfferKey {
       state.offers.row(each) == if keys[..done].has(each) { none } else { before.offers.row(each) }

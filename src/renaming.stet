@@ -46,6 +46,11 @@ pub fn rename(edit state: State, name: Name, new_name: Name) {
     }
   }
 
+  // They're as short of breath as they were.
+  claim if succeeds and before.breathless.row(name) is some(spell) {
+    state.breathless.row(new_name) == spell and state.breathless.row(name) is none
+  }
+
   claim if succeeds { conduct.surplus(before, state) == 0 }
 
   if new_name == name { fail Refusal("You are already Deputy {name}.") }

@@ -147,6 +147,13 @@ pub fn State.edit_deputy(edit self, name: Name, make_edit: fn(edit Deputy)) {
   if not @deputies.update(name, make_edit) { panic("the name is on the roll") }
 }
 
+// Whether the roll has the same names as in `earlier`, each with the same seal.
+pub spec fn State.has_same_seals(self, earlier: State) -> Bool {
+  every name: Name {
+    @deputies.row(name)?.imprint == earlier.deputies.row(name)?.imprint
+  }
+}
+
 // A connection that has been relieved may still go by a name that its deputy has since given up.
 pub fn State.acts_for(self, session: SessionId, name: Name) -> Bool {
   @deputies.get(name)?.session == session
