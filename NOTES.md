@@ -55,6 +55,8 @@ None.
 **Commands**
 - `look` with your own room's name answers as `look` does. Otherwise, `look` or `where` with a
   room's name answers as `map` does.
+- Small words such as "the" and "room" are skipped, so `quit the room` quits the game. `arrange`
+  skips any word that it doesn't know, so `arrange lily` uses whatever flowers are held.
 
 **Flowers**
 - They never run out where they grow, and are gone once put down.
@@ -66,7 +68,7 @@ None.
 **Favours**
 - Each honour brings two, including those won before there were favours, and there's no other
   source. No etiquette or thief moves them, and a deputy keeps them while away. Spending them costs
-  no honour or rank.
+  no honour or rank. One player may earn them under any number of names.
 - `who` shows how many each deputy has to spend. `favours` shows your own, with your offers and your
   reservation. A deputy on duty is told when favours come to them, and one who's away isn't.
 - `pay` hands some to another deputy on duty, in any room, and only those two are told.
@@ -129,7 +131,7 @@ None.
   So does the Gazette's list of the most honoured, in the same position. Its printed stories, and
   news from before the change, keep the old name.
 - The old name is free at once, and the seal no longer opens it. Whoever takes it gets nothing of
-  its last owner's, not even unread news.
+  its last owner's, not even unread news. A note sent to it from then on goes to them.
 - If the seal is shown under the old name at the same moment, either that connection takes over and
   the name stays, or the name changes and the gate refuses it.
 
@@ -146,4 +148,8 @@ None.
   under whatever names. Wrong seals never keep out the right one.
 - A deputy who falls 2,000 notices behind, whoever those were for, is told that they may have missed
   some. They still get every sneeze, unless they're 2,000 sneezes behind.
-- If a change can't be saved, that player is told so and disconnected.
+- A deputy whose client stops taking output is dropped, without a word, a minute after it backs up.
+  News that was already on its way to a connection isn't sent again to the next.
+- If a change can't be saved, that player is told so and disconnected. Until saving works again, no
+  bow ends and nobody goes off duty.
+- A saved file that's cut short after a crash opens as an older palace, with a line in the log.

@@ -122,3 +122,8 @@ I saw each of these. They may be meant, but could hurt a player.
 - Joined emoji, Persian, tabs, invisible speech, and many natural wordings of commands and names.
 
 As the issue asked, I didn't go through what README.md calls proved.
+
+## 2027-01-06, what became of these
+All five bugs are fixed. So are the name Deputy, speech that passed for an indented event, and the
+goodbye's promise. The owner has settled the other questions as the game answered them, and NOTES.md
+has those rules.
