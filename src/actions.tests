@@ -29,6 +29,43 @@ test "asking about any room shows the map, unless it's to look at one's own" {
   }
 }
 
+test "a line that can come to nothing gets its own answer, and spends no sneeze" {
+  var game = Game(["Ann", "Bo"])
+  (line, answer) = each(
+    ("gazette", "THE OFFICIAL GAZETTE\nNothing has happened, as planned."),
+    ("where king", "The King is on his throne, and above all this."),
+    ("where Zed", "No page has heard of a Zed on duty today."),
+    ("take flowers", "Name them: daisies, lilies or orchids."),
+    ("beckon Bo", "Deputies can't be beckoned. Try bargaining."),
+    ("go hall", "You are already in the hall."),
+    (
+      "proclaim 1",
+      "Sneezes go oldest first. Just type proclaim, or name the kind to be sure of it.",
+    ),
+  )
+
+  expect game.play("Ann", line) == answer
+  expect game.state.backlog.waiting.size == 40
+}
+
+test "a command's other wordings answer as it does" {
+  (wording, command) = each(
+    ("i", "look"),
+    ("inventory", "look"),
+    ("look vase", "look"),
+    ("goal", "ambition"),
+    ("score", "ambition"),
+    ("favors", "favours"),
+    ("rules", "customs"),
+    ("?", "help"),
+    ("q all", "queue all"),
+    ("p double", "proclaim double"),
+  )
+
+  var game = Game(["Ann"])
+  expect game.play("Ann", wording) == game.play("Ann", command)
+}
+
 test "speech reaches a room, a shout the palace, and a note one deputy" {
   var game = Game(["Ann", "Bo", "Cy"])
   _ = game.play("Cy", "go pantry")

@@ -41,6 +41,22 @@ test "a double and a thunderous sneeze bind deputies and courtiers alike" {
   expect game.play("Ann", "where teapot") == "The Admiral has the teapot, on the bridge."
 }
 
+test "a deputy who is alone still has to obey each kind of sneeze" {
+  var game = Game(["Ann"])
+  expect game.play("Ann", "take trumpet;go bridge;proclaim")
+    .ends_with("\nYou bow briefly, to nobody.")
+  game.wait(1999ms)
+  expect game.heard("Ann") == ""
+  game.wait(1ms)
+  expect game.heard("Ann") == "The bow is over, and you open your eyes."
+
+  game.wait(3s)
+  expect game.play("Ann", "proclaim").ends_with("\n  Ann passes the trumpet to the other hand.")
+  game.wait(3s)
+  expect game.play("Ann", "stand moat;proclaim").contains("\n  Ann: into the moat. Splash.\n")
+  expect game.play("Ann", "where trumpet") == "Ann has the trumpet, in the moat."
+}
+
 test "a refused proclamation spends nothing" {
   var game = Game(["Ann"])
   expect game.play("Ann", "proclaim double").starts_with("Oldest first! That's No. 1,")

@@ -1,5 +1,5 @@
 import ./duty
-import ./game { Game }
+import ./game { Game, give_honours }
 import ./ambitions
 
 // Leaves the crown with Ann, who has the goose on her left, and a double next in the queue.
@@ -30,6 +30,21 @@ test "an honour brings two favours, which a deputy keeps while away" {
   _ = game.play("Ann", "quit")
   duty.come_on(edit game.state, "Ann", 2)
   expect game.play("Ann", "favours") == "You have 2 favours to spend."
+}
+
+test "a deputy's rank goes by their honours" {
+  (honours, rank) = each(
+    (5, "Groom of the Handkerchief"),
+    (6, "Warden of the Pepper"),
+    (9, "Warden of the Pepper"),
+    (10, "Nostril Pursuivant"),
+    (17, "Nostril Pursuivant"),
+    (18, "Lord High Gesundheit"),
+  )
+
+  var game = Game(["Ann"])
+  give_honours(edit game.state, "Ann", honours)
+  expect game.play("Ann", "who").contains("\n  Ann, {rank} ({honours} honours), ")
 }
 
 test "a friend's sneeze counts, even for a deputy who was off duty at the time" {

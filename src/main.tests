@@ -91,6 +91,19 @@ test "the gate shuts on a visitor who never gives a name" {
   })
 }
 
+test "the gate explains itself, and hangs up without a word on a quit or a line of 129 bytes" {
+  with_server(() => {
+    _ = receive("visitor")
+    for line in ["", "HELP"] {
+      expect send("visitor", line) == "Type a name to be sworn in, or queue to read the backlog."
+    }
+
+    expect send("visitor", "x".repeat(128)) == "A name is one word of 2 to 16 letters, A to Z."
+    reply = write_bytes("visitor", "{each("x".repeat(129), Text("quit"))}\r\n", 1s)
+    expect reply.is_closed() and reply.bytes().is_empty()
+  })
+}
+
 test "a new deputy finds themselves in the hall, and can't take a courtier's name" {
   with_server(() => {
     expect send("Ann", "Goose").contains("would cause confusion")
@@ -116,6 +129,19 @@ test "a deputy goes off duty by quitting, by hanging up or when the server dies"
     _ = swear_in("Di")
     wait(1s)
     expect send("Di", "who").ends_with("On duty:\n  Di, Deputy, 0 favours")
+  })
+}
+
+test "a deputy who can't give away what they hold, and quits, leaves it behind" {
+  with_server(() => {
+    for name in ["Ann", "Bo"] { _ = swear_in(name) }
+    _ = send("Bo", "bridge\nmoat\ntake lilies\nbridge\nhall")
+    _ = send("Ann", "take trumpet")
+    _ = receive("Bo")
+    expect send("Ann", "give Bo") == "Bo's hands are full."
+    reply = write_bytes("Ann", "quit the room\r\n", 1s)
+    expect reply.is_closed() and reply.bytes() == "You go off duty. Bless you.\r\n"
+    expect receive("Bo") == "Deputy Ann goes off duty.\nAnn has left the trumpet behind."
   })
 }
 

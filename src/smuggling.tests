@@ -61,3 +61,26 @@ test "flowers bring the Usher back from another room, as the customs warn" {
   expect game.play("Bo", "where usher").starts_with("The Usher is in the throne room.")
   expect game.play("Bo", "customs").contains("he runs back from wherever he is")
 }
+
+test "flowers order only what fits in a queue of 60, and are spent even if nothing does" {
+  with_daisies: List<Name> = ["Ann", "Bo", "Cy", "Di", "Ed", "Flo", "Gus"]
+  var game = Game(with_daisies + [Name("Hal")])
+  for name in with_daisies {
+    _ = game.play(name, "pantry;garden;take daisies;pantry;chapel;throne")
+  }
+
+  _ = game.play("Hal", "{fetch_orchids};{by_back_stairs}")
+  for name in with_daisies[..6] { _ = game.play(name, "arrange") }
+
+  // A word that the game doesn't know is skipped.
+  expect game.play("Gus", "arrange lily")
+    .contains("Added to the queue, small: No. 59 and No. 60.\n")
+  expect game.play("Hal", "arrange")
+    .contains("\nThe King smells orchids, but holds it in until the backlog is shorter.\n")
+  for name in [Name("Gus"), Name("Hal")] {
+    expect game.play(name, "drop") == "Your hands are empty."
+  }
+
+  expect game.play("Hal", "look").contains("The vase holds orchids")
+  expect game.play("Hal", "queue").starts_with("The announcer is 60 sneezes behind.")
+}
