@@ -1,15 +1,14 @@
 // Handles one connection.
 import error
 import net
-import rate_limit { Bucket, BucketLimit }
 import server/listener
 import server/rules
-import server/saved_state
 import ./actions
 import ./bookmarks { Bookmarks }
 import ./commands { Query }
 import ./deputies { SessionId }
 import ./gate
+import ./keyboard { Keyboard }
 import ./names { Name }
 import ./news { News }
 import ./presence
@@ -20,8 +19,6 @@ import ./screen { Passage }
 import ./state { database, State }
 import ./views
 
-const max_line_size = 512
-const pace = BucketLimit { n: 2, per: 1s, burst: 8 }
 const relieved = "Your seal has been shown on another connection, which takes over."
 
 pub const options: listener.Options = listener.Options {
@@ -50,8 +47,7 @@ fn play(edit connection: listener.Connection) {
   session = presence.new_session()
   id = session.id
   var name = gate.admit(edit connection, id) else return
-  var allowance = Bucket.full(pace, Clock.monotonic()), is_too_long = false
-  var held_back: List<u8>? = none
+  var keyboard = Keyboard.new()
   connection.idle_timeout = options.idle_timeout
 
   // Each wait for a line, or for its turn, ends as soon as there's news.
@@ -61,18 +57,8 @@ fn play(edit connection: listener.Connection) {
 
     seen = catch_up(edit connection, name, id) else return
     watch = database.watch(state => state.news.latest() > seen)
-    request =
-      held_back.take() else read_line(edit connection, edit is_too_long, watch) else continue
-
-    // This slows a client that's sending commands faster than a person could.
-    if allowance.try_take(pace, Clock.monotonic()) is :wait(delay) {
-      held_back = request
-      connection.flush()
-      _ = connection.wait_for(watch.key, delay, () => watch.is_due())
-      continue
-    }
-
-    reply = respond(name, session.id, seen, request) catch Refusal(refusal) {
+    line = keyboard.next_line(edit connection, watch) else continue
+    reply = respond(name, session.id, seen, line) catch Refusal(refusal) {
       Reply.text(refusal.message)
     }
 
@@ -107,26 +93,6 @@ fn catch_up(edit connection: listener.Connection, name: Name, id: SessionId) -> 
 
   screen.show_all(edit connection, unread)
   latest
-}
-
-// Returns none if there's news first, or if the line is too long. Such a line is dropped a piece at
-// a time, and `is_too_long` is set until its end arrives.
-fn read_line(
-  edit connection: listener.Connection,
-  edit is_too_long: Bool,
-  watch: saved_state.Watch,
-) -> List<u8>? {
-  connection.mark_idle()
-  line = connection.read_line_or(max_line_size, watch.key, () => watch.is_due()) catch :too_long {
-    is_too_long = true
-    connection.skip(connection.buffered().find_or_end('\n'))
-    return none
-  }
-
-  if line is none or not is_too_long { return line }
-  is_too_long = false
-  screen.show(edit connection, "That's more than the clerks can write on one line.")
-  none
 }
 
 type Reply = text(Text) | in_the_news | renamed(Renamed) | farewell
