@@ -829,6 +829,30 @@ test "news that comes just as a connection is taken over reaches one of the two"
   })
 }
 
+test "a line that's typed while a takeover is being saved is answered once its outcome is known" {
+  (line, answer) = each(
+    ("go pantry", "Your seal has been shown on another connection, which takes over."),
+    ("rename Anna", "Your seal has been shown on another connection, which takes over."),
+    ("quit", "You go off duty. Bless you."),
+  )
+
+  is_saved = each(true, false)
+  with_three_in_hall(() => {
+    _ = send("Ann", "reserve 1")
+    set_disk_fault(:slow(3s))
+    _ = come_back("second", "Ann")
+    expect send("Ann", line) == ""
+    set_disk_fault(if is_saved { :ok } else { :error })
+    wait(10s)
+    if is_saved {
+      expect receive("Ann") == answer
+      expect send("second", "favours").ends_with("You have No. 1 reserved.")
+    } else {
+      expect receive("Ann") == "The clerks can't be sure that was recorded. Come back shortly."
+    }
+  })
+}
+
 test "a deputy who went off duty isn't told what they missed" {
   with_three_in_hall(() => {
     _ = send("Ann", "quit")

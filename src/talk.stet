@@ -5,7 +5,7 @@ import server/listener
 import server/rules
 import ./actions
 import ./bookmarks { Bookmarks }
-import ./commands { Query }
+import ./commands { Action, Query }
 import ./deputies { SessionId }
 import ./gate
 import ./keyboard { Keyboard }
@@ -15,11 +15,12 @@ import ./presence
 import ./refusal { Refusal }
 import ./renaming
 import ./reserving
-import ./screen { Passage }
+import ./screen
 import ./state { database, State }
 import ./views
 
 const relieved = "Your seal has been shown on another connection, which takes over."
+const unsaved = "The clerks can't be sure that was recorded. Come back shortly."
 
 pub const options: listener.Options = listener.Options {
   max_connections: 200,
@@ -30,17 +31,26 @@ pub const options: listener.Options = listener.Options {
   memory_per_connection: 1 << 20,  // Enough for a long stretch of unread news.
 }
 
+// The deputy's seal has been shown on another connection, which has taken over from this one.
+type Relieved {}
+
 pub fn handle_connection(edit connection: listener.Connection) {
-  play(edit connection) catch error.Error(failure) {
-    Log.line("can't save a change: {failure}")
-    screen.show(edit connection, "The clerks can't be sure that was recorded. Come back shortly.")
+  play(edit connection) catch failure {
+    match failure {
+      Relieved(_) => screen.show(edit connection, relieved)
+      error.Error(cause) => {
+        Log.line("can't save a change: {cause}")
+        screen.show(edit connection, unsaved)
+      }
+      listener.EndReason(reason) => fail reason
+    }
   }
 }
 
 // Whether the gate let this connection in under that name, or the connection has changed to it.
 pub spec fn is_admitted(name: Name) -> Bool {
   any gate.admit(_, _) returned admitted { admitted == name }
-    or any rename(_, _, _, _) returned reply { reply is :renamed(it) and it.name == name }
+    or any rename(_, _, _, _, _) returned renamed { renamed == name }
 }
 
 fn play(edit connection: listener.Connection) {
@@ -49,42 +59,57 @@ fn play(edit connection: listener.Connection) {
   var name = gate.admit(edit connection, id) else return
   var keyboard = Keyboard.new()
   connection.idle_timeout = options.idle_timeout
-
-  // Each wait for a line, or for its turn, ends as soon as there's news.
   loop {
     // Only a change that this connection has saved gives it another name.
     invariant is_admitted(name)
 
-    seen = catch_up(edit connection, name, id) else return
+    seen = catch_up(edit connection, name, id)
     watch = database.watch(state => state.news.latest() > seen)
     line = keyboard.next_line(edit connection, watch) else continue
-    reply = respond(name, session.id, seen, line) catch Refusal(refusal) {
-      Reply.text(refusal.message)
-    }
-
-    match reply {
-      :text(text) => screen.show(edit connection, text)
-      :in_the_news => {}
-      :renamed(renamed) => {
-        name = renamed.name
-        screen.show_all(edit connection, renamed.unread)
+    {
+      match commands.parse(line) {
+        :query(query) => screen.show(edit connection, answer(name, id, query))
+        :action(action) => act(name, id, action)
+        :rename(new_name) => name = rename(edit connection, name, id, seen, new_name)
+        :quit => return quit(edit connection, name, id)
       }
-      :farewell => return screen.show(edit connection, "You go off duty. Bless you.")
+    } catch Refusal(refusal) {
+      screen.show(edit connection, refusal.message)
     }
   }
 }
 
-// Sends the deputy their news, and returns the number of the latest notice. Returns none if another
-// connection has taken over.
-fn catch_up(edit connection: listener.Connection, name: Name, id: SessionId) -> Int? {
+// ## Acting for a deputy
+// A takeover can come at any wait, so all that's read or changed for a deputy goes through these.
+// They're inline so that the proofs of main.stet's claims can see the check.
+
+inline fn check_in_charge(state: State, name: Name, id: SessionId) {
+  if not state.acts_for(id, name) { fail Relieved {} }
+}
+
+inline fn read_as(name: Name, id: SessionId) -> Frozen<State> {
+  state = database.state()
+  check_in_charge(state, name, id)
+  state
+}
+
+inline fn change_as<T: Copy + Owned, E: Copy + Owned>(
+  name: Name,
+  id: SessionId,
+  change: fn(edit State) -> T fails E,
+) -> T {
+  database.change(rules.no_caller(), (state, _) => {
+    check_in_charge(state, name, id)
+    change(edit state)
+  })
+}
+
+// Sends the deputy their news, and returns the number of the latest notice.
+fn catch_up(edit connection: listener.Connection, name: Name, id: SessionId) -> Int {
   claim before News.since(_, _, reader) { State.acts_for(_, id, reader) returned true }
 
   (unread, latest) = {
-    state = database.state()
-    if not state.acts_for(id, name) {
-      screen.show(edit connection, relieved)
-      return none
-    }
+    state = read_as(name, id)
 
     // There's no wait since that check, so only the connection that's in charge moves the bookmark.
     seen = max(Bookmarks.advance(name, state.news.latest()), state.news.start_for(name))
@@ -95,56 +120,46 @@ fn catch_up(edit connection: listener.Connection, name: Name, id: SessionId) -> 
   latest
 }
 
-type Reply = text(Text) | in_the_news | renamed(Renamed) | farewell
-
-// News is addressed by name, and `unread` is the last of it for the old one.
-data Renamed { name: Name, unread: List<Passage> }
-
-// This is inline so that the proofs of main.stet's claims can see where `name` came from.
-inline fn respond(name: Name, id: SessionId, seen: Int, line: [u8]) -> Reply {
-  match commands.parse(line) {
-    :query(query) => answer(name, id, query)
-    :action(action) => {
-      database.change(rules.no_caller(), (state, _) => {
-        if state.acts_for(id, name) { actions.run(edit state, name, action, Clock.monotonic()) }
-      })
-
-      :in_the_news
-    }
-    :rename(new_name) => rename(name, id, seen, new_name)
-    :quit => {
-      forfeit_reservation(name, id)
-      :farewell
-    }
-  }
+fn answer(name: Name, id: SessionId, query: Query) -> Text {
+  views.answer(read_as(name, id), name, query)
 }
 
-fn rename(name: Name, id: SessionId, seen: Int, new_name: Name) -> Reply {
-  claim if succeeds and result is :renamed(it) {
-    it.name == new_name and renaming.rename(name: name, new_name: new_name) returned _
+// The deputy learns what came of it from the news.
+fn act(name: Name, id: SessionId, action: Action) {
+  change_as(name, id, state => actions.run(edit state, name, action, Clock.monotonic()))
+}
+
+// Returns the name that the connection goes by from now on.
+fn rename(
+  edit connection: listener.Connection,
+  name: Name,
+  id: SessionId,
+  seen: Int,
+  new_name: Name,
+) -> Name {
+  claim if succeeds {
+    result == new_name and renaming.rename(name: name, new_name: new_name) returned _
   }
 
-  database.change(rules.no_caller(), (state, _) => {
-    if not state.acts_for(id, name) { return Reply.in_the_news }
-    unread = state.news.since(seen, name)
+  // News is addressed by name, so this is the last chance to read what there is for the old one.
+  unread = change_as(name, id, state => {
+    last_news = state.news.since(seen, name)
     renaming.rename(edit state, name, new_name)
-    :renamed(Renamed { name: new_name, unread })
+    last_news
   })
+
+  screen.show_all(edit connection, unread)
+  new_name
 }
 
-// The rounds would miss a deputy who quits and comes straight back.
-fn forfeit_reservation(name: Name, id: SessionId) {
-  if database.state().reservations.held_by(name) is none { return }
-  database.change(rules.no_caller(), (state, _) => {
-    if state.acts_for(id, name) { reserving.forfeit(edit state, name) }
-  })
-}
+fn quit(edit connection: listener.Connection, name: Name, id: SessionId) {
+  // The rounds would miss a deputy who quits and comes straight back. A connection that has been
+  // relieved is leaving anyway, so it gets the same goodbye.
+  if database.state().reservations.held_by(name) is not none {
+    change_as(name, id, state => reserving.forfeit(edit state, name)) catch Relieved(_) {}
+  }
 
-fn answer(name: Name, id: SessionId, query: Query) -> Reply {
-  claim result is not :renamed(_)
-
-  state = database.state()
-  if state.acts_for(id, name) { :text(views.answer(state, name, query)) } else { :in_the_news }
+  screen.show(edit connection, "You go off duty. Bless you.")
 }
 
 pub fn send_goodbye(socket: net.Conn, reason: listener.EndReason) {
