@@ -26,7 +26,7 @@ pub fn come_on(edit state: State, name: Name, session: SessionId) {
   state.edit_deputy(name, deputy => { deputy.session = session })
   if state.palace.find(:deputy(name)) is none {
     state.palace.enter(name, state.deputy(name).last_room)
-    state.subscribe(name)
+    state.mark_start_of_news(name)
     state.tell_others(name, "Deputy {name} comes on duty.")
   }
 
@@ -57,7 +57,7 @@ pub fn go_off(edit state: State, name: Name) {
   reserving.forfeit(edit state, name)
   Person { room, holding, .. } = state.person(name)
   state.palace.leave(state.position(name))
-  state.unsubscribe(name)
+  state.forget_start_of_news(name)
   state.edit_deputy(name, deputy => {
     deputy.session = none
     deputy.last_room = room

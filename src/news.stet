@@ -26,7 +26,8 @@ pub type News {
   // The latest notice of a proclamation, which `State.rules` compares with the queue. It's a table
   // of one row, since other fields are saved.
   last_proclaimed: store.Table<Int, Notice, store.Unsaved> = store.Table(),
-  // The last notice before each deputy came on duty, or took their present name.
+  // The last notice before each deputy came on duty, or took their present name. Only
+  // `bookmarks.place` reads this.
   starts: store.Table<Name, Int, store.Unsaved> = store.Table(),
 }
 
@@ -39,10 +40,11 @@ pub fn News.latest(self) -> Int { @notices.all().reversed().limit(1).keys().firs
 
 pub fn News.last_proclamation(self) -> Notice? { @last_proclaimed.get(0) }
 
-// What was addressed to this name up to now isn't for whoever is on duty under it from now on.
-pub fn News.subscribe(edit self, name: Name) { @starts.put(name, @latest()) }
+// What was addressed to this name up to now isn't for whoever is on duty under it from now on. This
+// doesn't choose who's told of anything, which each notice's audience does.
+pub fn News.mark_start(edit self, name: Name) { @starts.put(name, @latest()) }
 
-pub fn News.unsubscribe(edit self, name: Name) { @starts.remove(name) }
+pub fn News.forget_start(edit self, name: Name) { @starts.remove(name) }
 
 // A deputy's news starts after this notice. It's 0 for one who was on duty when the server started.
 pub fn News.start_for(self, name: Name) -> Int { @starts.get(name) else 0 }

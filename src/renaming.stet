@@ -66,8 +66,8 @@ pub fn rename(edit state: State, name: Name, new_name: Name) {
   state.backlog.rename(name, new_name)
   state.gazette.rename(name, new_name)
   state.reservations.rename(name, new_name)
-  state.unsubscribe(name)
-  state.subscribe(new_name)
+  state.forget_start_of_news(name)
+  state.mark_start_of_news(new_name)
   if state.breathless.get(name) is some(spell) {
     state.breathless.remove(name)
     state.breathless.put(new_name, spell)

@@ -198,9 +198,9 @@ pub spec fn State.has_only_news_since(self, earlier: State) -> Bool {
   identical(self, State { ..earlier, news: @news })
 }
 
-pub fn State.subscribe(edit self, name: Name) { @news.subscribe(name) }
+pub fn State.mark_start_of_news(edit self, name: Name) { @news.mark_start(name) }
 
-pub fn State.unsubscribe(edit self, name: Name) { @news.unsubscribe(name) }
+pub fn State.forget_start_of_news(edit self, name: Name) { @news.forget_start(name) }
 
 pub fn State.tell(edit self, name: Name, text: Str) { @news.post([name], text) }
 

@@ -3,8 +3,9 @@ import error
 import net
 import server/listener
 import server/rules
+import server/saved_state { Watch }
 import ./actions
-import ./bookmarks { Bookmarks }
+import ./bookmarks
 import ./commands { Action, Query }
 import ./deputies { SessionId }
 import ./gate
@@ -50,7 +51,7 @@ pub fn handle_connection(edit connection: listener.Connection) {
 // Whether the gate let this connection in under that name, or the connection has changed to it.
 pub spec fn is_admitted(name: Name) -> Bool {
   any gate.admit(_, _) returned admitted { admitted == name }
-    or any rename(_, _, _, _, _) returned renamed { renamed == name }
+    or any rename(_, _, _, _) returned renamed { renamed == name }
 }
 
 fn play(edit connection: listener.Connection) {
@@ -63,14 +64,13 @@ fn play(edit connection: listener.Connection) {
     // Only a change that this connection has saved gives it another name.
     invariant is_admitted(name)
 
-    seen = catch_up(edit connection, name, id)
-    watch = database.watch(state => state.news.latest() > seen)
-    line = keyboard.next_line(edit connection, watch) else continue
+    more_news = catch_up(edit connection, name, id)
+    line = keyboard.next_line(edit connection, more_news) else continue
     {
       match commands.parse(line) {
         :query(query) => screen.show(edit connection, answer(name, id, query))
         :action(action) => act(name, id, action)
-        :rename(new_name) => name = rename(edit connection, name, id, seen, new_name)
+        :rename(new_name) => name = rename(edit connection, name, id, new_name)
         :quit => return quit(edit connection, name, id)
       }
     } catch Refusal(refusal) {
@@ -104,20 +104,20 @@ inline fn change_as<T: Copy + Owned, E: Copy + Owned>(
   })
 }
 
-// Sends the deputy their news, and returns the number of the latest notice.
-fn catch_up(edit connection: listener.Connection, name: Name, id: SessionId) -> Int {
+// ## What's sent and done
+
+// Sends the deputy their news, and returns a watch that's due once there's more.
+fn catch_up(edit connection: listener.Connection, name: Name, id: SessionId) -> Watch {
   claim before News.since(_, _, reader) { State.acts_for(_, id, reader) returned true }
 
+  // There's no wait in here, so only the connection that's in charge moves the bookmark.
   (unread, latest) = {
     state = read_as(name, id)
-
-    // There's no wait since that check, so only the connection that's in charge moves the bookmark.
-    seen = max(Bookmarks.advance(name, state.news.latest()), state.news.start_for(name))
-    (state.news.since(seen, name), state.news.latest())
+    (bookmarks.take_unread(state.news, name), state.news.latest())
   }
 
   screen.show_all(edit connection, unread)
-  latest
+  database.watch(state => state.news.latest() > latest)
 }
 
 fn answer(name: Name, id: SessionId, query: Query) -> Text {
@@ -130,20 +130,15 @@ fn act(name: Name, id: SessionId, action: Action) {
 }
 
 // Returns the name that the connection goes by from now on.
-fn rename(
-  edit connection: listener.Connection,
-  name: Name,
-  id: SessionId,
-  seen: Int,
-  new_name: Name,
-) -> Name {
+fn rename(edit connection: listener.Connection, name: Name, id: SessionId, new_name: Name) -> Name {
   claim if succeeds {
     result == new_name and renaming.rename(name: name, new_name: new_name) returned _
   }
 
   // News is addressed by name, so this is the last chance to read what there is for the old one.
+  place = bookmarks.place(database.state().news, name)
   unread = change_as(name, id, state => {
-    last_news = state.news.since(seen, name)
+    last_news = state.news.since(place, name)
     renaming.rename(edit state, name, new_name)
     last_news
   })
