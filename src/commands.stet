@@ -2,6 +2,7 @@
 import ./backlog { Kind }
 import ./cast { Courtier, Who }
 import ./names { Name }
+import ./phrases { Phrase }
 import ./refusal { Refusal }
 import ./rooms { Room }
 import ./things { Thing }
@@ -46,12 +47,6 @@ pub type Action =
 
 pub type Command = query(Query) | action(Action) | rename(Name) | quit
 
-// These are skipped, so that "go up to the throne room" is "go throne".
-const filler: List<Text> = [
-  "the", "a", "to", "at", "in", "into", "up", "down", "by", "near", "beside", "room", "door", "is",
-  "from", "some",
-]
-
 const not_names: List<Text> = [
   "king", "you", "me", "someone", "everyone", "nobody", "look", "map", "who", "yes", "no", "vase",
 ]
@@ -66,7 +61,7 @@ const confusing = "That name would cause confusion at court."
 
 // Whether a deputy with this name, given in lower case, would be mistaken for something else.
 fn is_reserved(word: Str) -> Bool {
-  filler.has(word)
+  phrases.is_filler(word)
     or not_names.has(word)
     or Room.from_name(word) is not none
     or Courtier.from_name(word) is not none
@@ -105,7 +100,7 @@ pub fn parse(line: [u8]) -> Command {
       :action(:tell(name, speech(words)))
     }
     "rename" if not rest.is_empty() => :rename(parse_new_name(rest.lower_ascii()))
-    else => parse_words(text.lower_ascii().words().list())
+    else => parse_phrase(Phrase(text.lower_ascii()))
   }
 }
 
@@ -154,8 +149,15 @@ fn parse_source(word: Str) -> Source {
   if Room.from_name(word) is some(room) { :room(room) } else { :person(parse_who(word)) }
 }
 
-fn parse_words(typed: [Str]) -> Command {
-  words = typed.filter(word => not filler.has(word))
+// The payee may come first or second. That's told by whether the first word could be a name, and
+// not by whether it's a number, so that "pay 1.5 to Bo" is refused for its amount.
+fn parse_payment(first: Str, second: Str) -> Action {
+  (payee, amount) = if names.parse(first) is none { (second, first) } else { (first, second) }
+  :pay(parse_who(payee), parse_amount(amount))
+}
+
+fn parse_phrase(phrase: Phrase) -> Command {
+  words = phrase.words
   match words {
     [] | ["look" | "l" | "inventory" | "i"] | ["look", "vase"] => :query(:look)
     ["map"] => :query(:map)
@@ -177,10 +179,8 @@ fn parse_words(typed: [Str]) -> Command {
     ["stand", word] if Room.from_name(word) is some(door) => :action(:stand_by_door(door))
     ["stand", who] => :action(:stand_beside(parse_who(who)))
     ["beckon", who] => :action(:beckon(parse_who(who)))
-    ["take" | "get" | "pick", thing] => {
-      is_from_place = typed.has("room") or typed.has("door")  // These two are filler elsewhere.
-      :action(:pick_up(parse_thing(thing), if is_from_place { :floor } else { :anywhere }))
-    }
+    ["take" | "get" | "pick", thing] =>
+      :action(:pick_up(parse_thing(thing), if phrase.mentions_place { :floor } else { :anywhere }))
     ["take", thing, source] => :action(:pick_up(parse_thing(thing), parse_source(source)))
     ["drop"] => :action(:drop(none))
     ["drop", thing] => :action(:drop(parse_thing(thing)))
@@ -188,9 +188,7 @@ fn parse_words(typed: [Str]) -> Command {
     ["give", thing, who] => :action(:give(parse_thing(thing), parse_who(who)))
     ["arrange" | "smuggle", ..] | ["put", _, "vase"] =>
       :action(:arrange(words.filter_map(word => Thing.from_name(word)).first()))
-    ["pay", amount, who] if names.parse(amount) is none =>
-      :action(:pay(parse_who(who), parse_amount(amount)))
-    ["pay", who, amount] => :action(:pay(parse_who(who), parse_amount(amount)))
+    ["pay", first, second] => :action(parse_payment(first, second))
     ["offer", amount, "for", number, room] | ["offer", amount, "for", number, "on", room] =>
       :action(:offer(parse_amount(amount), parse_number(number), parse_room(room)))
     ["reserve", number] => :action(:reserve(parse_number(number)))

@@ -1,5 +1,7 @@
-// Any word that means something to the parser is somewhere in here.
-const parser_source: [u8] = embed "commands.stet"
+// Any word that means something to the parser is somewhere in these. If some move to another file,
+// add it here.
+const commands_source: [u8] = embed "commands.stet"
+const phrases_source: [u8] = embed "phrases.stet"
 const not_letters = ascii_set_where(c => c is not 'a'..='z')
 
 fn can_be_taken(word: Str) -> Bool {
@@ -7,7 +9,8 @@ fn can_be_taken(word: Str) -> Bool {
 }
 
 test "whatever name can be taken, each command that's given it means that deputy" {
-  words = Set.of(parser_source.utf8_lossy().lower_ascii().split_in(not_letters).map(it => Text(it)))
+  source = concat([commands_source, phrases_source]).utf8_lossy().lower_ascii()
+  words = Set.of(source.split_in(not_letters).map(it => Text(it)))
   possible = words.keys().filter(word => can_be_taken(word)).filter_map(word => names.parse(word))
   expect possible.has("Shout")
   for name in possible {
