@@ -1,7 +1,8 @@
 // Reads what a player types.
 import ./backlog { Kind }
-import ./cast { Courtier, Who }
+import ./cast { Who }
 import ./names { Name }
+import ./naming
 import ./phrases { Phrase }
 import ./refusal { Refusal }
 import ./rooms { Room }
@@ -47,38 +48,18 @@ pub type Action =
 
 pub type Command = query(Query) | action(Action) | rename(Name) | quit
 
-const not_names: List<Text> = [
-  "king", "you", "me", "someone", "everyone", "nobody", "look", "map", "who", "yes", "no", "vase",
-]
+// What a visitor may type, before they're let in.
+pub type GateCommand = queue(is_whole: Bool) | help | quit | identify(name: Str, seal: Str?)
 
-// The gate takes these as commands, so it never gives them as names.
-const gate_commands: List<Text> = ["queue", "help", "quit"]
-
-// These are confusing too, but an older palace may have a deputy who goes by one.
-const withdrawn_names: List<Text> = ["deputy", "floor"]
-
-const confusing = "That name would cause confusion at court."
-
-// Whether a deputy with this name, given in lower case, would be mistaken for something else.
-fn is_reserved(word: Str) -> Bool {
-  phrases.is_filler(word)
-    or not_names.has(word)
-    or Room.from_name(word) is not none
-    or Courtier.from_name(word) is not none
-    or Thing.from_name(word) is not none
-}
-
-// Reads the name that someone says they go by, given in lower case.
-pub fn parse_own_name(word: Str) -> Name {
-  name = names.parse(word) else fail Refusal("A name is one word of 2 to 16 letters, A to Z.")
-  if is_reserved(word) { fail Refusal(confusing) }
-  name
-}
-
-// Reads a name that someone wants to go by, given in lower case.
-pub fn parse_new_name(word: Str) -> Name {
-  if gate_commands.has(word) or withdrawn_names.has(word) { fail Refusal(confusing) }
-  parse_own_name(word)
+// Reads the words of a line that's in lower case.
+pub fn parse_at_gate(words: [Str]) -> GateCommand {
+  match words {
+    ["queue"] => :queue(false)
+    ["queue", "all"] => :queue(true)
+    [] | ["help"] => :help
+    ["quit"] => :quit
+    [name, ..] => :identify(name, words.get(1))
+  }
 }
 
 pub fn parse(line: [u8]) -> Command {
@@ -99,7 +80,7 @@ pub fn parse(line: [u8]) -> Command {
       name = names.parse(word) else fail Refusal("Tell which deputy? As in: tell Ann hello.")
       :action(:tell(name, speech(words)))
     }
-    "rename" if not rest.is_empty() => :rename(parse_new_name(rest.lower_ascii()))
+    "rename" if not rest.is_empty() => :rename(naming.parse_new_name(rest.lower_ascii()))
     else => parse_phrase(Phrase(text.lower_ascii()))
   }
 }

@@ -1,6 +1,7 @@
 // Any word that means something to the parser is somewhere in these. If some move to another file,
 // add it here.
 const commands_source: [u8] = embed "commands.stet"
+const naming_source: [u8] = embed "naming.stet"
 const phrases_source: [u8] = embed "phrases.stet"
 const not_letters = ascii_set_where(c => c is not 'a'..='z')
 
@@ -9,7 +10,7 @@ fn can_be_taken(word: Str) -> Bool {
 }
 
 test "whatever name can be taken, each command that's given it means that deputy" {
-  source = concat([commands_source, phrases_source]).utf8_lossy().lower_ascii()
+  source = concat([commands_source, naming_source, phrases_source]).utf8_lossy().lower_ascii()
   words = Set.of(source.split_in(not_letters).map(it => Text(it)))
   possible = words.keys().filter(word => can_be_taken(word)).filter_map(word => names.parse(word))
   expect possible.has("Shout")

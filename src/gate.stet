@@ -8,6 +8,7 @@ import ./commands
 import ./deputies { SessionId }
 import ./duty
 import ./names { Name }
+import ./naming
 import ./refusal { Refusal }
 import ./screen
 import ./seals { Imprint }
@@ -45,14 +46,14 @@ pub fn admit(edit connection: listener.Connection, session: SessionId) -> Name? 
   screen.show(edit connection, greeting)
   for _ in 0..max_lines {
     line = read_line(edit connection).utf8_lossy().lower_ascii()
-    reply = match line.words().list() {
-      ["quit"] => return none
-      ["queue"] => views.queue(database.state(), false)
-      ["queue", "all"] => views.queue(database.state(), true)
-      [] | ["help"] => "Type a name to be sworn in, or queue to read the backlog."
-      [word, ..] => {
+    words = line.words().list()
+    reply = match commands.parse_at_gate(words) {
+      :quit => return none
+      :queue(is_whole) => views.queue(database.state(), is_whole)
+      :help => "Type a name to be sworn in, or queue to read the backlog."
+      :identify(word, seal) => {
         {
-          return identify(edit connection, session, word, line.words().get(1))
+          return identify(edit connection, session, word, seal)
         } catch Refusal(refusal) {
           refusal.message
         }
@@ -80,12 +81,12 @@ fn identify(
   given: Str?,
 ) -> Name {
   seal = given else {
-    name = commands.parse_new_name(word)
+    name = naming.parse_new_name(word)
     let_in(name, swear_in(edit connection, name), session)
     return name
   }
 
-  name = commands.parse_own_name(word)
+  name = naming.parse_own_name(word)
   check_seal(auth_throttle.from_conn(connection.socket), database.state(), name, seal)
   if not rate.spend(returns, Imprint(seal).hex(), 1) {
     fail Refusal("The porter is dizzy. Wait a minute.")
