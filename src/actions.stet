@@ -66,7 +66,7 @@ pub fn run(edit state: State, name: Name, action: Action, now: MonotonicTime) {
     :stand_by_door(door) => standing.stand_by_door(edit state, name, door)
     :stand_beside(other) => standing.stand_beside(edit state, name, other)
     :beckon(other) => standing.beckon(edit state, name, other)
-    :pick_up(thing, holder) => hands.pick_up(edit state, name, thing, holder)
+    :pick_up(thing, source) => hands.pick_up(edit state, name, thing, source)
     :drop(named) => hands.drop(edit state, name, named)
     :give(named, receiver) => hands.give(edit state, name, named, receiver)
     :arrange(named) => smuggling.arrange(edit state, name, named)

@@ -3,9 +3,10 @@ import ./cast { Who }
 import ./commands { Source }
 import ./conduct
 import ./names { Name }
-import ./palace { Dropped, Person }
+import ./palace { Dropped, Palace, Person }
 import ./prose
 import ./refusal { Refusal }
+import ./rooms { Room }
 import ./state { State }
 import ./things { Thing }
 
@@ -59,22 +60,7 @@ pub fn pick_up(edit state: State, name: Name, thing: Thing, source: Source) {
 
   me = state.person(name)
   if me.holding == thing { fail Refusal("You already have {thing.title()}.") }
-  if source is :room(room) and room != me.room { fail Refusal("You aren't {room.place}.") }
-  if source is :person(who) {
-    at = state.find_company(name, who)
-    if state.palace.people[at].holding != thing {
-      fail Refusal("{prose.capitalized(who.title())} doesn't have {missing(thing)}.")
-    }
-
-    return pilfer(edit state, name, thing, at)
-  }
-
-  grows_here = thing.flower()?.bed == me.room
-  if not grows_here and state.palace.holder_in(me.room, thing) is some(at) {
-    if source is not :anywhere {
-      fail Refusal("You can't find {missing(thing)} on the floor.")
-    }
-
+  if find_victim(state, name, thing, source) is some(at) {
     return pilfer(edit state, name, thing, at)
   }
 
@@ -85,6 +71,30 @@ pub fn pick_up(edit state: State, name: Name, thing: Thing, source: Source) {
 
   state.tell(name, "You pick up {thing.title()}.")
   state.show_room(me.room, name, "{name} picks up {thing.title()}.")
+}
+
+// The position of whoever the thing would be taken from. Returns none if it's to be looked for on
+// the floor or in a flower bed.
+fn find_victim(state: State, name: Name, thing: Thing, source: Source) -> Size? {
+  here = state.person(name).room
+  match source {
+    :anywhere => holder_of(state.palace, here, thing)
+    :person(who) => {
+      at = state.find_company(name, who)
+      if state.palace.people[at].holding == thing { return at }
+      fail Refusal("{prose.capitalized(who.title())} doesn't have {missing(thing)}.")
+    }
+    :room(room) if room != here => fail Refusal("You aren't {room.place}.")
+    :floor | :room(_) => {
+      if holder_of(state.palace, here, thing) is none { return none }
+      fail Refusal("You can't find {missing(thing)} on the floor.")
+    }
+  }
+}
+
+// Flowers that grow in the room are picked, whoever else there has some.
+fn holder_of(palace: Palace, room: Room, thing: Thing) -> Size? {
+  if thing.flower()?.bed == room { none } else { palace.holder_in(room, thing) }
 }
 
 fn missing(thing: Thing) -> Text {
