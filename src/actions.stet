@@ -13,6 +13,7 @@ import ./refusal { Refusal }
 import ./reserving
 import ./rooms { has_door, Room }
 import ./smuggling
+import ./speech
 import ./standing
 import ./state { State }
 import ./views
@@ -74,20 +75,9 @@ pub fn run(edit state: State, name: Name, action: Action, now: MonotonicTime) {
     :offer(amount, number, room) => offers.offer(edit state, name, amount, number, room)
     :reserve(number) => reserving.reserve(edit state, name, number, now)
     :release => reserving.release(edit state, name)
-    :say(words) => {
-      present = state.palace.deputies_in(state.person(name).room)
-      state.quote([name], "You say", words)
-      state.quote(present.filter(each => each != name), "{name} says", words)
-    }
-    :shout(words) => {
-      state.quote([name], "You shout", words)
-      state.quote(state.palace.deputies().filter(each => each != name), "{name} shouts", words)
-    }
-    :tell(other, words) => {
-      if state.palace.find(:deputy(other)) is none { fail Refusal("{other} isn't on duty.") }
-      state.quote([name], "You send {other} a note", words)
-      state.quote([other], "A note from {name}", words)
-    }
+    :say(words) => speech.say(edit state, name, words)
+    :shout(words) => speech.shout(edit state, name, words)
+    :tell(other, words) => speech.tell(edit state, name, other, words)
   }
 
   prove conduct.surplus(old state, state) == 0

@@ -72,13 +72,13 @@ pub fn parse(line: [u8]) -> Command {
 
   (verb, rest) = first_word(text)
   match verb[..] {
-    "say" => :action(:say(speech(rest)))
-    "shout" => :action(:shout(speech(rest)))
+    "say" => :action(:say(parse_speech(rest)))
+    "shout" => :action(:shout(parse_speech(rest)))
     "tell" => {
       (title, after_title) = first_word(rest)
       (word, words) = first_word(if title == "deputy" { after_title } else { rest })
       name = names.parse(word) else fail Refusal("Tell which deputy? As in: tell Ann hello.")
-      :action(:tell(name, speech(words)))
+      :action(:tell(name, parse_speech(words)))
     }
     "rename" if not rest.is_empty() => :rename(naming.parse_new_name(rest.lower_ascii()))
     else => parse_phrase(Phrase(text.lower_ascii()))
@@ -91,7 +91,7 @@ fn first_word(text: Str) -> (Text, Str) {
   (word.lower_ascii(), (rest else "").trim())
 }
 
-fn speech(words: Str) -> Text {
+fn parse_speech(words: Str) -> Text {
   if words.is_empty() {
     fail Refusal("You open your mouth, but haven't any words ready.")
   }

@@ -74,10 +74,7 @@ pub fn dismiss(edit state: State, absent: [(Name, SessionId)]) {
   spec before = old state.palace
   claim state.backlog == old state.backlog and state.palace.bowing == before.bowing
   claim every each in before.floor { state.palace.floor.has(each) }
-
-  claim every each: Name {
-    state.deputies.row(each)?.imprint == (old state.deputies).row(each)?.imprint
-  }
+  claim state.has_same_seals(old state)
 
   // Reservations can only end.
   claim every number: Int {
