@@ -165,7 +165,7 @@ pub fn reserves_once(before: State, after: State) -> Bool {
   earlier.used.all(number => later.used.has(number) or number <= after.backlog.announced)
     and later.held.all_changes(earlier.held, (number, was, now) => {
       is_first = later.used.has(number) and not earlier.used.has(number)
-      is_starting = was is some(it) and it.began is none and now?.holder == it.holder
+      is_starting = was is some(it) and it.term is none and now?.holder == it.holder
       is_renamed = was is some(it)
         and new_name_of(before, after, it.holder) is some(holder)
         and now == Reservation { ..it, holder }

@@ -33,7 +33,7 @@ pub fn proclaim(edit state: State, name: Name, expected: Kind?, now: MonotonicTi
     or ((old state.breathless).row(name) is some(spell) and spell.covers(now))
   spec is_kept_for_another = (old state.reservations.held).row(oldest.number) is some(reservation)
     and reservation.holder != name
-    and reservation.began is some(began)
+    and reservation.term?.began is some(began)
     and now - began < 30s
   claim fails
     == (before.is_bowing(room)
@@ -79,8 +79,8 @@ pub fn proclaim(edit state: State, name: Name, expected: Kind?, now: MonotonicTi
   }
 
   claim if succeeds and (old state.reservations.held).row(oldest.number + 1) is some(next) {
-    state.reservations.held.row(oldest.number + 1)
-      == Reservation { holder: next.holder, began: next.began else now }
+    spec term = Spell { began: next.term?.began else now, length: 30s }
+    state.reservations.held.row(oldest.number + 1) == Reservation { holder: next.holder, term }
   }
 
   claim if succeeds { state.has_same_seals(old state) }

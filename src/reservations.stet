@@ -1,12 +1,17 @@
 // Which sneezes are reserved, and which have been. Each is known by its number.
 import server/store
 import ./names { Name }
+import ./spell { Spell }
 
 pub const length = 30s
 
-// `began` is none until its sneeze is the oldest. It's by the steady clock, so that setting the
-// machine's clock can't make a reservation last any longer.
-pub data Reservation { holder: Name, began: MonotonicTime? }
+// The time for which a sneeze is kept.
+pub type Term = Spell where it.length == length
+
+pub fn term_from(now: MonotonicTime) -> Term { Spell { began: now, length } }
+
+// `term` is none until its sneeze is the oldest.
+pub data Reservation { holder: Name, term: Term? }
 
 pub type Reservations {
   // These end when the server stops.
@@ -20,11 +25,6 @@ pub type Reservations {
 pub Reservations is store.Tables
 
 pub fn Reservations.new() -> Reservations { Reservations {} }
-
-// Returns none if it hasn't begun, and 0s or less if it has run out.
-pub fn Reservation.time_left(self, now: MonotonicTime) -> Duration? {
-  @began.map(began => length - (now - began))
-}
 
 pub fn Reservations.held_by(self, name: Name) -> Int? {
   claim if result is some(number) {
@@ -59,7 +59,7 @@ pub fn Reservations.end(edit self, number: Int) { @held.remove(number) }
 pub fn Reservations.move_on(edit self, proclaimed: Int, now: MonotonicTime) {
   @held.remove(proclaimed)
   @used.swap_remove(proclaimed)
-  if @held.get(proclaimed + 1) is some(Reservation { holder, began: none }) {
-    @held.put(proclaimed + 1, Reservation { holder, began: now })
+  if @held.get(proclaimed + 1) is some(Reservation { holder, term: none }) {
+    @held.put(proclaimed + 1, Reservation { holder, term: term_from(now) })
   }
 }

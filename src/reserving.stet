@@ -22,7 +22,8 @@ pub fn reserve(edit state: State, name: Name, number: Int, now: MonotonicTime) {
     state.reservations.held.differs_only_at(held, number)
       and state.reservations.held.row(number) is some(reservation)
       and reservation.holder == name
-      and reservation.began == if number == before.backlog.announced + 1 { some(now) } else { none }
+      and reservation.term?.began
+        == if number == before.backlog.announced + 1 { some(now) } else { none }
   }
 
   claim if succeeds {
@@ -46,13 +47,13 @@ pub fn reserve(edit state: State, name: Name, number: Int, now: MonotonicTime) {
   is_oldest = number == state.backlog.waiting[0].number
   state.reservations.add(number, Reservation {
     holder: name,
-    began: if is_oldest { now } else { none },
+    term: if is_oldest { reservations.term_from(now) } else { none },
   })
 
   start = if is_oldest { "now" } else { "when it's the oldest" }
-  terms = "{prose.title(sneeze)}, for {reservations.length.seconds()} seconds from {start}"
-  state.tell(name, "You spend a favour to reserve {terms}.")
-  state.tell_others(name, "{name} reserves {terms}.")
+  details = "{prose.title(sneeze)}, for {reservations.length.seconds()} seconds from {start}"
+  state.tell(name, "You spend a favour to reserve {details}.")
+  state.tell_others(name, "{name} reserves {details}.")
 }
 
 pub fn release(edit state: State, name: Name) {
@@ -79,8 +80,8 @@ pub fn forfeit(edit state: State, name: Name) {
 pub fn check_not_kept(state: State, name: Name, now: MonotonicTime) {
   oldest = state.backlog.waiting[0]
   reservation = state.reservations.held.get(oldest.number) else return
-  if reservation.holder != name and reservation.time_left(now) is some(left) and left > 0s {
-    seconds = left.round_up(1s).seconds().with_noun("second")
+  if reservation.holder != name and reservation.term is some(term) and term.covers(now) {
+    seconds = term.time_left(now).round_up(1s).seconds().with_noun("second")
     fail Refusal("No. {oldest.number} is reserved by {reservation.holder} for another {seconds}.")
   }
 }
@@ -88,7 +89,7 @@ pub fn check_not_kept(state: State, name: Name, now: MonotonicTime) {
 // The deputy whose reservation is out of time, if there is one. It can only be of the oldest.
 pub fn overdue_holder(state: State, now: MonotonicTime) -> Name? {
   reservation = try state.reservations.held.get(state.backlog.waiting[0].number)
-  if (try reservation.time_left(now)) <= 0s { reservation.holder } else { none }
+  if (try reservation.term).covers(now) { none } else { reservation.holder }
 }
 
 pub fn end_if_overdue(edit state: State, now: MonotonicTime) {
@@ -96,7 +97,7 @@ pub fn end_if_overdue(edit state: State, now: MonotonicTime) {
   claim every each: Int {
     spec was = (old state.reservations.held).row(each)
     spec is_over =
-      each == state.backlog.announced + 1 and was?.began is some(began) and now - began >= 30s
+      each == state.backlog.announced + 1 and was?.term?.began is some(began) and now - began >= 30s
     state.reservations.held.row(each) == if is_over { none } else { was }
   }
 

@@ -160,7 +160,7 @@ test "a change can't withdraw an offer, strand one, or make one for a sneeze tha
 test "a change can't reserve a sneeze for nothing, or start its time again" {
   var state = with_offer()
   start = MonotonicTime.distant_past()
-  first = Reservation { holder: "Ann", began: start }
+  first = Reservation { holder: "Ann", term: reservations.term_from(start) }
   expect_refused(state, "there are two", draft => draft.reservations.add(1, first))
 
   reserving.reserve(edit state, "Ann", 1, start)
