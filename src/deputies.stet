@@ -10,7 +10,7 @@ pub type SessionId = Int
 
 pub type Favours = Int where it >= 0
 
-const favours_per_honour = 2
+pub const favours_per_honour = 2
 
 // Someone who has been sworn in, whether or not they're connected.
 pub type Deputy {

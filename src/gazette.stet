@@ -8,12 +8,12 @@ import ./rooms { Room }
 
 const column_size = 5
 
-data Standing { name: Name, honours: Size }
+data Ranking { name: Name, honours: Size }
 
 pub type Gazette {
   proclamations: List<Text> = [],
   denials: List<Text> = [],
-  most_honoured: List<Standing> = [],
+  most_honoured: List<Ranking> = [],
 }
 
 pub Gazette is store.Row
@@ -51,16 +51,16 @@ pub fn Gazette.record_sneeze(edit self, sneeze: Sneeze, name: Name, room: Room) 
 // `honours` is the deputy's new total. In a tie, whoever got there first stays ahead.
 pub fn Gazette.record_honour(edit self, name: Name, honours: Size, ambition: Ambition) {
   add_to(edit @denials, "There was no plot by {name} to {ambition.wish}. {ambition.excuse()}")
-  @most_honoured.retain(standing => standing.name != name)
-  @most_honoured.push(Standing { name, honours })
-  @most_honoured.sort_by(standing => -standing.honours)
+  @most_honoured.retain(ranking => ranking.name != name)
+  @most_honoured.push(Ranking { name, honours })
+  @most_honoured.sort_by(ranking => -ranking.honours)
   @most_honoured.truncate(column_size)
 }
 
 // The stories have been printed, so they stay as they are.
 pub fn Gazette.rename(edit self, name: Name, new_name: Name) {
-  for edit standing in @most_honoured {
-    if standing.name == name { standing.name = new_name }
+  for edit ranking in @most_honoured {
+    if ranking.name == name { ranking.name = new_name }
   }
 }
 

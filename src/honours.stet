@@ -1,7 +1,9 @@
 // Rewards the ambitions that have come true, whoever brought that about.
 import ./conduct
+import ./deputies
 import ./names { Name }
 import ./news { News }
+import ./prose
 import ./state { State }
 import ./views
 
@@ -41,7 +43,8 @@ fn reward(edit state: State, name: Name) {
   state.tell_others(name, "*** {name} has achieved a secret ambition: to {achieved.wish}.")
   state.tell(name, "*** You have achieved your ambition: to {achieved.wish}.")
   state.tell_everyone("    The Gazette explains: {achieved.excuse()}")
-  state.tell(name, "The honour brings you 2 favours. You have {deputy.favours} to spend.")
+  brought = prose.favours(deputies.favours_per_honour)
+  state.tell(name, "The honour brings you {brought}. You have {deputy.favours} to spend.")
   remind(edit state, name, "")
 }
 

@@ -9,8 +9,11 @@ import ./prose
 import ./rooms { Room }
 import ./state { State }
 
-// The sneeze's number, who made the offer, and the name of the room. A deputy's offers for the same
-// sneeze and room are added together, since they can only be settled alike.
+// The sneeze's number, who made the offer, and the room. A deputy's offers for the same sneeze and
+// room are added together, since they can only be settled alike.
+//
+// A table's key can't hold a variant such as Room, so this has the room's name. Saved palaces have
+// those names in their keys, so renaming a room takes a new version of the keys.
 pub type OfferKey = (Int, Name, Text)
 
 // Anyone may read the queue, so its totals are kept, and not added up each time.

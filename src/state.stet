@@ -26,8 +26,8 @@ pub type State {
   pub readonly deputies: store.Table<Name, Deputy> = store.Table(max_rows: max_deputies),
   pub offers: Offers = store.Table(),
   pub reservations: Reservations = Reservations.new(),
-  // Each room's latest bow, by the room's name, and each deputy's latest want of breath. These end
-  // when the server stops.
+  // Each room's latest bow, and each deputy's latest want of breath. These end when the server
+  // stops. A table's key can't be a variant such as Room, so a bow is kept under the room's name.
   pub bows: store.Table<Text, Spell, store.Unsaved> = store.Table(),
   pub breathless: store.Table<Name, Spell, store.Unsaved> = store.Table(),
 }

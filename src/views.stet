@@ -24,7 +24,7 @@ pub fn answer(state: State, name: Name, query: Query) -> Text {
     :look => look(state, name)
     :look_at(room) if room == state.person(name).room => look(state, name)
     :map | :look_at(_) => "{rooms.plan}\n\nYou are {state.person(name).room.place}."
-    :who => on_duty(state.palace.deputies().map(each => standing(state, each)))
+    :who => on_duty(state.palace.deputies().map(each => who_line(state, each)))
     :ambition => ambition(state.deputy(name))
     :favours => favours(state, name)
     :find_thing(thing) => thing_whereabouts(state.palace, thing)
@@ -105,9 +105,9 @@ fn person_whereabouts(palace: Palace, who: Who) -> Text {
   "{text}\n{courtier.description()}\nComes if beckoned with {courtier.fancy.title()}."
 }
 
-fn on_duty(standings: [Text]) -> Text { "On duty:\n  {standings.join("\n  ")}" }
+fn on_duty(lines: [Text]) -> Text { "On duty:\n  {lines.join("\n  ")}" }
 
-fn standing(state: State, name: Name) -> Text {
+fn who_line(state: State, name: Name) -> Text {
   deputy = state.deputy(name)
   "{name}, {rank(deputy.honours)}, {prose.favours(deputy.favours)}"
 }
