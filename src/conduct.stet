@@ -129,7 +129,9 @@ pub fn keeps_favours(before: State, after: State) -> Bool {
   to_spend + on_offer + spent == 2 * honours
 }
 
-// How many favours have been made from nothing. It's negative if some have been lost.
+// How many favours have been made from nothing. It's negative if some have been lost. The helpers
+// that move favours each claim their own part of this, to keep the proof of `keeps_favours` within
+// the prover's limit. `actions.run` says more.
 pub spec fn surplus(before: State, after: State) -> Int {
   (honours, to_spend, on_offer) = growth(before, after)
   spent = after.reservations.favours_spent - before.reservations.favours_spent

@@ -43,6 +43,7 @@ pub fn pick_up(edit state: State, name: Name, thing: Thing, source: Source) {
     }
   }
 
+  // `State.rules` says this too, but its proof is too long for the prover without it.
   claim if succeeds { conduct.keeps_floor(old state, state) }
 
   // Anyone else can only lose that thing, and only during a bow in the same room. If a holder is
@@ -102,6 +103,13 @@ fn missing(thing: Thing) -> Text {
 }
 
 fn pilfer(edit state: State, name: Name, thing: Thing, from: Size) {
+  // This shortens the proof of `pick_up`.
+  spec me = (old state).person(name)
+  spec was = (old state.palace.people)[from]
+  claim if succeeds and was.who != me.who {
+    state.palace.entry(me.who) == Person { ..me, holding: was.holding }
+  }
+
   victim = state.palace.people[from].who
   if not state.palace.is_bowing(state.person(name).room) {
     fail Refusal("One doesn't snatch from {victim.title()}. Not while anyone is looking.")

@@ -147,7 +147,9 @@ pub fn State.edit_deputy(edit self, name: Name, make_edit: fn(edit Deputy)) {
   if not @deputies.update(name, make_edit) { panic("the name is on the roll") }
 }
 
-// Whether the roll has the same names as in `earlier`, each with the same seal.
+// Whether the roll has the same names as in `earlier`, each with the same seal. The helpers that
+// edit the roll each claim this, to keep the proof of `conduct.keeps_seals` within the prover's
+// limit. `actions.run` says more.
 pub spec fn State.has_same_seals(self, earlier: State) -> Bool {
   every name: Name {
     @deputies.row(name)?.imprint == earlier.deputies.row(name)?.imprint
