@@ -1,35 +1,17 @@
 // These tests run the real main on a simulated network, disk and clock.
 import tasks
-import server/rules
 import server/scenarios {
   checkpoint, close, kill, move_clock, power_loss, send_sigterm, set_disk_fault, start, wait,
   write_bytes,
 }
 
 import ./ambitions { Ambition }
-import ./game { give_honours }
-import ./seals { Imprint }
+import ./scenes/stage {
+  come_back, exchange, receive, send, swear_in, Veteran, with_bargainers, with_roll, with_server,
+  with_three_in_hall,
+}
 
 with scenarios
-
-fn with_server(scenario: fn()) {
-  scenarios.run(main, settings: ["--listen", "127.0.0.1:8090"], scenario)
-}
-
-// Sends bytes on the named connection, which stays open, and returns what has arrived there.
-fn exchange(connection: Str, bytes: [u8]) -> Text {
-  write_bytes(connection, bytes, 1s).bytes().utf8_lossy().replace("\r\n", "\n").trim_end()
-}
-
-fn send(connection: Str, line: Str) -> Text { exchange(connection, "{line}\r\n") }
-
-fn receive(connection: Str) -> Text { exchange(connection, "") }
-
-// Swears in a deputy, on a connection of the same name. Returns the line that lets them back in.
-fn swear_in(name: Str) -> Text {
-  line = send(name, name).lines().first_where(line => line.starts_with("    {name} "))
-  (line else panic("no seal was given")).trim()
-}
 
 test "anyone may read the queue, which starts forty behind" {
   with_server(() => {
@@ -388,26 +370,9 @@ test "whatever the porter has refused, an address has just 300 new names, and a 
   })
 }
 
-// The real server, on a new palace whose roll has Ann with this ambition, and Bo.
-fn serve_with_secret(ambition: Ambition) -> u8 {
-  enrol("Ann", ambition) catch _ { return 1 }
-  enrol("Bo", :audit) catch _ { return 1 }
-  main()
-}
-
-// Their seal is their name, in lower case.
-fn enrol(name: Name, ambition: Ambition) {
-  with saved_state.Store = database.open_in("data", saved_state.Options {}) {
-    database.change(rules.no_caller(), (state, _) => {
-      state.swear_in(name, Imprint(name.lower_ascii()))
-      state.edit_deputy(name, deputy => deputy.set_ambition(ambition))
-    })
-  }
-}
-
 fn shown_to_outsiders(ambition: Ambition) -> List<Text> {
   var texts = List<Text>()
-  scenarios.run(() => serve_with_secret(ambition), settings: ["--listen", "127.0.0.1:8090"], () => {
+  with_roll([Veteran { name: "Ann", ambition }, Veteran { name: "Bo", ambition: :audit }], () => {
     texts.push(send("Bo", "bo bo"))
     for stage in ["away", "on duty", "away again"] {
       if stage == "on duty" {
@@ -514,45 +479,6 @@ test "two bows overlap, and each ends in its own time" {
     expect receive("Bo") == "The bow is over, and you open your eyes."
   })
 }
-
-// The real server, on a new palace in which Ann has four favours, Bo two and Cy none.
-fn with_three_in_hall(scenario: fn()) {
-  scenarios.run(serve_bargainers, settings: ["--listen", "127.0.0.1:8090"], () => {
-    for name in ["Ann", "Bo", "Cy"] { _ = come_back(name, name) }
-    for name in ["Ann", "Bo"] { _ = receive(name) }
-    scenario()
-  })
-}
-
-// The same, with Cy in the garden.
-fn with_bargainers(scenario: fn()) {
-  with_three_in_hall(() => {
-    _ = send("Cy", "pantry\ngarden")
-    for name in ["Ann", "Bo"] { _ = receive(name) }
-    scenario()
-  })
-}
-
-fn serve_bargainers() -> u8 {
-  enrol_bargainers() catch _ { return 1 }
-  main()
-}
-
-// This runs at each start, but only changes a new palace.
-fn enrol_bargainers() {
-  with saved_state.Store = database.open_in("data", saved_state.Options {}) {
-    if database.state().deputies.size() > 0 { return }
-    database.change(rules.no_caller(), (state, _) => {
-      for i, name in [Name("Ann"), Name("Bo"), Name("Cy")] {
-        state.swear_in(name, Imprint(name.lower_ascii()))
-        state.edit_deputy(name, deputy => deputy.set_ambition(:goose_in_treasury))
-        give_honours(edit state, name, 2 - i)
-      }
-    })
-  }
-}
-
-fn come_back(connection: Str, name: Str) -> Text { send(connection, "{name} {name}") }
 
 test "a reservation ends with a quit or a hang-up, but not with a takeover" {
   with_bargainers(() => {
@@ -837,7 +763,7 @@ test "a line that's typed while a takeover is being saved is answered once its o
   )
 
   is_saved = each(true, false)
-  with_three_in_hall(() => {
+  with_bargainers(() => {
     _ = send("Ann", "reserve 1")
     set_disk_fault(:slow(3s))
     _ = come_back("second", "Ann")
