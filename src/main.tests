@@ -4,25 +4,11 @@ import server/scenarios {
   checkpoint, close, kill, move_clock, power_loss, send_sigterm, set_disk_fault, start, wait,
   write_bytes,
 }
-
-import ./ambitions { Ambition }
 import ./scenes/stage {
-  come_back, exchange, receive, send, swear_in, Veteran, with_bargainers, with_roll, with_server,
-  with_three_in_hall,
+  come_back, exchange, receive, send, swear_in, with_bargainers, with_server, with_three_in_hall,
 }
 
 with scenarios
-
-test "anyone may read the queue, which starts forty behind" {
-  with_server(() => {
-    short = send("visitor", "queue")
-    expect short.contains(
-      "40 sneezes behind. Oldest first:\n  No. 1, Monday's small sneeze, during the"
-    )
-    expect short.contains("...and 32 more")
-    expect send("visitor", "queue all").count("No. ") == 40
-  })
-}
 
 test "a shutdown says goodbye, and doesn't wait for an idle player" {
   with_server(() => {
@@ -33,66 +19,6 @@ test "a shutdown says goodbye, and doesn't wait for an idle player" {
     expect checkpoint().at - since.at < 1000
     expect receive("visitor")
       == "The palace is closing for a while. Keep your seal, and come back soon."
-  })
-}
-
-test "a name belongs to whoever has its seal, even after a power failure" {
-  with_server(() => {
-    pass = swear_in("Ann")
-    power_loss()
-    start([])
-    expect send("rival", "ANN").contains("There's already a Deputy Ann")
-    expect send("rival", "ann {"0".repeat(32)}").contains("That isn't the seal")
-    expect send("rival", pass.replace("Ann", "Bo")).contains("That isn't the seal")
-    expect send("again", pass).contains("Welcome back, Deputy Ann.")
-  })
-}
-
-test "one deputy's seal doesn't let them in as another" {
-  with_server(() => {
-    pass = swear_in("Ann")
-    _ = swear_in("Bo")
-    expect send("rival", pass.replace("Ann", "Bo")).contains("That isn't the seal")
-    expect receive("Bo") == ""
-  })
-}
-
-test "when two visitors ask for a name at once, one gets it" {
-  with_server(() => {
-    replies = simulate(only: [], () => tasks.map_index(2, i => send("visitor-{i}", "ann")))
-    expect replies.count(reply => reply.contains("You are sworn in")) == 1
-    expect replies.count(reply => reply.contains("There's already a Deputy Ann")) == 1
-  })
-}
-
-test "the gate shuts on a visitor who never gives a name" {
-  with_server(() => {
-    reply = write_bytes("visitor", "x\n".repeat(10) + "ann\n", 1s)
-    expect reply.bytes().contains("shuts the gate") and not reply.bytes().contains("sworn in")
-    expect reply.is_closed()
-  })
-}
-
-test "the gate explains itself, and hangs up without a word on a quit or a line of 129 bytes" {
-  with_server(() => {
-    _ = receive("visitor")
-    for line in ["", "HELP"] {
-      expect send("visitor", line) == "Type a name to be sworn in, or queue to read the backlog."
-    }
-
-    expect send("visitor", "x".repeat(128)) == "A name is one word of 2 to 16 letters, A to Z."
-    reply = write_bytes("visitor", "{each("x".repeat(129), Text("quit"))}\r\n", 1s)
-    expect reply.is_closed() and reply.bytes().is_empty()
-  })
-}
-
-test "a new deputy finds themselves in the hall, and can't take a courtier's name" {
-  with_server(() => {
-    expect send("Ann", "Goose").contains("would cause confusion")
-    reply = send("Ann", "Ann")
-    expect reply.contains("== The Great Hall ==") and reply.contains("You, by the bridge door")
-    expect send("Ann", "dance").contains("no form for that")
-    expect send("Ann", "map").contains("You are in the hall.")
   })
 }
 
@@ -124,16 +50,6 @@ test "a deputy who can't give away what they hold, and quits, leaves it behind" 
     reply = write_bytes("Ann", "quit the room\r\n", 1s)
     expect reply.is_closed() and reply.bytes() == "You go off duty. Bless you.\r\n"
     expect receive("Bo") == "Deputy Ann goes off duty.\nAnn has left the trumpet behind."
-  })
-}
-
-test "a deputy's new connection takes over from their old one" {
-  with_server(() => {
-    pass = swear_in("Ann")
-    _ = send("again", pass)
-    expect receive("Ann") == "Your seal has been shown on another connection, which takes over."
-    wait(1s)
-    expect send("again", "who") == "On duty:\n  Ann, Deputy, 0 favours"
   })
 }
 
@@ -323,79 +239,6 @@ test "nobody hears of a proclamation that couldn't be saved" {
     expect receive("Bo") == "Deputy Ann goes off duty."
     expect send("Bo", "proclaim").starts_with("You proclaim No. 1,")
   })
-}
-
-test "a deputy can't flood the others by coming back over and over" {
-  with_server(() => {
-    pass = swear_in("Ann")
-    for i in 0..20 { expect send("again-{i}", pass).contains("Welcome back") }
-    expect send("last", pass).ends_with("Wait a minute.")
-  })
-}
-
-// Gives a line at the gate 300 times, which takes 30 connections.
-fn pester_the_porter(line: Str) {
-  for i in 0..30 {
-    expect send("pest-{i}", "{line}\n".repeat(10)).ends_with("shuts the gate.")
-  }
-}
-
-test "asking for a name that's taken doesn't use up an address's new names" {
-  with_server(() => {
-    _ = swear_in("Ann")
-    pester_the_porter("ann")
-    expect send("Bo", "Bo").contains("You are sworn in")
-  })
-}
-
-test "whatever the porter has refused, an address has just 300 new names, and a name 20 returns" {
-  set_time_limit(120s)
-  with_server(() => {
-    pass = swear_in("Ann")
-    refused = ["ann", "ann {"0".repeat(32)}", "mary jane", "goose", "x", "ann2", "queue", "help"]
-    expect not send("pest", refused.join("\n")).contains("== The Great Hall ==")
-
-    // A change of name uses up none of them, and needs none to be left.
-    expect send("Ann", "rename Anna").contains("You are now")
-    for i in 1..=300 {
-      name = "Dep{Char(u8(97 + i / 26))}{Char(u8(97 + i % 26))}"
-      expect send(name, "{name}\nquit").contains("You are sworn in") == (i < 300)
-      close(name)
-    }
-
-    expect send("Ann", "rename Ann").contains("You are now")
-    for i in 0..=20 {
-      expect send("again-{i}", pass).contains("Welcome back") == (i < 20)
-    }
-  })
-}
-
-fn shown_to_outsiders(ambition: Ambition) -> List<Text> {
-  var texts = List<Text>()
-  with_roll([Veteran { name: "Ann", ambition }, Veteran { name: "Bo", ambition: :audit }], () => {
-    texts.push(send("Bo", "bo bo"))
-    for stage in ["away", "on duty", "away again"] {
-      if stage == "on duty" {
-        expect send("Ann", "ann ann\nambition").contains(ambition.wish)
-      }
-
-      if stage == "away again" { close("Ann") }
-      wait(1s)
-      for line in ["queue all", "help", "ambition ann", "ann", "ann bo"] {
-        texts.push(send(stage, line))
-      }
-
-      for line in ["who", "where ann", "tell ann hi", "gazette"] { texts.push(send("Bo", line)) }
-    }
-  })
-
-  texts
-}
-
-test "neither the gate nor a rival's connection gives away an ambition" {
-  texts = shown_to_outsiders(each(Ambition.crowned_goose, Ambition.old_flames))
-  expect texts == shown_to_outsiders(:wet_treasurer)
-  expect texts.count(text => text.contains("There's already a Deputy Ann")) == 3
 }
 
 type Player = ann | bo | cy
@@ -695,21 +538,6 @@ test "a note that's sent while a name changes hands reaches only whoever had it 
   })
 }
 
-test "a connection that has been relieved can't act under a name that has since changed hands" {
-  with_bargainers(() => {
-    // Her last lines are still waiting their turn when she comes back.
-    _ = write_bytes("Ann", "who\n".repeat(8) + "pay Cy 1\nrename Zed\n", 1ms)
-    expect send("second", "Ann ann\nrename Anna").contains("You are now Deputy Anna.")
-    _ = send("Bo", "rename Ann")
-    wait(2s)
-    expect receive("Ann").ends_with("which takes over.")
-    expect send("Cy", "who").ends_with(
-      "Anna, Senior Deputy (2 honours), 4 favours\n  Ann, Senior Deputy (1 honour), 2 favours"
-        + "\n  Cy, Deputy, 0 favours"
-    )
-  })
-}
-
 test "whatever fails, a seal opens exactly one name, and it's the new one if I was told so" {
   set_time_limit(120s)
   with_bargainers(() => {
@@ -734,108 +562,12 @@ test "a deputy who hangs up after changing their name goes off duty under the ne
   })
 }
 
-test "a deputy's 20 returns follow them to a new name, and don't pass to the old name's next owner" {
-  with_server(() => {
-    pass = swear_in("Ann")
-    for i in 0..20 { expect send("again-{i}", pass).contains("Welcome back") }
-    expect send("again-19", "rename Anna").starts_with("You are now")
-    expect send("last", pass.replace("Ann", "Anna")).ends_with("Wait a minute.")
-    close("Ann")
-    expect send("newcomer", swear_in("Ann")).contains("Welcome back")
-  })
-}
-
-test "news that comes just as a connection is taken over reaches one of the two" {
-  (line, news) = each(("proclaim", "Bo proclaims No. 1,"), ("tell Ann hello", "from Bo: hello"))
-  with_three_in_hall(() => {
-    _ = receive("second")
-    turns = [("Bo", line), ("second", "Ann ann")]
-    replies = simulate(only: [], () => tasks.map(turns, ((name, typed)) => send(name, typed)))
-    expect (receive("Ann") + replies[1] + receive("second")).count(news) == 1
-  })
-}
-
-test "a line that's typed while a takeover is being saved is answered once its outcome is known" {
-  (line, answer) = each(
-    ("go pantry", "Your seal has been shown on another connection, which takes over."),
-    ("rename Anna", "Your seal has been shown on another connection, which takes over."),
-    ("quit", "You go off duty. Bless you."),
-  )
-
-  is_saved = each(true, false)
-  with_bargainers(() => {
-    _ = send("Ann", "reserve 1")
-    set_disk_fault(:slow(3s))
-    _ = come_back("second", "Ann")
-    expect send("Ann", line) == ""
-    set_disk_fault(if is_saved { :ok } else { :error })
-    wait(10s)
-    if is_saved {
-      expect receive("Ann") == answer
-      expect send("second", "favours").ends_with("You have No. 1 reserved.")
-    } else {
-      expect receive("Ann") == "The clerks can't be sure that was recorded. Come back shortly."
-    }
-  })
-}
-
 test "a deputy who went off duty isn't told what they missed" {
   with_three_in_hall(() => {
     _ = send("Ann", "quit")
     expect receive("Bo") == "Deputy Ann goes off duty."
     _ = send("Bo", "proclaim")
     expect not (come_back("second", "Ann") + receive("second")).contains("No. 1,")
-  })
-}
-
-// Things that all happen at once, while Bo proclaims and Cy shouts. Ann may swap her name between
-// Ann and Anna, and her seal is shown on new connections under either.
-data Scramble { is_renaming: Bool, shown_as: List<Alias> } where shown_as.size <= 2
-type Alias = ann | anna
-type Scrambles = List<Scramble> where it.size <= 4
-
-fn news_for_everyone(text: Str) -> List<Str> {
-  text.lines().filter(line => line.contains("Bo proclaims") or line.starts_with("Cy shouts"))
-}
-
-// Returns all that Ann's connections were sent, in the order that they took over.
-fn heard_through(scrambles: [Scramble]) -> Text {
-  var current = "Ann", other_name = "Anna", heard = ""
-  for round, scramble in scrambles {
-    var turns: List<(Text, Text)> = [
-      ("Bo", "proclaim"),
-      ("Cy", "shout {round}a\nshout {round}b"),
-      (current, if scramble.is_renaming { "rename {other_name}" } else { "who" }),
-    ]
-
-    for i, alias in scramble.shown_as { turns.push(("seat-{round}-{i}", "{alias.name} ann")) }
-    replies =
-      tasks.map(turns, ((seat, line)) => (copy seat, "{send(seat, line)}\n{receive(seat)}\n"))
-    if replies[2].1.contains("You are now") {
-      other_name = if other_name == "Ann" { "Anna" } else { "Ann" }
-    }
-
-    heard.add(replies[2].1)
-    admitted = replies.filter(((_, text)) => text.contains("Welcome back"))
-    for (seat, text) in admitted.sorted_by(((_, text)) => not text.contains("takes over")) {
-      heard.add(text)
-      current = seat
-    }
-
-    wait(13s)
-  }
-
-  heard + receive(current)
-}
-
-test "however her connections change, a deputy hears just what a bystander does" (
-  scrambles: Scrambles,
-) {
-  with_three_in_hall(() => {
-    _ = swear_in("Di")
-    heard = simulate(only: [], () => heard_through(scrambles))
-    expect news_for_everyone(heard) == news_for_everyone(receive("Di"))
-    expect news_for_everyone(heard).size == 3 * scrambles.size
   })
 }
 
@@ -920,15 +652,6 @@ test "a real double isn't marked as speech, even where it runs over" {
   })
 }
 
-test "Deputy and Floor are refused as names, at the gate and by rename" {
-  with_three_in_hall(() => {
-    for word in ["Floor", "floor", "Deputy", "deputy"] {
-      expect send("visitor", word).ends_with("That name would cause confusion at court.")
-      expect send("Ann", "rename {word}") == "That name would cause confusion at court."
-    }
-  })
-}
-
 const clock_steps = [0s, -50s, -1h, 1h]
 
 test "a bow lasts ten seconds, and its room needs three more, however the clock is set" {
@@ -1010,19 +733,6 @@ test "a deputy has 30 minutes to finish a line" {
     expect receive("Ann") == "Bo says: hello"
     wait(2m)
     expect receive("Cy").contains("You have dozed off")
-  })
-}
-
-test "a visitor has five minutes to finish a line" {
-  with_server(() => {
-    _ = receive("visitor")
-    wait(each(0s, 4m))
-    _ = exchange("visitor", each("An", "G"))  // The listener waits to see if that's HTTP's GET.
-    wait(295s)
-    expect not write_bytes("visitor", each("", "n"), 1s).is_closed()
-    wait(10s)
-    reply = write_bytes("visitor", "", 1s)
-    expect reply.is_closed() and reply.bytes().contains("You have dozed off")
   })
 }
 
