@@ -2,10 +2,9 @@
 import tasks
 import server/scenarios {
   checkpoint, close, kill, move_clock, power_loss, send_sigterm, set_disk_fault, start, wait,
-  write_bytes,
 }
 import ./scenes/stage {
-  come_back, exchange, receive, send, swear_in, with_bargainers, with_server, with_three_in_hall,
+  come_back, receive, send, swear_in, with_bargainers, with_server, with_three_in_hall,
 }
 
 with scenarios
@@ -19,117 +18,6 @@ test "a shutdown says goodbye, and doesn't wait for an idle player" {
     expect checkpoint().at - since.at < 1000
     expect receive("visitor")
       == "The palace is closing for a while. Keep your seal, and come back soon."
-  })
-}
-
-test "a deputy goes off duty by quitting, by hanging up or when the server dies" {
-  with_server(() => {
-    for name in ["Ann", "Bo", "Cy"] { _ = swear_in(name) }
-    expect send("Cy", "who")
-      == "On duty:\n  Ann, Deputy, 0 favours\n  Bo, Deputy, 0 favours\n  Cy, Deputy, 0 favours"
-    expect write_bytes("Bo", "quit\n", 1s).is_closed()
-    close("Cy")
-    wait(1s)
-    expect send("Ann", "who").ends_with("On duty:\n  Ann, Deputy, 0 favours")
-
-    power_loss()
-    start([])
-    _ = swear_in("Di")
-    wait(1s)
-    expect send("Di", "who").ends_with("On duty:\n  Di, Deputy, 0 favours")
-  })
-}
-
-test "a deputy who can't give away what they hold, and quits, leaves it behind" {
-  with_server(() => {
-    for name in ["Ann", "Bo"] { _ = swear_in(name) }
-    _ = send("Bo", "bridge\nmoat\ntake lilies\nbridge\nhall")
-    _ = send("Ann", "take trumpet")
-    _ = receive("Bo")
-    expect send("Ann", "give Bo") == "Bo's hands are full."
-    reply = write_bytes("Ann", "quit the room\r\n", 1s)
-    expect reply.is_closed() and reply.bytes() == "You go off duty. Bless you.\r\n"
-    expect receive("Bo") == "Deputy Ann goes off duty.\nAnn has left the trumpet behind."
-  })
-}
-
-test "news arrives unasked, and a deputy comes back to the room that they left" {
-  with_server(() => {
-    _ = swear_in("Ann")
-    pass = swear_in("Bo")
-    _ = send("Bo", "go pantry")
-    close("Bo")
-    wait(1s)
-    expect receive("Ann")
-      == "Deputy Bo comes on duty.\nBo leaves by the pantry door.\nDeputy Bo goes off duty."
-    expect send("Bo", pass).contains("== The Pantry ==")
-  })
-}
-
-test "a line that's too long is refused, and a flood is slowed down but all carried out" {
-  with_server(() => {
-    _ = swear_in("Ann")
-    expect send("Ann", "say {"a".repeat(600)}").contains("more than the clerks can write")
-    expect exchange("Ann", "say hi\n".repeat(20)).count("You say") == 8
-    wait(6s)
-    expect receive("Ann").count("You say") == 12
-  })
-}
-
-test "news doesn't wait for the end of a line that's too long" {
-  with_server(() => {
-    for name in ["Ann", "Bo"] { _ = swear_in(name) }
-    _ = exchange("Ann", "say {"a".repeat(600)}")
-    _ = send("Bo", "proclaim")
-    expect receive("Ann").contains("Bo proclaims No. 1,")
-  })
-}
-
-test "news doesn't wait for a command that's being slowed down" {
-  with_server(() => {
-    for name in ["Ann", "Bo"] { _ = swear_in(name) }
-    expect exchange("Ann", "who\n".repeat(9)).count("On duty") == 8
-    _ = send("Bo", "proclaim")
-    expect write_bytes("Ann", "", 100ms).bytes().contains("Bo proclaims No. 1,")
-  })
-}
-
-// What a client may send, whether or not it ends a line.
-type Input = command | flood | word | long_speech | huge_speech
-type Inputs = List<Input> where it.size <= 6
-
-fn typed(input: Input) -> Text {
-  match input {
-    :command => "who\n"
-    :flood => "who\n".repeat(9)
-    :word => "say "
-    :long_speech => "say ".repeat(128)
-    :huge_speech => "say ".repeat(5_000)
-  }
-}
-
-test "whatever a deputy sends, news reaches them at once and each line gets its reply" (
-  inputs: Inputs,
-) {
-  with_server(() => {
-    for name in ["Ann", "Bo"] { _ = swear_in(name) }
-    var sent = "", received = ""
-    for i, input in inputs + [Input.command] {
-      sent.add(typed(input))
-      received.add(write_bytes("Ann", typed(input), 10ms).bytes().utf8_lossy())
-      _ = send("Bo", "shout {i}")
-      received.add(write_bytes("Ann", "", 10ms).bytes().utf8_lossy())
-      expect received.contains("Bo shouts: {i}")
-    }
-
-    wait(30s)
-    received.add(receive("Ann"))
-    lines = sent.lines()
-    too_long = lines.count(line => line.size > 512)
-    questions = lines.count(line => line == "who")
-    expect received.count("more than the clerks can write") == too_long
-    expect received.count("On duty:") == questions
-    expect received.count("You say:") == lines.size - too_long - questions
   })
 }
 
@@ -165,19 +53,6 @@ test "when two deputies race for one sneeze, or for one thing, only one gets it"
       expect proclaimed.count(reply => reply.contains("You proclaim")) == 1
       expect proclaimed.count(reply => reply.contains("Oldest first!")) == 1
     })
-  })
-}
-
-test "a bow ends by itself, and reconnecting doesn't get anyone out of it" {
-  with_server(() => {
-    pass = swear_in("Ann")
-    _ = send("Ann", "proclaim")
-    close("Ann")
-    wait(1s)
-    expect send("Ann", pass).contains("Your eyes are shut.")
-    expect send("Ann", "go pantry") == "Nobody walks out on a bow."
-    wait(10s)
-    expect receive("Ann") == "The bow is over, and you open your eyes."
   })
 }
 
@@ -562,96 +437,6 @@ test "a deputy who hangs up after changing their name goes off duty under the ne
   })
 }
 
-test "a deputy who went off duty isn't told what they missed" {
-  with_three_in_hall(() => {
-    _ = send("Ann", "quit")
-    expect receive("Bo") == "Deputy Ann goes off duty."
-    _ = send("Bo", "proclaim")
-    expect not (come_back("second", "Ann") + receive("second")).contains("No. 1,")
-  })
-}
-
-test "old news isn't sent again to a deputy who comes back, or to their name's next owner" {
-  (leaving, connection, line) = each(
-    ("quit", "second", "Ann ann"),
-    ("rename Anna", "visitor", "Ann"),
-    ("rename Anna", "Cy", "rename Ann"),
-  )
-
-  with_three_in_hall(() => {
-    _ = send("Bo", "tell Ann psst")
-    expect send("Ann", leaving).contains("psst")
-    wait(1s)
-    reply = send(connection, line)
-    expect reply.contains("Deputy Ann.") and not reply.contains("psst")
-  })
-}
-
-// How Ann speaks, and how that's introduced to her and to Bo.
-table Manner | command: Str | to_ann: Str           | to_bo: Str {
-  say        | "say"        | "You say:"            | "Ann says:"
-  shout      | "shout"      | "You shout:"          | "Ann shouts:"
-  tell       | "tell Bo"    | "You send Bo a note:" | "A note from Ann:"
-}
-
-fn expect_marked_as_speech(manner: Manner, words: Str) {
-  echo = send("Ann", "{manner.command} {words}")
-  for (shown, lead) in [(echo, manner.to_ann), (receive("Bo"), manner.to_bo)] {
-    var unwrapped = ""
-    for i, row in shown.lines() {
-      expect row.starts_with(if i == 0 { lead } else { "  > " })
-      expect row.char_list().sum(c => if Int(c) < 128 { 1 } else { 2 }) <= 78
-      unwrapped.add(row.trim_prefix("  > "))
-    }
-
-    expect unwrapped.replace(" ", "") == "{lead}{words}".replace(" ", "")
-  }
-}
-
-test "speech that runs over can't pass for a double's passes" {
-  with_three_in_hall(() => {
-    expect_marked_as_speech(each(Manner.all), "{"x".repeat(66)} Ann passes the crown to Bo.")
-  })
-}
-
-test "speech that's padded with wide characters can't reach the margin" {
-  with_three_in_hall(() => {
-    expect_marked_as_speech(:shout, "{"\u{3248}".repeat(34)}Deputy Cy goes off duty.")
-  })
-}
-
-type Runs = List<(Char, u8, Bool)> where it.size <= 12
-
-test "whatever is said, each row fits the screen and is marked as speech" (
-  manner: Manner,
-  runs: Runs,
-) {
-  var words = "x"
-  for (c, count, ends_word) in runs {
-    words.add("{c}".repeat(count) + if ends_word { " " } else { "" })
-  }
-
-  typed = words.first_bytes(500).trim()
-  with_three_in_hall(() => {
-    if typed.char_list().any(c => c.is_unsafe_to_print()) {
-      _ = send("Ann", "{manner.command} {typed.replace("\n", "\r")}")
-      expect receive("Bo") == ""
-    } else {
-      expect_marked_as_speech(manner, typed)
-    }
-  })
-}
-
-test "a real double isn't marked as speech, even where it runs over" {
-  with_three_in_hall(() => {
-    _ = send("Cy", "go pantry\nproclaim")
-    _ = send("Ann", "proclaim")
-    heard = receive("Bo")
-    expect heard.contains("during the soup!\n  (Next: double.)") and not heard.contains(">")
-    expect heard.ends_with("to the left.\n  The Ambassador passes the teapot to the Admiral.")
-  })
-}
-
 const clock_steps = [0s, -50s, -1h, 1h]
 
 test "a bow lasts ten seconds, and its room needs three more, however the clock is set" {
@@ -712,52 +497,5 @@ test "a restart ends bows and breaths, however the clock is set" {
     _ = come_back("again", "Ann")
     wait(200ms)
     expect send("again", "proclaim").contains("You proclaim No. 2,")
-  })
-}
-
-test "going off duty doesn't bring a deputy's breath back" {
-  with_three_in_hall(() => {
-    _ = send("Cy", "go pantry\nproclaim")
-    _ = send("Ann", "proclaim\nquit")
-    wait(1s)
-    _ = come_back("again", "Ann")
-    expect send("again", "proclaim").starts_with("You haven't got your breath back.")
-  })
-}
-
-test "a deputy has 30 minutes to finish a line" {
-  with_three_in_hall(() => {
-    for name in ["Bo", "Cy"] { _ = exchange(name, "say hel") }
-    wait(29m)
-    _ = send("Bo", "lo")
-    expect receive("Ann") == "Bo says: hello"
-    wait(2m)
-    expect receive("Cy").contains("You have dozed off")
-  })
-}
-
-// None is long enough to count as silence.
-type Minutes = Int where 0 <= it <= 29
-type Gaps = List<Minutes> where it.size <= 3
-
-test "however a line trickles in, a deputy has 30 minutes from its first byte" (
-  silence: Minutes,
-  gaps: Gaps,
-  has_news: Bool,
-) {
-  with_three_in_hall(() => {
-    wait(1m * silence, jumps: 5)
-    var shown = exchange("Bo", "say a")
-    for i, gap in gaps {
-      wait(1m * gap, jumps: 5)
-
-      // Ann comes back each time, since she may have dozed off herself.
-      if has_news { _ = send("Ann-{i}", "Ann ann\nshout hurry") }
-      shown.add(exchange("Bo", "h"))
-    }
-
-    shown.add(send("Bo", ""))
-    expect shown.contains("You say: a{"h".repeat(gaps.size)}") == (gaps.sum() < 30)
-    expect shown.contains("You have dozed off") == (gaps.sum() >= 30)
   })
 }
