@@ -3,9 +3,7 @@ import tasks
 import server/scenarios {
   checkpoint, close, kill, move_clock, power_loss, send_sigterm, set_disk_fault, start, wait,
 }
-import ./scenes/stage {
-  come_back, receive, send, swear_in, with_bargainers, with_server, with_three_in_hall,
-}
+import ./scenes/stage { come_back, receive, send, swear_in, with_bargainers, with_server }
 
 with scenarios
 
@@ -18,53 +16,6 @@ test "a shutdown says goodbye, and doesn't wait for an idle player" {
     expect checkpoint().at - since.at < 1000
     expect receive("visitor")
       == "The palace is closing for a while. Keep your seal, and come back soon."
-  })
-}
-
-test "deputies who proclaim at once get different sneezes, and everyone hears each once, in order" {
-  with_server(() => {
-    doors = ["pantry", "treasury", "gallery"]
-    names = ["Ann", "Bo", "Cy"]
-    _ = swear_in("Di")
-    for i, name in names {
-      _ = swear_in(name)
-      _ = send(name, "go {doors[i]}")
-    }
-
-    replies = simulate(only: [], () => tasks.map(names, name => send(name, "proclaim")))
-    heard = receive("Di").lines().filter_map(line => line.cut_text("proclaims No. ").1)
-    expect heard.map(rest => rest.cut(',').0).join(" ") == "1 2 3"
-    for number in 1..=3 {
-      expect replies.count(reply => reply.contains("You proclaim No. {number},")) == 1
-    }
-  })
-}
-
-test "when two deputies race for one sneeze, or for one thing, only one gets it" {
-  with_server(() => {
-    names = ["Ann", "Bo"]
-    for name in names { _ = swear_in(name) }
-    simulate(only: [], () => {
-      taken = tasks.map(names, name => send(name, "take trumpet"))
-      expect taken.count(reply => reply.contains("You pick up the trumpet")) == 1
-
-      _ = send("Bo", "go pantry")
-      proclaimed = tasks.map(names, name => send(name, "proclaim small"))
-      expect proclaimed.count(reply => reply.contains("You proclaim")) == 1
-      expect proclaimed.count(reply => reply.contains("Oldest first!")) == 1
-    })
-  })
-}
-
-test "a bow ends on time if the clock is set back" {
-  with_server(() => {
-    _ = swear_in("Ann")
-    _ = send("Ann", "proclaim")
-    move_clock(-1h)
-    wait(8s)
-    expect receive("Ann") == ""
-    wait(1s)
-    expect receive("Ann") == "The bow is over, and you open your eyes."
   })
 }
 
@@ -116,88 +67,6 @@ test "nobody hears of a proclamation that couldn't be saved" {
   })
 }
 
-type Player = ann | bo | cy
-type Move = proclaim | go(Exit) | hang_up | take_over | pause | power_failure
-type Exit = hall | pantry | gallery
-type Moves = List<(Player, Move)> where it.size <= 24
-
-// A connection, and how many sneezes it has heard of or been too late for.
-data Seat { connection: Text, heard: Int }
-
-fn sneezes_in(text: Str) -> List<Int> {
-  text.lines().filter_map(line => {
-    rest = try (line.cut_text("proclaims No. ").1 else line.cut_text("You proclaim No. ").1)
-    rest.cut(',').0.to_int()
-  })
-}
-
-fn play_on_server(moves: [(Player, Move)]) {
-  passes = ["Ann", "Bo", "Cy"].map(name => swear_in(name))
-  var seats = Map<Player, Seat>(), proclaimed = 0
-  for turn, (player, move) in moves {
-    if move is :take_over or not seats.has(player) {
-      seats[player] = Seat { connection: "seat-{turn}", heard: proclaimed }
-      expect send("seat-{turn}", passes[Int(player)]).contains("Welcome back")
-    }
-
-    connection = copy seats[player].connection
-    var reply = ""
-    match move {
-      :proclaim => reply = send(connection, "proclaim")
-      :go(exit) => reply = send(connection, "go {exit.name}")
-      :take_over => {}
-      :pause => wait(7s)
-      :hang_up => {
-        close(connection)
-        _ = seats.swap_remove(player)
-      }
-      :power_failure => {
-        power_loss()
-        start([])
-        seats.clear()
-      }
-    }
-
-    proclaimed += reply.count("You proclaim No.")
-    for each, edit seat in seats {
-      text = if each == player and reply != "" { copy reply } else { receive(seat.connection) }
-      expect sneezes_in(text) == List.filled_by(proclaimed - seat.heard, i => seat.heard + i + 1)
-      seat.heard = proclaimed
-    }
-  }
-
-  expect send("visitor", "queue").contains("Oldest first:\n  No. {proclaimed + 1},")
-}
-
-test "whoever comes and goes, each sneeze is heard once by all who are there" (moves: Moves) {
-  with_server(() => play_on_server(moves))
-}
-
-test "two bows overlap, and each ends in its own time" {
-  with_server(() => {
-    for name in ["Ann", "Bo", "Cy"] { _ = swear_in(name) }
-    _ = send("Ann", "go pantry")
-    _ = send("Bo", "go gallery")
-    _ = send("Cy", "go bridge")
-
-    // Nos. 8 and 10 are small, and No. 9 is a double.
-    for _ in 1..=7 {
-      expect send("Cy", "proclaim").contains("You proclaim")
-      wait(14s)
-    }
-
-    expect send("Ann", "proclaim small").contains("The whole room bows")
-    expect send("Cy", "proclaim double").contains("You proclaim")
-    wait(5s)
-    expect send("Bo", "proclaim small").contains("The whole room bows")
-    wait(5s)
-    expect send("Ann", "go hall").contains("== The Great Hall ==")
-    expect send("Bo", "go hall").ends_with("Nobody walks out on a bow.")
-    wait(5s)
-    expect receive("Bo") == "The bow is over, and you open your eyes."
-  })
-}
-
 test "a reservation ends with a quit or a hang-up, but not with a takeover" {
   with_bargainers(() => {
     _ = send("Ann", "reserve 1")
@@ -212,23 +81,6 @@ test "a reservation ends with a quit or a hang-up, but not with a takeover" {
     close("third")
     wait(1s)
     expect receive("Cy").count("Ann is leaving, which ends their reservation") == 2
-  })
-}
-
-test "a reservation runs out after 30 seconds with nothing typed, however the clock is set" {
-  with_bargainers(() => {
-    _ = send("Ann", "reserve 2")
-    wait(1m)
-    _ = send("Bo", "proclaim")
-    wait(29s)
-    move_clock(each(0s, -20s, -1h, 1h))
-    expect send("Cy", "proclaim").ends_with("No. 2 is reserved by Ann for another 1 second.")
-    wait(1200ms)
-    for name in ["Ann", "Bo", "Cy"] {
-      expect receive(name).ends_with("Ann's reservation of No. 2 has run out.")
-    }
-
-    expect send("Cy", "proclaim").starts_with("You proclaim No. 2,")
   })
 }
 
@@ -434,68 +286,5 @@ test "a deputy who hangs up after changing their name goes off duty under the ne
     expect receive("Cy").ends_with(
       "Anna is leaving, which ends their reservation of No. 1.\nDeputy Anna goes off duty."
     )
-  })
-}
-
-const clock_steps = [0s, -50s, -1h, 1h]
-
-test "a bow lasts ten seconds, and its room needs three more, however the clock is set" {
-  with_three_in_hall(() => {
-    _ = send("Ann", "proclaim")
-    move_clock(each(clock_steps))
-    wait(9s)
-    expect send("Ann", "go pantry") == "Nobody walks out on a bow."
-    wait(2s)
-    expect send("Ann", "go pantry").contains("== The Pantry ==")
-    wait(1s)
-    expect send("Bo", "proclaim").ends_with("straightening its wigs. Give it a moment.")
-    wait(1s)
-    expect send("Bo", "proclaim").starts_with("You proclaim No. 2,")
-  })
-}
-
-test "a deputy's breath is back in three seconds, however the clock is set" {
-  with_three_in_hall(() => {
-    _ = send("Cy", "go pantry\nproclaim")
-    _ = send("Ann", "proclaim")
-    move_clock(each(clock_steps))
-    wait(2s)
-    expect send("Ann", "proclaim").starts_with("You haven't got your breath back.")
-    wait(1s)
-    expect send("Ann", "proclaim").starts_with("You proclaim No. 3,")
-  })
-}
-
-// A deputy proclaims or walks, the clock is set by `shift` seconds, and `pause` seconds pass.
-data Turn { player: Player, exit: Exit?, shift: i16, pause: Pause }
-type Pause = Int where 0 <= it <= 7
-type Turns = List<Turn> where it.size <= 12
-
-fn replies_to(turns: [Turn], sets_clock: Bool) -> List<Text> {
-  var replies = List<Text>()
-  with_three_in_hall(() => {
-    for turn in turns {
-      replies.push(send(["Ann", "Bo", "Cy"][Int(turn.player)], turn.exit?.name else "proclaim"))
-      if sets_clock { move_clock(1s * Int(turn.shift)) }
-      wait(1s * turn.pause)
-    }
-  })
-
-  replies
-}
-
-test "setting the clock makes no difference to anything that a player is told" (turns: Turns) {
-  expect replies_to(turns, sets_clock: true) == replies_to(turns, sets_clock: false)
-}
-
-test "a restart ends bows and breaths, however the clock is set" {
-  with_three_in_hall(() => {
-    _ = send("Ann", "proclaim")
-    if each(false, true) { power_loss() } else { send_sigterm() }
-    move_clock(each(clock_steps))
-    start([])
-    _ = come_back("again", "Ann")
-    wait(200ms)
-    expect send("again", "proclaim").contains("You proclaim No. 2,")
   })
 }

@@ -93,3 +93,8 @@ pub fn swear_in(name: Str) -> Text {
 
 // Shows a veteran's seal.
 pub fn come_back(connection: Str, name: Str) -> Text { send(connection, "{name} {name}") }
+
+// ## For drawn play
+
+pub type Player = ann | bo | cy
+pub type Exit = hall | pantry | gallery
