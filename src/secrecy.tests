@@ -1,5 +1,5 @@
 // Plays one game several times over, with nothing changed but Ann's ambition. Until she achieves
-// it, the others have to be shown just the same. main.tests does that for the gate.
+// it, the others have to be shown just the same. scenes/gate.tests does that for the gate.
 import clock { FakeRandom }
 import random
 import ./drawn { company, Step }
