@@ -6,8 +6,7 @@ import ./cast { Who }
 import ./commands { Action }
 import ./deputies { Deputy }
 import ./drawn { company, Step }
-import ./duty
-import ./game { broken_rule, Game }
+import ./game { Game }
 import ./model { Model, world_of }
 import ./names { Name }
 import ./offers
@@ -63,13 +62,13 @@ fn Contest.step(edit self, step: Step) {
     :rename(name, new_name) => @rename(name, new_name)
     :come_on(name) => {
       was_away = not @model.is_on_duty(name)
-      duty.come_on(edit @game.state, name, 2)
+      @game.come_on(name)
       @model.come_on(name)
       @note(:returned_into_bow, was_away and @is_bowing(name))
     }
     :go_off(name) => {
       @note(:left_during_bow, @is_bowing(name))
-      duty.go_off(edit @game.state, name)
+      @game.go_off(name)
       @model.go_off(name)
     }
     :wait(time) => {
@@ -79,7 +78,6 @@ fn Contest.step(edit self, step: Step) {
   }
 
   expect world_of(@game.state) == @model.world
-  expect broken_rule(before, @game.state) is none
   @note(:overlapping_bows, @model.world.bowing.size > 1)
   has_lapsed = step is not :act(_, _) and @model.favours.live_bookings().size < booked
   @note(if step is :wait(_) { :ran_out } else { :forfeited }, has_lapsed)

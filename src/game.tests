@@ -71,10 +71,26 @@ pub fn Game.heard(edit self, name: Name) -> Text {
   texts.join("\n")
 }
 
+// Makes a change as the store would. It's dropped if it fails, and otherwise has to keep the rules.
+fn Game.change<E>(edit self, make_change: fn(edit State) fails E) {
+  var draft = copy @state
+  make_change(edit draft)
+  expect broken_rule(@state, draft) is none
+  @state = draft
+}
+
+// If they're already on duty, this is a second connection that takes over.
+pub fn Game.come_on(edit self, name: Name) { @change(state => duty.come_on(edit state, name, 2)) }
+
+pub fn Game.go_off(edit self, name: Name) { @change(state => duty.go_off(edit state, name)) }
+
 pub fn Game.wait(edit self, time: Duration) {
   @wait_without_rounds(time)
-  reserving.end_if_overdue(edit @state, @now)
-  etiquette.end_finished_bows(edit @state, @now)
+  now = @now
+  @change(state => {
+    reserving.end_if_overdue(edit state, now)
+    etiquette.end_finished_bows(edit state, now)
+  })
 }
 
 pub fn Game.wait_without_rounds(edit self, time: Duration) { @now += time }
@@ -91,22 +107,17 @@ pub fn Game.play(edit self, name: Name, lines: Str) -> Text {
 }
 
 fn Game.run(edit self, name: Name, line: Str) -> Text fails Refusal {
+  now = @now
   match commands.parse(line) {
     :query(query) => return views.answer(@state, name, query)
-    :action(action) => {
-      var draft = copy @state
-      actions.run(edit draft, name, action, @now)
-      @state = draft
-    }
+    :action(action) => @change(state => actions.run(edit state, name, action, now))
     :rename(new_name) => {
-      var draft = copy @state
-      renaming.rename(edit draft, name, new_name)
-      expect broken_rule(@state, draft) is none
-      @seen[new_name] = @state.news.latest()
-      @state = draft
+      start = @state.news.latest()
+      @change(state => renaming.rename(edit state, name, new_name))
+      @seen[new_name] = start
       return @heard(new_name)
     }
-    :quit => duty.go_off(edit @state, name)
+    :quit => @go_off(name)
   }
 
   @heard(name)

@@ -1,4 +1,3 @@
-import ./duty
 import ./game { Game, give_honours }
 import ./ambitions
 
@@ -28,7 +27,7 @@ test "an honour brings two favours, which a deputy keeps while away" {
   expect game.play("Ann", "favours") == "You have 0 favours to spend."
   expect game.play("Ann", "proclaim").contains("brings you 2 favours. You have 2 to spend.")
   _ = game.play("Ann", "quit")
-  duty.come_on(edit game.state, "Ann", 2)
+  game.come_on("Ann")
   expect game.play("Ann", "favours") == "You have 2 favours to spend."
 }
 
@@ -54,7 +53,7 @@ test "a friend's sneeze counts, even for a deputy who was off duty at the time" 
   prepare_coronation(edit game)
   expect game.play("Ann", "proclaim").contains("Bo has achieved a secret ambition")
   expect game.state.deputy("Cy").honours == 0
-  duty.come_on(edit game.state, "Cy", 2)
+  game.come_on("Cy")
   expect game.play("Ann", "who")
     .ends_with("Bo, Senior Deputy (1 honour), 2 favours\n  Cy, Senior Deputy (1 honour), 2 favours")
 }
@@ -75,7 +74,7 @@ test "nothing that a rival is shown depends on my ambition until it's achieved" 
     var game = Game(["Ann", "Bo"])
     game.set_ambition("Ann", ambition)
     _ = game.play("Ann", "quit")
-    duty.come_on(edit game.state, "Ann", 2)
+    game.come_on("Ann")
     _ = game.play("Ann", "ambition")
     game.heard("Bo") + game.play("Bo", line)
   })

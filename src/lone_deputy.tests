@@ -5,7 +5,6 @@ import ./ambitions { Ambition }
 import ./backlog { Kind }
 import ./cast { Courtier }
 import ./drawn { company }
-import ./duty
 import ./game { Game }
 import ./names { Name }
 import ./rooms { has_door, Room }
@@ -175,21 +174,21 @@ test "a lone deputy can achieve any ambition once a company has played and gone"
   ambition: Ambition,
 ) {
   var game = Game(company + [solo]), rng = random.new(seed)
-  duty.go_off(edit game.state, solo)
+  game.go_off(solo)
   drawn.endow(edit game.state)
   for _ in 0..360 {
     match drawn.next_step(edit rng, game.state) {
       :act(name, action) => _ = game.play(name, drawn.line(action))
       :rename(name, new_name) => _ = game.play(name, "rename {new_name}")
-      :come_on(name) => duty.come_on(edit game.state, name, 2)
-      :go_off(name) => duty.go_off(edit game.state, name)
+      :come_on(name) => game.come_on(name)
+      :go_off(name) => game.go_off(name)
       :wait(time) => game.wait(time)
     }
   }
 
-  for name in game.state.palace.deputies() { duty.go_off(edit game.state, name) }
+  for name in game.state.palace.deputies() { game.go_off(name) }
   game.wait(15s)
-  duty.come_on(edit game.state, solo, 2)
+  game.come_on(solo)
   strip(edit game)
   achieve(edit game, ambition)
 }

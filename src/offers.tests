@@ -1,4 +1,3 @@
-import ./duty
 import ./game { bargainers }
 
 test "offers for the room that a sneeze is proclaimed in are paid, and the others go back" {
@@ -44,7 +43,7 @@ test "an offer is settled while its maker is away" {
   _ = game.play("Ann", "offer 1 for 1 in garden;offer 2 for 1 in the throne room;quit")
   _ = game.play("Cy", "proclaim")
   expect game.heard("Ann") == ""
-  duty.come_on(edit game.state, "Ann", 2)
+  game.come_on("Ann")
   expect game.favours() == [3, 2, 1]
 }
 

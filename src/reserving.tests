@@ -1,4 +1,3 @@
-import ./duty
 import ./game { bargainers }
 
 test "a reserved sneeze is its holder's alone, and whoever else tries loses no breath" {
@@ -76,7 +75,7 @@ test "a reservation ends if it's released or its holder goes off duty, and the f
   _ = game.play("Ann", "quit")
   expect game.heard("Cy").contains("Ann is leaving, which ends their reservation of No. 3.")
 
-  duty.come_on(edit game.state, "Ann", 2)
+  game.come_on("Ann")
   expect game.play("Ann", "favours") == "You have 2 favours to spend."
   queue = game.play("Ann", "queue")
   for next in [2, 4] {

@@ -3,7 +3,6 @@
 import clock { FakeRandom }
 import random
 import ./drawn { company, Step }
-import ./duty
 import ./game { Game }
 
 const queries = [
@@ -35,8 +34,8 @@ fn shown(edit game: Game, edit ann: Name, step: Step) -> Text {
       if name != ann { text.add(reply) }
       if not game.state.deputies.has(ann) { ann = new_name }
     }
-    :come_on(name) => duty.come_on(edit game.state, name, 2)
-    :go_off(name) => duty.go_off(edit game.state, name)
+    :come_on(name) => game.come_on(name)
+    :go_off(name) => game.go_off(name)
     :wait(time) => game.wait(time)
   }
 
