@@ -10,6 +10,7 @@ import ./game { Game }
 import ./model { Model, world_of }
 import ./names { Name }
 import ./offers
+import ./state { State }
 
 // What's worth a test, for checking that the drawn play gets there.
 type Event =
@@ -55,30 +56,24 @@ fn play(seed: u64, steps: Int) -> Set<Event> {
 }
 
 fn Contest.step(edit self, step: Step) {
-  before = copy @game.state
-  booked = @model.favours.live_bookings().size
+  (before, modelled) = (copy @game.state, copy @model)
+  is_allowed = @step_model(step)
+  reply = drawn.take_step(edit @game, step)
   match step {
-    :act(name, action) => @act(name, action)
-    :rename(name, new_name) => @rename(name, new_name)
-    :come_on(name) => {
-      was_away = not @model.is_on_duty(name)
-      @game.come_on(name)
-      @model.come_on(name)
-      @note(:returned_into_bow, was_away and @is_bowing(name))
+    :act(name, action) => @check_action(modelled, name, action, is_allowed, reply)
+    :rename(name, new_name) => {
+      expect reply.starts_with("You are now") == is_allowed
+      if is_allowed { @check_renamed(before, name, new_name) }
     }
-    :go_off(name) => {
-      @note(:left_during_bow, @is_bowing(name))
-      @game.go_off(name)
-      @model.go_off(name)
-    }
-    :wait(time) => {
-      @game.wait(time)
-      @model.wait(time)
-    }
+    :come_on(name) =>
+      @note(:returned_into_bow, not modelled.is_on_duty(name) and is_bowing(@model, name))
+    :go_off(name) => @note(:left_during_bow, is_bowing(modelled, name))
+    :wait(_) => {}
   }
 
   expect world_of(@game.state) == @model.world
   @note(:overlapping_bows, @model.world.bowing.size > 1)
+  booked = modelled.favours.live_bookings().size
   has_lapsed = step is not :act(_, _) and @model.favours.live_bookings().size < booked
   @note(if step is :wait(_) { :ran_out } else { :forfeited }, has_lapsed)
   for name in @names() {
@@ -90,13 +85,26 @@ fn Contest.step(edit self, step: Step) {
 
     @check_honours(name, before.deputy(was_called))
     heard = @game.heard(name)
-    expect proclamations_in(heard) == 0  // `act` has taken all that there should be.
+    expect proclamations_in(heard) == 0  // `check_action` has taken all that there should be.
     if step is :rename(_, _) or not @model.is_on_duty(name) { expect heard == "" }
     expect heard.count("reservation of No.")
       == if has_lapsed and @model.is_on_duty(name) { 1 } else { 0 }
   }
 
   @check_favours()
+}
+
+// Takes the step in the model, before the game has taken it. Returns whether it's allowed.
+fn Contest.step_model(edit self, step: Step) -> Bool {
+  match step {
+    :act(name, action) => return @model.act(name, action, circle_of(@game.state, name))
+    :rename(name, new_name) => return @model.rename(name, new_name)
+    :come_on(name) => @model.come_on(name)
+    :go_off(name) => @model.go_off(name)
+    :wait(time) => @model.wait(time)
+  }
+
+  true
 }
 
 fn Contest.check_favours(self) {
@@ -125,21 +133,24 @@ fn Contest.note(edit self, event: Event, has_happened: Bool) {
   if has_happened { @events.add(event) }
 }
 
-fn Contest.is_bowing(self, name: Name) -> Bool {
-  @model.is_on_duty(name) and @model.is_bowing(@model.spot(:deputy(name)).room)
+fn is_bowing(model: Model, name: Name) -> Bool {
+  model.is_on_duty(name) and model.is_bowing(model.spot(:deputy(name)).room)
 }
 
-fn Contest.circle(self, name: Name) -> List<Who> {
-  @game.state.palace.circle(@game.state.person(name).room).map(person => person.who)
+fn circle_of(state: State, name: Name) -> List<Who> {
+  state.palace.circle(state.person(name).room).map(person => person.who)
 }
 
-fn Contest.act(edit self, name: Name, action: Action) {
-  before = copy @model
-  was_bowing = @is_bowing(name)
-  is_allowed = @model.act(name, action, @circle(name))
-  reply = @game.play(name, drawn.line(action))
+fn Contest.check_action(
+  edit self,
+  before: Model,
+  name: Name,
+  action: Action,
+  is_allowed: Bool,
+  reply: Str,
+) {
   for hearer in @names() {
-    heard = if hearer == name { copy reply } else { @game.heard(hearer) }
+    heard = if hearer == name { Text(reply) } else { @game.heard(hearer) }
     if is_allowed and before.is_on_duty(hearer) {
       check_heard(before, name, action, hearer, heard)
     } else if hearer != name {
@@ -151,14 +162,14 @@ fn Contest.act(edit self, name: Name, action: Action) {
   if not is_allowed { return }
   match action {
     :stand_beside(who) | :beckon(who) => {
-      circle = @circle(name)
+      circle = circle_of(@game.state, name)
       at = circle.find(:deputy(name)) else panic("a deputy is in their own circle")
       expect circle[(at + 1) % circle.size] == who
     }
     else => {}
   }
 
-  @note(:thrown_into_bow, reply.contains("Everyone leaves") and @is_bowing(name))
+  @note(:thrown_into_bow, reply.contains("Everyone leaves") and is_bowing(@model, name))
   @note(:pilfered, reply.contains("Going by feel"))
   @note(:pilfered_by_name, action is :pick_up(_, :person(_)))
   @note(:took_from_place, action is :pick_up(_, :floor | :room(_)))
@@ -168,20 +179,18 @@ fn Contest.act(edit self, name: Name, action: Action) {
   @note(:released, action is :release)
   @note(:gave, action is :give(_, _))
   @note(:beckoned, action is :beckon(_))
+  was_bowing = is_bowing(before, name)
   @note(if was_bowing { :arranged_in_bow } else { :arranged }, action is :arrange(_))
 }
 
-fn Contest.rename(edit self, name: Name, new_name: Name) {
-  circle = @circle(name)
-  is_allowed = @model.rename(name, new_name)
-  expect @game.play(name, "rename {new_name}").starts_with("You are now") == is_allowed
-  if not is_allowed { return }
+fn Contest.check_renamed(edit self, before: State, name: Name, new_name: Name) {
   for other in @names().filter(each => each != new_name and @model.is_on_duty(each)) {
     expect @game.heard(other) == "Deputy {name} is now Deputy {new_name}."
   }
 
-  expect @circle(new_name).find(:deputy(new_name)) == circle.find(:deputy(name))
-  @note(:renamed_in_bow, @is_bowing(new_name))
+  expect circle_of(@game.state, new_name).find(:deputy(new_name))
+    == circle_of(before, name).find(:deputy(name))
+  @note(:renamed_in_bow, is_bowing(@model, new_name))
   @note(:renamed_with_offer, @model.favours.offers.any(it => it.by == new_name))
   @note(:renamed_with_reservation, @model.favours.live_bookings().any(it => it.holder == new_name))
   @note(:renamed_with_order, @model.world.queue.any(it => it.ordered_by == new_name))
@@ -253,6 +262,10 @@ fn Contest.check_honours(edit self, name: Name, earlier: Deputy) {
 
 test "the play of several deputies agrees with a plain model" (seed: u64) { _ = play(seed, 360) }
 
+// There's nothing special about the seed, except that its game reaches every Event, which not all
+// do. Any change to what's drawn, or to what a step does, sends it down another path. If it then
+// misses an event, try the next few seeds, and keep the first that passes. If they all miss the
+// same one, suspect the change. Never drop an Event, or change the seed to get past the model.
 test "a long game agrees with the model, and has all that's worth testing in it" {
   set_time_limit(120s)
   events = play(7, 7_200)

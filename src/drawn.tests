@@ -4,7 +4,7 @@ import random { Rng }
 import ./backlog { Kind }
 import ./cast { Courtier, Who }
 import ./commands { Action, Source }
-import ./game { give_honours }
+import ./game { Game, give_honours }
 import ./names { Name }
 import ./palace { Palace, Person }
 import ./rooms { Room }
@@ -27,6 +27,19 @@ pub type Step =
   | come_on(Name)
   | go_off(Name)
   | wait(Duration)
+
+// Returns the reply to what was typed, or "" for a step in which nothing is.
+pub fn take_step(edit game: Game, step: Step) -> Text {
+  match step {
+    :act(name, action) => return game.play(name, line(action))
+    :rename(name, new_name) => return game.play(name, "rename {new_name}")
+    :come_on(name) => game.come_on(name)
+    :go_off(name) => game.go_off(name)
+    :wait(time) => game.wait(time)
+  }
+
+  ""
+}
 
 pub fn pick<T: Copy>(edit rng: Rng, choices: [T]) -> T { choices[rng.below(choices.size)] }
 
@@ -110,7 +123,7 @@ fn smuggle(edit rng: Rng, room: Room) -> Action {
 }
 
 // What a player types for an action.
-pub fn line(action: Action) -> Text {
+fn line(action: Action) -> Text {
   match action {
     :proclaim(kind) => "proclaim {kind?.name else ""}"
     :go(room) => "go {room.name}"

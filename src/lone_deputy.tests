@@ -177,13 +177,7 @@ test "a lone deputy can achieve any ambition once a company has played and gone"
   game.go_off(solo)
   drawn.endow(edit game.state)
   for _ in 0..360 {
-    match drawn.next_step(edit rng, game.state) {
-      :act(name, action) => _ = game.play(name, drawn.line(action))
-      :rename(name, new_name) => _ = game.play(name, "rename {new_name}")
-      :come_on(name) => game.come_on(name)
-      :go_off(name) => game.go_off(name)
-      :wait(time) => game.wait(time)
-    }
+    _ = drawn.take_step(edit game, drawn.next_step(edit rng, game.state))
   }
 
   for name in game.state.palace.deputies() { game.go_off(name) }

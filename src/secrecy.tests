@@ -23,22 +23,9 @@ fn rivals(game: Game, ann: Name) -> List<Name> {
 
 // Takes a step, and returns all that Ann's rivals are told of it. `ann` is her name by now.
 fn shown(edit game: Game, edit ann: Name, step: Step) -> Text {
-  var text = ""
-  match step {
-    :act(name, action) => {
-      reply = game.play(name, drawn.line(action))
-      if name != ann { text.add(reply) }
-    }
-    :rename(name, new_name) => {
-      reply = game.play(name, "rename {new_name}")
-      if name != ann { text.add(reply) }
-      if not game.state.deputies.has(ann) { ann = new_name }
-    }
-    :come_on(name) => game.come_on(name)
-    :go_off(name) => game.go_off(name)
-    :wait(time) => game.wait(time)
-  }
-
+  reply = drawn.take_step(edit game, step)
+  var text: Text = if step is :act(name, _) | :rename(name, _) and name != ann { reply } else { "" }
+  if step is :rename(_, new_name) and not game.state.deputies.has(ann) { ann = new_name }
   for name in rivals(game, ann) { text.add("\n{name}: {game.heard(name)}") }
   text
 }
