@@ -28,14 +28,16 @@ pub fn broken_rule(before: State, after: State) -> Text? {
 
 pub fn Game.new(deputies: [Name]) -> Game {
   var game = Game { state: State.new() }
-  for name in deputies {
-    game.state.swear_in(name, Imprint("seal"))
-    game.set_ambition(name, :goose_in_treasury)  // No test achieves this by accident.
-    duty.come_on(edit game.state, name, 1)
-  }
-
-  for name in deputies { _ = game.heard(name) }
+  for name in deputies { game.admit(name) }
+  game.skip_news()
   game
+}
+
+// Swears in a newcomer, and puts them on duty.
+pub fn Game.admit(edit self, name: Name) {
+  @state.swear_in(name, Imprint("seal"))
+  @set_ambition(name, :goose_in_treasury)  // No test achieves this by accident.
+  duty.come_on(edit @state, name, 1)
 }
 
 pub fn Game.set_ambition(edit self, name: Name, ambition: Ambition) {
@@ -55,7 +57,7 @@ pub fn bargainers() -> Game {
   give_honours(edit game.state, "Ann", 2)
   give_honours(edit game.state, "Bo", 1)
   _ = game.play("Cy", "pantry;garden")
-  for name in game.state.palace.deputies() { _ = game.heard(name) }
+  game.skip_news()
   game
 }
 
@@ -69,6 +71,10 @@ pub fn Game.heard(edit self, name: Name) -> Text {
   texts = @state.news.since(@seen.get(name) else 0, name).map(passage => passage.text)
   @seen[name] = @state.news.latest()
   texts.join("\n")
+}
+
+pub fn Game.skip_news(edit self) {
+  for name in @state.palace.deputies() { _ = @heard(name) }
 }
 
 // Makes a change as the store would. It's dropped if it fails, and otherwise has to keep the rules.

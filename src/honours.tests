@@ -1,5 +1,4 @@
 import ./game { Game, give_honours }
-import ./ambitions
 
 // Leaves the crown with Ann, who has the goose on her left, and a double next in the queue.
 fn prepare_coronation(edit game: Game) {
@@ -56,28 +55,4 @@ test "a friend's sneeze counts, even for a deputy who was off duty at the time" 
   game.come_on("Cy")
   expect game.play("Ann", "who")
     .ends_with("Bo, Senior Deputy (1 honour), 2 favours\n  Cy, Senior Deputy (1 honour), 2 favours")
-}
-
-test "nothing that a rival is shown depends on my ambition until it's achieved" {
-  line = each(
-    "look",
-    "who",
-    "gazette",
-    "where ann",
-    "where crown",
-    "ambition",
-    "queue",
-    "proclaim",
-    "go pantry",
-  )
-  replies = [ambitions.Ambition.crowned_goose, ambitions.Ambition.wet_treasurer].map(ambition => {
-    var game = Game(["Ann", "Bo"])
-    game.set_ambition("Ann", ambition)
-    _ = game.play("Ann", "quit")
-    game.come_on("Ann")
-    _ = game.play("Ann", "ambition")
-    game.heard("Bo") + game.play("Bo", line)
-  })
-
-  expect replies[0] == replies[1]
 }

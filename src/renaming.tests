@@ -1,17 +1,14 @@
-import ./game { Game, give_honours }
+import ./game { bargainers, Game, give_honours }
 
-// Ann and Bo are in the hall, Cy is in the garden and Di is away. Ann has two honours, and Bo got
-// his two after hers.
+// The bargainers, with Di on the roll but away. Bo has a second honour, so he ties with Ann in the
+// Gazette, behind her.
 fn court() -> Game {
-  var game = Game(["Ann", "Bo", "Cy", "Di"])
-  for name in [Name("Ann"), Name("Bo")] {
-    give_honours(edit game.state, name, 2)
-    game.state.gazette.record_honour(name, 2, :audit)
-  }
-
-  _ = game.play("Cy", "pantry;garden")
+  var game = bargainers()
+  give_honours(edit game.state, "Bo", 1)
+  for name in [Name("Ann"), Name("Bo")] { game.state.gazette.record_honour(name, 2, :audit) }
+  game.admit("Di")
   _ = game.play("Di", "quit")
-  for name in game.state.palace.deputies() { _ = game.heard(name) }
+  game.skip_news()
   game
 }
 

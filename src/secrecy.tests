@@ -10,6 +10,30 @@ const queries = [
   "favours",
 ]
 
+test "nothing that a rival is shown depends on my ambition until it's achieved" {
+  line = each(
+    "look",
+    "who",
+    "gazette",
+    "where ann",
+    "where crown",
+    "ambition",
+    "queue",
+    "proclaim",
+    "go pantry",
+  )
+  replies = [Ambition.crowned_goose, Ambition.wet_treasurer].map(ambition => {
+    var game = Game(["Ann", "Bo"])
+    game.set_ambition("Ann", ambition)
+    _ = game.play("Ann", "quit")
+    game.come_on("Ann")
+    _ = game.play("Ann", "ambition")
+    game.heard("Bo") + game.play("Bo", line)
+  })
+
+  expect replies[0] == replies[1]
+}
+
 fn game_where_ann_wants(ambition: Ambition) -> Game {
   var game = Game(company)
   drawn.endow(edit game.state)
