@@ -262,10 +262,11 @@ fn Contest.check_honours(edit self, name: Name, earlier: Deputy) {
 
 test "the play of several deputies agrees with a plain model" (seed: u64) { _ = play(seed, 360) }
 
-// There's nothing special about the seed, except that its game reaches every Event, which not all
-// do. Any change to what's drawn, or to what a step does, sends it down another path. If it then
-// misses an event, try the next few seeds, and keep the first that passes. If they all miss the
-// same one, suspect the change. Never drop an Event, or change the seed to get past the model.
+// Of the seeds from 1 to 12, only 7 draws a game that reaches every Event. The others each miss one
+// or two of the rarest, such as `honoured`. A change to what's drawn, or to what a step does, sends
+// the game down another path. If it then misses an event, try seeds in turn, and keep the first
+// that passes. If they all miss the same one, suspect the change. Never drop an Event, or change
+// the seed because the game disagrees with the model.
 test "a long game agrees with the model, and has all that's worth testing in it" {
   set_time_limit(120s)
   events = play(7, 7_200)
