@@ -1,5 +1,5 @@
-// Favours as NOTES.md describes them, written plainly to test the real ones against. It's a part of
-// the model in model.tests.
+// Favours as README.md and NOTES.md describe them, written plainly to test the real ones against.
+// It's a part of the model in model.tests.
 import ./names { Name }
 import ./rooms { Room }
 
