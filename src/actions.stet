@@ -80,10 +80,9 @@ pub fn run(edit state: State, name: Name, action: Action, now: MonotonicTime) {
     :tell(other, words) => speech.tell(edit state, name, other, words)
   }
 
-  // The proof that every action keeps `State.rules` is near the prover's limit. These steps keep it
-  // within that, by settling what the action did before honours are added to it. So do the claims
-  // of `conduct.surplus` and `State.has_same_seals` on the helpers, which say nothing that the
-  // rules don't. If a new action defeats that proof, give its helper the same claims.
+  // The proof that every action keeps `State.rules` is near the prover's limit. These steps are
+  // here to keep it within that, and so are the helpers' claims of `conduct.surplus` and
+  // `State.has_same_seals`. If a new action defeats that proof, give its helper the same claims.
   prove conduct.surplus(old state, state) == 0
   prove state.has_same_seals(old state) by { cases action }
   prove every other: Name {

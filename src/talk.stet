@@ -81,19 +81,18 @@ fn play(edit connection: listener.Connection) {
 
 // ## Acting for a deputy
 // A takeover can come at any wait, so all that's read or changed for a deputy goes through these.
-// They're inline so that the proofs of main.stet's claims can see the check.
 
-inline fn check_in_charge(state: State, name: Name, id: SessionId) {
+fn check_in_charge(state: State, name: Name, id: SessionId) {
   if not state.acts_for(id, name) { fail Relieved {} }
 }
 
-inline fn read_as(name: Name, id: SessionId) -> Frozen<State> {
+fn read_as(name: Name, id: SessionId) -> Frozen<State> {
   state = database.state()
   check_in_charge(state, name, id)
   state
 }
 
-inline fn change_as<T: Copy + Owned, E: Copy + Owned>(
+fn change_as<T: Copy + Owned, E: Copy + Owned>(
   name: Name,
   id: SessionId,
   change: fn(edit State) -> T fails E,
