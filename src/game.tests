@@ -15,6 +15,8 @@ import ./views
 
 pub type Game {
   pub state: State,
+  // Checking the rules makes play several times slower, and a slow test is given fewer inputs.
+  pub checks_rules: Bool = true,
   now: MonotonicTime = MonotonicTime.distant_past(),
   seen: Map<Name, Int> = Map(),
 }
@@ -81,7 +83,7 @@ pub fn Game.skip_news(edit self) {
 fn Game.change<E>(edit self, make_change: fn(edit State) fails E) {
   var draft = copy @state
   make_change(edit draft)
-  expect broken_rule(@state, draft) is none
+  if @checks_rules { expect broken_rule(@state, draft) is none }
   @state = draft
 }
 

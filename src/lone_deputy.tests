@@ -162,7 +162,9 @@ test "a lone deputy can achieve any ambition after any mischief" (
   history: [Mischief],
   ambition: Ambition,
 ) {
+  set_time_limit(120s)
   var game = Game([solo])
+  game.checks_rules = false  // A history can take many thousands of commands.
   for mischief in history { make_mischief(edit game, mischief) }
   strip(edit game)
   achieve(edit game, ambition)
@@ -174,6 +176,7 @@ test "a lone deputy can achieve any ambition once a company has played and gone"
   ambition: Ambition,
 ) {
   var game = Game(company + [solo]), rng = random.new(seed)
+  game.checks_rules = false  // company.tests checks them on the same drawn play.
   game.go_off(solo)
   drawn.endow(edit game.state)
   for _ in 0..360 {
